@@ -1,0 +1,96 @@
+// Plane geometry in meters, where x is east and y is north.
+import vectors { Vec2 }
+
+pub type Point = Vec2<F64>
+
+pub fn point(x: F64, y: F64) -> Point { Point { x, y } }
+
+pub fn distance(a: Point, b: Point) -> F64 { (a - b).length() }
+
+// Returns the unit vector for a compass bearing, in degrees clockwise from north.
+pub fn direction_of(bearing: F64) -> Point {
+  point(bearing.to_radians().sin(), bearing.to_radians().cos())
+}
+
+// Returns the compass bearing of a vector, to a tenth of a degree.
+pub fn bearing_of(direction: Point) -> F64 {
+  direction.x.atan2(direction.y).to_degrees().floor_mod(360.0).round_to(1).floor_mod(360.0)
+}
+
+pub data Segment { from: Point, to: Point }
+
+pub fn Segment.length(self) -> F64 { distance(@from, @to) }
+
+pub fn Segment.distance_to(self, target: Point) -> F64 {
+  span = @to - @from
+  progress = (target - @from).dot(span)
+  if progress <= 0.0 { return distance(@from, target) }
+  if progress >= span.length_squared() { return distance(@to, target) }
+  span.cross(target - @from).abs() / span.length()
+}
+
+// Whether the other segment's ends are on opposite sides of this one's line.
+fn Segment.separates(self, other: Segment) -> Bool {
+  span = @to - @from
+  span.cross(other.from - @from) * span.cross(other.to - @from) < 0.0
+}
+
+// Returns the least distance between the two, which is 0 if they cross.
+pub fn Segment.gap_to(self, other: Segment) -> F64 {
+  if @separates(other) and other.separates(self) { return 0.0 }
+  min(
+    min(@distance_to(other.from), @distance_to(other.to)),
+    min(other.distance_to(@from), other.distance_to(@to)),
+  )
+}
+
+// The last corner joins the first. A polygon with one corner is just that point.
+pub data Polygon { corners: List<Point> } where corners.size > 0
+
+pub fn Polygon.edge(self, index: Int) -> Segment {
+  Segment {
+    from: @corners[index.floor_mod(@corners.size)],
+    to: @corners[(index + 1).floor_mod(@corners.size)],
+  }
+}
+
+pub fn Polygon.edges(self) -> List<Segment> { List.filled_by(@corners.size, index => @edge(index)) }
+
+// The area is positive if the corners run counterclockwise.
+pub fn Polygon.signed_area(self) -> F64 {
+  origin = @corners[0]
+  @edges().sum(edge => (edge.from - origin).cross(edge.to - origin)) / 2.0
+}
+
+// Returns the x of each place where the boundary crosses a horizontal line, in order. The line is
+// inside the polygon between the first two, the next two, and so on.
+pub fn Polygon.crossings(self, y: F64) -> List<F64> {
+  var found = List<F64>(), from = @corners[@corners.size - 1]
+  for to in @corners {
+    if (from.y <= y) != (to.y <= y) {
+      found.push(from.x + (to.x - from.x) * (y - from.y) / (to.y - from.y))
+    }
+
+    from = to
+  }
+
+  found.sorted_by(x => x)
+}
+
+pub fn Polygon.contains(self, target: Point) -> Bool {
+  @crossings(target.y).count(x => x < target.x) % 2 == 1
+}
+
+// Whether the boundary never crosses or touches itself.
+pub fn Polygon.is_simple(self) -> Bool {
+  edges = @edges()
+  for later, edge in edges {
+    // Neighbors share a corner, and the last edge is a neighbor of the first.
+    first = if later == edges.size - 1 { 1 } else { 0 }
+    for earlier in first..later - 1 {
+      if edge.gap_to(edges[earlier]) < 1e-6 { return false }
+    }
+  }
+
+  true
+}
