@@ -1,6 +1,4 @@
-fn polygon(corners: [(F64, F64)]) -> Polygon {
-  Polygon { corners: corners.map(((x, y)) => point(x, y)) }
-}
+import ./samples { polygon }
 
 fn segment(x1: F64, y1: F64, x2: F64, y2: F64) -> Segment {
   Segment { from: point(x1, y1), to: point(x2, y2) }

@@ -1,0 +1,60 @@
+// The forbidden areas, and whether a leg keeps its distance from them.
+import ./geometry { Point, Polygon, Segment, distance }
+import ./legs { Leg }
+
+// The planner stays this many meters farther off than the operator asks. So a track never touches
+// an area, even with no clearance, and nor does the rounded one that's printed.
+pub const margin = 0.1
+
+// A forbidden area is all that's within `radius` of its shape. A circle's shape is just its center.
+pub data Zone { name: Text, shape: Polygon, radius: F64 = 0.0 }
+
+// The distance is 0 or less for a point in the zone.
+pub fn Zone.distance_to(self, target: Point) -> F64 {
+  if @shape.contains(target) { return -@radius }
+  var nearest = F64.infinity()
+  for edge in @shape.edges() { nearest = min(nearest, edge.distance_to(target)) }
+  nearest - @radius
+}
+
+// A run of one zone's edges. A leg that's farther than `reach` from `center` clears them all.
+data Fence { edges: List<Segment>, berth: F64, center: Point, reach: F64 }
+
+fn Fence.new(edges: [Segment], berth: F64) -> Fence {
+  center = (edges[0].from + edges[edges.size - 1].to) / 2.0
+  var farthest = 0.0
+  for edge in edges {
+    farthest = max(farthest, max(distance(center, edge.from), distance(center, edge.to)))
+  }
+
+  Fence { edges, berth, center, reach: farthest + berth }
+}
+
+pub type Chart { pub readonly zones: List<Zone>, pub readonly clearance: F64, fences: List<Fence> }
+
+pub fn Chart.new(zones: [Zone], clearance: F64) -> Chart {
+  var chart = Chart { zones, clearance, fences: [] }
+  for zone in zones {
+    edges = zone.shape.edges()
+    berth = chart.berth(zone)
+    for run in edges.chunks(max(edges.size.isqrt(), 4)) { chart.fences.push(Fence(run, berth)) }
+  }
+
+  chart
+}
+
+// How far the planner stays from the zone's shape.
+pub fn Chart.berth(self, zone: Zone) -> F64 { zone.radius + @clearance + margin }
+
+// Returns a zone that the point is in, or too close to.
+pub fn Chart.zone_near(self, target: Point) -> read Zone? {
+  @zones.first_where(zone => zone.distance_to(target) < @clearance + margin)
+}
+
+// Whether a leg that starts in open water stays there. Only the zones' edges are looked at.
+pub fn Chart.is_clear(self, leg: Leg) -> Bool {
+  @fences.all(fence => {
+    leg.distance_to(fence.center) > fence.reach
+      or fence.edges.all(edge => leg.gap_to(edge) >= fence.berth)
+  })
+}
