@@ -1,0 +1,156 @@
+// Reads the operator's description of a survey, and refuses one that makes no sense.
+import json { Json }
+import ./chart { Chart, Zone }
+import ./geometry { Point, Polygon, direction_of, point }
+import ./vehicle { Battery, Capacity, Reserve, Vehicle }
+
+pub data Site { name: Text, at: Point }
+
+// `spacing` is the distance between passes, which is the sonar's width less the overlap.
+pub data Survey {
+  outline: Polygon,
+  chart: Chart,
+  launch_points: List<Site>,
+  recovery_points: List<Site>,
+  sonar_width: F64,
+  spacing: F64,
+  vehicle: Vehicle,
+  battery: Battery,
+}
+
+pub data Invalid { message: Text }
+
+// These ranges are far wider than any fjord or robot. They keep the arithmetic good to well under a
+// centimeter, and every energy within an Int.
+type Coordinate = F64 where -2e7 <= it <= 2e7, "must be within 20,000,000 m of 0"
+type Length = F64 where 0.1 <= it <= 1e5, "must be 0.1 to 100,000"
+type Clearance = F64 where 0.0 <= it <= 1e5, "must be 0 to 100,000"
+type Speed = F64 where 0.0 <= it <= 100.0, "must be 0 to 100"
+type Power = F64 where 0.1 <= it <= 1e6, "must be 0.1 to 1,000,000"
+type Overlap = F64 where 0.0 <= it <= 99.0, "must be 0 to 99"
+pub type Bearing = F64 where 0.0 <= it <= 360.0, "must be 0 to 360"
+const least_headway = 0.01
+
+type Name = Text where is_name(it), "must be one line of text, and not blank"
+type Position = (Coordinate, Coordinate)
+
+fn is_name(text: Str) -> Bool {
+  not text.is_blank() and not text.char_list().any(char => char.is_unsafe_to_print())
+}
+
+data SiteEntry { name: Name, at: Position }
+data ZoneEntry { name: Name, outline: List<Position>?, center: Position?, radius_m: Length? }
+data CurrentEntry { speed_mps: Speed, toward_deg: Bearing }
+data SonarEntry { width_m: Length, overlap_percent: Overlap = 0.0 }
+
+data RobotEntry {
+  speed_mps: Speed,
+  turn_radius_m: Length,
+  power_w: Power,
+  battery_wh: Capacity,
+  reserve_percent: Reserve,
+}
+
+data SurveyFile is Json {
+  outline: List<Position>,
+  avoid: List<ZoneEntry> = [],
+  clearance_m: Clearance = 0.0,
+  launch_points: List<SiteEntry>,
+  recovery_points: List<SiteEntry>?,
+  current: CurrentEntry = CurrentEntry { speed_mps: 0.0, toward_deg: 0.0 },
+  sonar: SonarEntry,
+  robot: RobotEntry,
+}
+
+// The corners come back counterclockwise, with no repeats.
+fn read_polygon(what: Str, positions: [Position]) -> Polygon {
+  var corners = List<Point>()
+  for (x, y) in positions {
+    if corners.last() != point(x, y) { corners.push(point(x, y)) }
+  }
+
+  if corners.size > 1 and corners.first() == corners.last() { corners.truncate(corners.size - 1) }
+  if corners.size < 3 {
+    fail Invalid { message: "{what} needs at least three different corners" }
+  }
+
+  polygon = Polygon { corners }
+  if polygon.signed_area().abs() < 0.01 and (corners.size == 3 or polygon.is_simple()) {
+    fail Invalid { message: "{what} has no area (positions are in meters, not degrees)" }
+  }
+
+  if not polygon.is_simple() { fail Invalid { message: "{what} crosses or touches itself" } }
+  if polygon.signed_area() > 0.0 { polygon } else { Polygon { corners: corners.reversed() } }
+}
+
+fn read_zone(entry: ZoneEntry) -> Zone {
+  what = "the area \"{entry.name}\""
+  match (entry.outline, entry.center, entry.radius_m) {
+    (some(outline), none, none) => Zone { name: entry.name, shape: read_polygon(what, outline) }
+    (none, some((x, y)), some(radius)) => {
+      Zone { name: entry.name, shape: Polygon { corners: [point(x, y)] }, radius }
+    }
+    else => fail Invalid { message: "{what} needs either an outline, or a center and a radius_m" }
+  }
+}
+
+fn read_sites(kind: Str, entries: [SiteEntry], chart: Chart) -> List<Site> {
+  if entries.is_empty() {
+    fail Invalid { message: "there has to be at least one {kind}" }
+  }
+
+  var sites = List<Site>()
+  for entry in entries {
+    site = Site { name: entry.name, at: point(entry.at.0, entry.at.1) }
+    if sites.any(other => other.name == site.name) {
+      fail Invalid { message: "two {kind}s are named \"{site.name}\"" }
+    }
+
+    if chart.zone_near(site.at) is some(zone) {
+      fail Invalid { message: "the {kind} \"{site.name}\" is in or too near \"{zone.name}\"" }
+    }
+
+    sites.push(site)
+  }
+
+  sites
+}
+
+fn read_vehicle(robot: RobotEntry, current: CurrentEntry) -> Vehicle {
+  if robot.speed_mps - current.speed_mps < least_headway - 1e-9 {
+    fail Invalid {
+      message: "the robot has to be at least {least_headway} m/s faster than the current",
+    }
+  }
+
+  Vehicle {
+    speed: robot.speed_mps,
+    power: robot.power_w,
+    still_water_radius: robot.turn_radius_m,
+    current: direction_of(current.toward_deg) * current.speed_mps,
+  }
+}
+
+pub fn parse(source: [u8]) -> Survey {
+  file = json.decode_strict<SurveyFile>(source, accepts_non_finite: false) catch e {
+    fail Invalid { message: "{e}" }
+  }
+
+  chart = Chart(file.avoid.map(entry => read_zone(entry)), file.clearance_m)
+  launch_points = read_sites("launch point", file.launch_points, chart)
+  recovery_points = match file.recovery_points {
+    some(entries) => read_sites("recovery point", entries, chart)
+    none => launch_points
+  }
+
+  Survey {
+    outline: read_polygon("the outline", file.outline),
+    chart,
+    launch_points,
+    recovery_points,
+    sonar_width: file.sonar.width_m,
+    spacing: file.sonar.width_m * (1.0 - file.sonar.overlap_percent / 100.0),
+    vehicle: read_vehicle(file.robot, file.current),
+    battery: Battery { capacity: file.robot.battery_wh, reserve: file.robot.reserve_percent },
+  }
+}

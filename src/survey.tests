@@ -1,0 +1,48 @@
+const fjord: [u8] = embed "../examples/fjord.json"
+
+// Returns the complaint about the example after one piece of its text is replaced.
+fn complaint(piece: Str, replacement: Str) -> Text {
+  _ = parse(fjord.replace(piece, replacement)) catch e { return e.message }
+  "accepted"
+}
+
+test "the example is read" {
+  survey = parse(fjord)
+  expect survey.spacing == 54.0
+  expect survey.chart.zones.map(zone => zone.radius) == [0.0, 0.0, 35.0]
+  expect survey.recovery_points == survey.launch_points
+  expect geometry.bearing_of(survey.vehicle.current) == 80.0
+  expect survey.battery.usable_joules() == 208 * 3600
+}
+
+test "a clockwise ring that repeats its corners is tidied" {
+  ring = read_polygon("it", [(0.0, 0.0), (0.0, 2.0), (0.0, 2.0), (3.0, 0.0), (0.0, 0.0)])
+  expect ring.corners.size == 3 and ring.signed_area() == 3.0
+}
+
+test "a polygon needs an area" {
+  expect read_polygon("it", []) fails Invalid {
+    message: "it needs at least three different corners",
+  }
+
+  expect read_polygon("it", [(5.31, 60.39), (5.32, 60.39), (5.32, 60.40)]) fails Invalid {
+    message: "it has no area (positions are in meters, not degrees)",
+  }
+}
+
+test complaint {
+  "[700, 0], [1500, 120]", "[1500, 120], [700, 0]" => "the outline crosses or touches itself"
+  "[-80, 660]", "[330, 310]"                       => `the launch point "quay" is in or too near "wreck"`
+  `"boat"`, `"quay"`                               => `two launch points are named "quay"`
+  `"current"`, `"recovery_points": [], "current"`  => "there has to be at least one recovery point"
+  `, "radius_m": 35`, ""                           => `the area "wreck" needs either an outline, or a center and a radius_m`
+  "0.3", "1.5"                                     => "the robot has to be at least 0.01 m/s faster than the current"
+  "0.3", "1.49"                                    => "accepted"
+  `"width_m": 60`, `"width_m": 0`                  => `"sonar.width_m": must be 0.1 to 100,000`
+  `: 20}`, `: 100}`                                => `"robot.reserve_percent": must be at least 0 and under 100`
+  `"boat"`, `"a\nb"`                               => `"launch_points[1].name": must be one line of text, and not blank`
+}
+
+test "a misspelled list of areas isn't taken for an empty one" {
+  expect complaint(`"avoid"`, `"aviod"`).contains("aviod")
+}
