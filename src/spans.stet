@@ -1,0 +1,102 @@
+// Stretches of a horizontal line, and the ones that a shape takes up.
+//
+// A list of spans is *tidy* if they're in order and apart, as all that are returned here are.
+import ./geometry { Polygon, Segment }
+
+pub data Span { low: F64, high: F64 }
+
+pub const whole_line = Span { low: -F64.infinity(), high: F64.infinity() }
+
+pub fn Span.length(self) -> F64 { @high - @low }
+
+pub fn Span.middle(self) -> F64 { (@low + @high) / 2.0 }
+
+// Returns the least span that holds all the values, of which there has to be one.
+pub fn hull(values: [F64]) -> Span {
+  var span = Span { low: values[0], high: values[0] }
+  for value in values {
+    span = Span { low: min(span.low, value), high: max(span.high, value) }
+  }
+
+  span
+}
+
+pub fn Span.overlap(self, other: Span) -> Span? {
+  common = Span { low: max(@low, other.low), high: min(@high, other.high) }
+  if common.low < common.high { common } else { none }
+}
+
+pub fn union(spans: [Span]) -> List<Span> {
+  var joined = List<Span>()
+  for span in spans.sorted_by(each => each.low) {
+    if edit joined.last() is some(last) and span.low <= last.high {
+      last.high = max(last.high, span.high)
+    } else if span.low < span.high {
+      joined.push(span)
+    }
+  }
+
+  joined
+}
+
+// Both lists have to be tidy.
+pub fn subtract(spans: [Span], holes: [Span]) -> List<Span> {
+  var left = List<Span>()
+  for span in spans {
+    var low = span.low
+    for hole in holes[holes.partition_point(each => each.high <= span.low)..] {
+      if hole.low >= span.high { break }
+      if low < hole.low { left.push(Span { low, high: hole.low }) }
+      low = hole.high
+    }
+
+    if low < span.high { left.push(Span { low, high: span.high }) }
+  }
+
+  left
+}
+
+// Returns where the line at `y` is inside the polygon.
+pub fn inside(polygon: Polygon, y: F64) -> List<Span> {
+  union(polygon.crossings(y).chunks(2).map(pair => Span { low: pair[0], high: pair[1] }))
+}
+
+// Returns where the line at `y` is inside the polygon or within `pad` of it.
+pub fn near(polygon: Polygon, pad: F64, y: F64) -> List<Span> {
+  var found = inside(polygon, y)
+  if pad == 0.0 { return found }
+  for edge in polygon.edges() {
+    if y < min(edge.from.y, edge.to.y) - pad or y > max(edge.from.y, edge.to.y) + pad { continue }
+
+    // A disk covers the corner, and a rectangle covers the rest of the edge.
+    rise = y - edge.from.y
+    if rise.abs() < pad {
+      half_chord = (pad * pad - rise * rise).sqrt()
+      found.push(Span { low: edge.from.x - half_chord, high: edge.from.x + half_chord })
+    }
+
+    aside = ((edge.to - edge.from).normalize() else continue).perpendicular() * pad
+    corners = [edge.from + aside, edge.to + aside, edge.to - aside, edge.from - aside]
+    found.append(inside(Polygon { corners }, y))
+  }
+
+  union(found)
+}
+
+// Returns the x that the part of an edge within a band of y takes up.
+fn edge_shadow(edge: Segment, band: Span) -> Span? {
+  if edge.from.y == edge.to.y {
+    return if band.low < edge.from.y < band.high { hull([edge.from.x, edge.to.x]) } else { none }
+  }
+
+  clipped = try band.overlap(hull([edge.from.y, edge.to.y]))
+  slope = (edge.to.x - edge.from.x) / (edge.to.y - edge.from.y)
+  hull([clipped.low, clipped.high].map(y => edge.from.x + slope * (y - edge.from.y)))
+}
+
+// Returns each x at which the polygon has any ground within a band of y.
+pub fn shadow(polygon: Polygon, band: Span) -> List<Span> {
+  union(
+    inside(polygon, band.middle()) + polygon.edges().filter_map(edge => edge_shadow(edge, band))
+  )
+}
