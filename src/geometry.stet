@@ -94,3 +94,20 @@ pub fn Polygon.is_simple(self) -> Bool {
 
   true
 }
+
+// Axes at right angles, for working along a heading as if it were horizontal.
+pub data Frame { x_axis: Point, y_axis: Point }
+
+// In this frame x runs along the heading, and y to the right of it.
+pub fn Frame.along(heading: F64) -> Frame {
+  x_axis = direction_of(heading)
+  Frame { x_axis, y_axis: -x_axis.perpendicular() }
+}
+
+pub fn Frame.local(self, at: Point) -> Point { point(at.dot(@x_axis), at.dot(@y_axis)) }
+
+pub fn Frame.world(self, x: F64, y: F64) -> Point { @x_axis * x + @y_axis * y }
+
+pub fn Frame.project(self, polygon: Polygon) -> Polygon {
+  Polygon { corners: polygon.corners.map(corner => @local(corner)) }
+}

@@ -47,6 +47,11 @@ pub fn Circle.arc(self, from: Point, to: Point) -> Leg {
   Leg { start: @pose_with(from), end: @pose_with(to), length, circle: self }
 }
 
+// Returns the leg that goes once around the circle, from and to this course.
+pub fn Circle.full_turn(self, course: Point) -> Leg {
+  Leg { start: @pose_with(course), end: @pose_with(course), length: tau * @radius, circle: self }
+}
+
 pub fn Leg.reversed(self) -> Leg {
   Leg {
     start: @end.reversed(),

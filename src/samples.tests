@@ -1,7 +1,9 @@
-// Shapes that the tests share.
-import ./chart { Zone }
+// Shapes and surveys that the tests share.
+import ./chart { Chart, Zone }
 import ./geometry { Polygon, direction_of, point }
 import ./legs { Pose }
+import ./survey { Site, Survey }
+import ./vehicle { Battery, Vehicle }
 
 pub fn polygon(corners: [(F64, F64)]) -> Polygon {
   Polygon { corners: corners.map(((x, y)) => point(x, y)) }
@@ -21,4 +23,25 @@ pub fn disk(x: F64, y: F64, radius: F64) -> Zone {
 
 pub fn pose(x: F64, y: F64, bearing: F64) -> Pose {
   Pose { at: point(x, y), course: direction_of(bearing) }
+}
+
+pub fn site(name: Str, x: F64, y: F64) -> Site { Site { name, at: point(x, y) } }
+
+// A bay of 200 m by 400 m in still water, where a meter takes 36 J, so a watt-hour lasts 100 m.
+pub fn bay(zones: [Zone] = []) -> Survey {
+  Survey {
+    outline: rectangle(0.0, 0.0, 200.0, 400.0),
+    chart: Chart(zones, 0.0),
+    launch_points: [site("quay", 25.0, -100.0)],
+    recovery_points: [site("quay", 25.0, -100.0)],
+    sonar_width: 50.0,
+    spacing: 50.0,
+    vehicle: Vehicle {
+      speed: 2.0,
+      power: 72.0,
+      still_water_radius: 10.0,
+      current: point(0.0, 0.0),
+    },
+    battery: Battery { capacity: 100, reserve: 20 },
+  }
 }
