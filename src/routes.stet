@@ -1,0 +1,183 @@
+// Finds a cheap way from one place to another that stays clear of the forbidden areas.
+import parallel
+import ./chart { Chart }
+import ./gates
+import ./geometry { Point }
+import ./legs { Leg, Pose }
+import ./turns { Track }
+import ./vehicle { Vehicle }
+
+// At a site, which is a launch or a recovery point, the robot may have any course.
+pub type Place = pose(Pose) | site(Point)
+
+fn Place.at(self) -> Point {
+  match self {
+    :pose(pose) => pose.at
+    :site(at) => at
+  }
+}
+
+pub data Route { legs: List<Leg>, joules: Int }
+
+// A hop is a route by one track. It's `is_shortest` unless a zone is in the way of a shorter one.
+data Hop { route: Route, is_shortest: Bool }
+
+data Link { to: Int, joules: Int }
+
+// `links[g]` has the hops from gate g to other gates.
+pub type Router { chart: Chart, vehicle: Vehicle, gates: List<Pose>, links: List<List<Link>> }
+
+pub fn Router.new(chart: Chart, vehicle: Vehicle) -> Router {
+  unlinked = Router { chart, vehicle, gates: gates.around(chart), links: [] }
+  links = parallel.map(unlinked.gates, gate => unlinked.links_from(gate))
+  Router { ..unlinked, links }
+}
+
+fn Router.links_from(self, gate: Pose) -> List<Link> {
+  var links = List<Link>()
+  for to, other in @gates {
+    if other == gate or not gates.are_in_line(gate, other, @vehicle.turn_radius()) { continue }
+    if @hop(:pose(gate), :pose(other)) is some(hop) {
+      links.push(Link { to, joules: hop.route.joules })
+    }
+  }
+
+  links
+}
+
+fn tracks(from: Place, to: Place, radius: F64) -> List<Track> {
+  match (from, to) {
+    (:pose(start), :pose(end)) => turns.between(start, end, radius)
+    (:pose(start), :site(end)) => turns.to_point(start, end, radius)
+    (:site(start), :pose(end)) => turns.from_point(start, end, radius)
+    (:site(_), :site(_)) => panic("every route starts or ends at a pass")
+  }
+}
+
+fn Router.hop(self, from: Place, to: Place) -> Hop? {
+  for rank, track in tracks(from, to, @vehicle.turn_radius()) {
+    if track.legs.all(leg => @chart.is_clear(leg)) {
+      route = Route { legs: track.legs, joules: track.legs.sum(leg => @vehicle.joules(leg)) }
+      return Hop { route, is_shortest: rank == 0 }
+    }
+  }
+
+  none
+}
+
+// Returns the cheapest route that it finds from any of the starts to any of the goals, if that
+// takes at most `limit` joules. The starts have to be in open water.
+pub fn Router.find(self, starts: [Place], goals: [Place], limit: Int = Int.max_value()) -> Route? {
+  var best: Route? = none, bound = limit, least_obstructed: Int? = none
+  for start in starts {
+    for goal in goals {
+      least = @vehicle.least_joules(start.at(), goal.at())
+      if least > bound { continue }
+      hop = @hop(start, goal)
+      if hop?.is_shortest != true { least_obstructed = min(least, least_obstructed else least) }
+      if hop is some(found) and found.route.joules <= bound {
+        best = found.route
+        bound = found.route.joules - 1
+      }
+    }
+  }
+
+  if least_obstructed is some(least) and least <= bound {
+    return @detour(starts, goals, bound) else best
+  }
+
+  best
+}
+
+// How the search came to a gate.
+type Via = start(Int) | gate(Int)
+
+// `joules` is what it takes to reach the gate. It's none for a hop from a start that hasn't been
+// tried yet, since most never need to be. No whole route this way takes less than `estimate`.
+data Lead { gate: Int, via: Via, joules: Int?, estimate: Int }
+
+fn is_better(lead: Lead, other: Lead) -> Bool { lead.estimate < other.estimate }
+
+fn Router.least_to_finish(self, gate: Pose, goals: [Place]) -> Int {
+  var least = Int.max_value()
+  for goal in goals {
+    least = min(least, @vehicle.least_joules(gate.at, goal.at()))
+  }
+
+  least
+}
+
+// Searches by A* for the cheapest route that goes through gates.
+fn Router.detour(self, starts: [Place], goals: [Place], limit: Int) -> Route? {
+  to_finish = @gates.map(gate => @least_to_finish(gate, goals))
+  var first_leads = List<Lead>()
+  for index, start in starts {
+    for gate, pose in @gates {
+      estimate = @vehicle.least_joules(start.at(), pose.at) + to_finish[gate]
+      if estimate <= limit {
+        first_leads.push(Lead { gate, via: :start(index), joules: none, estimate })
+      }
+    }
+  }
+
+  var leads = Heap.of(first_leads, is_better), cheapest = List.filled(@gates.size, Int.max_value())
+  var came_by = List<Via?>.filled(@gates.size, none), best: Route? = none, bound = limit
+  while leads.pop(is_better) is some(lead) and lead.estimate <= bound {
+    if came_by[lead.gate] is not none { continue }
+    here = Place.pose(@gates[lead.gate])
+    joules = lead.joules else {
+      cost = (@hop(@place_of(lead.via, starts), here) else continue).route.joules
+      leads.push(Lead { ..lead, joules: cost, estimate: cost + to_finish[lead.gate] }, is_better)
+      continue
+    }
+
+    came_by[lead.gate] = lead.via
+    for goal in goals {
+      if @hop(here, goal) is some(last) and joules + last.route.joules <= bound {
+        best = Route {
+          legs: @legs_to(lead.gate, came_by, starts) + last.route.legs,
+          joules: joules + last.route.joules,
+        }
+
+        bound = joules + last.route.joules - 1
+      }
+    }
+
+    for link in @links[lead.gate] {
+      cost = joules + link.joules
+      if cost >= cheapest[link.to] { continue }
+      cheapest[link.to] = cost
+      leads.push(
+        Lead {
+          gate: link.to,
+          via: :gate(lead.gate),
+          joules: cost,
+          estimate: cost + to_finish[link.to],
+        },
+        is_better,
+      )
+    }
+  }
+
+  best
+}
+
+fn Router.place_of(self, via: Via, starts: [Place]) -> Place {
+  match via {
+    :start(index) => starts[index]
+    :gate(index) => :pose(@gates[index])
+  }
+}
+
+// Retraces the search from a gate back to its start.
+fn Router.legs_to(self, last_gate: Int, came_by: [Via?], starts: [Place]) -> List<Leg> {
+  var legs = List<Leg>(), at = Via.gate(last_gate)
+  while at is :gate(gate) {
+    via = came_by[gate] else panic("the search has been through each gate on the way")
+    hop = @hop(@place_of(via, starts), :pose(@gates[gate])) else panic("the search made this hop")
+    legs = hop.route.legs + legs
+    at = via
+  }
+
+  legs
+}
