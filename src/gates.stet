@@ -10,7 +10,9 @@ const gate_angle = tau / 8.0
 // Gates stand off by this multiple of the berth, so that the way between two neighbors is clear.
 const standoff = 1.1
 
-fn turned(direction: Point, angle: F64) -> Point { direction.rotate(point(angle.cos(), angle.sin())) }
+fn turned(direction: Point, angle: F64) -> Point {
+  direction.rotate(point(angle.cos(), angle.sin()))
+}
 
 // Returns the directions in which a corner's gates lie from it. At a sharp corner, the first and
 // the last are parallel to its edges, which lets the robot into a narrow channel.
@@ -36,7 +38,11 @@ pub fn around(chart: Chart) -> List<Pose> {
   for zone in chart.zones {
     for index, corner in zone.shape.corners {
       for outward in outward_directions(zone, index) {
-        gate = Pose { at: corner + outward * (chart.berth(zone) * standoff), course: outward.perpendicular() }
+        gate = Pose {
+          at: corner + outward * (chart.berth(zone) * standoff),
+          course: outward.perpendicular(),
+        }
+
         if chart.zone_near(gate.at) is none { gates.extend([gate, gate.reversed()]) }
       }
     }

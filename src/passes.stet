@@ -1,84 +1,113 @@
-// Lays parallel passes over the outline, and clips them around the forbidden areas.
-import ./geometry { Frame }
-import ./legs { Leg, Pose, Side, straight }
-import ./spans { Span }
+// Finds the ways out to each pass and home from it, and cuts up a pass that one battery can't fly.
+import ./geometry { distance }
+import ./legs { Leg, Pose }
+import ./routes { Place, Route, Router }
 import ./survey { Survey }
 
-// Passes are clipped this many meters short, so that rounding can't put an end too near a zone.
-const slack = 0.01
+// A whole dive for just one pass, in one of its two directions.
+pub data Sortie { outbound: Route, run: Leg, run_joules: Int, homeward: Route }
 
-// A scrap of a pass that's shorter than this, in meters, isn't worth a number.
-const shortest_pass = 0.05
+pub fn Sortie.joules(self) -> Int { @outbound.joules + @run_joules + @homeward.joules }
 
-// The line at `y` that passes lie on, and the band of ground that's theirs to see.
-data Lane { y: F64, band: Span }
+// There's a sortie for each direction that has a safe way out and home, whatever energy that takes.
+pub data Pass { line: Leg, sorties: List<Sortie> }
 
-// The outer swaths end at the outline's edges, and the rest are spread evenly between them.
-fn lanes(extent: Span, width: F64, spacing: F64) -> List<Lane> {
-  spread = extent.length() - width
-  if spread < 1e-6 { return [Lane { y: extent.middle(), band: extent }] }
-  gaps = ((spread - 5e-7) / spacing).ceil().to_int() else panic("the survey's ranges bound it")
-  gap = spread / F64(gaps)
-  List.filled_by(gaps + 1, index => {
-    y = extent.low + width / 2.0 + gap * F64(index)
-    low = if index == 0 { extent.low } else { y - gap / 2.0 }
-    high = if index == gaps { extent.high } else { y + gap / 2.0 }
-
-    // An edge of the outline that lies between two bands mustn't be rounded into both.
-    Lane { y, band: Span { low: low + 1e-6, high: high - 1e-6 } }
-  })
+pub table Obstacle | reason: Str {
+  no_route         | "no safe way out to it and home was found"
+  out_of_range     | "out of the battery's range"
 }
 
-fn has_room_to_turn(survey: Survey, pose: Pose) -> Bool {
-  radius = survey.vehicle.turn_radius()
-  Side.all.any(
-    side => survey.chart.is_clear(pose.turning_circle(side, radius).full_turn(pose.course))
-  )
+// Says why no dive can fly this pass alone, or returns none if one can.
+pub fn Pass.obstacle(self, usable_joules: Int) -> Obstacle? {
+  if @sorties.is_empty() { return :no_route }
+  if @sorties.all(sortie => sortie.joules() > usable_joules) { :out_of_range } else { none }
 }
 
-// Returns the first x, going from `from` toward `to`, where the robot has room to circle.
-fn first_room(survey: Survey, frame: Frame, y: F64, from: F64, to: F64) -> F64? {
-  if not from.is_finite() { return from }
-  step = max(survey.vehicle.turn_radius() / 8.0, 0.25)
-  var moved = 0.0
-  while moved < (to - from).abs() {
-    x = from + moved.copysign(to - from)
-    if has_room_to_turn(survey, Pose { at: frame.world(x, y), course: frame.x_axis }) { return x }
-    moved += step
+// One end of a pass. `inward` faces along the pass, and `homeward` sets off the other way.
+data End { inward: Pose, outbound: Route?, homeward: Route? }
+
+fn End.new(survey: Survey, router: Router, inward: Pose) -> End {
+  launches = survey.launch_points.map(site => Place.site(site.at))
+  recoveries = survey.recovery_points.map(site => Place.site(site.at))
+  End {
+    inward,
+    outbound: router.find(launches, [:pose(inward)]),
+    homeward: router.find([:pose(inward.reversed())], recoveries),
   }
-
-  none
 }
 
-// Pulls a stretch of open water back from the zones at its ends, so that the robot can turn before
-// them. Returns none if it can't turn anywhere.
-fn with_turning_room(survey: Survey, frame: Frame, y: F64, water: Span) -> Span? {
-  low = try first_room(survey, frame, y, water.low, water.high)
-  high = try first_room(survey, frame, y, water.high, low)
-  Span { low, high }
+fn line_between(from: End, to: End) -> Leg {
+  Leg {
+    start: from.inward,
+    end: to.inward.reversed(),
+    length: distance(from.inward.at, to.inward.at),
+  }
 }
 
-// Returns the passes for a heading, from left to right and then in the heading's direction.
-pub fn lay_out(survey: Survey, heading: F64) -> List<Leg> {
-  frame = Frame.along(heading)
-  outline = frame.project(survey.outline)
-  obstacles = survey.chart.zones.map(zone => (frame.project(zone.shape), survey.chart.berth(zone)))
-  extent = spans.hull(outline.corners.map(corner => corner.y))
-  var passes = List<Leg>()
-  for lane in lanes(extent, survey.sonar_width, survey.spacing) {
-    wanted = spans.shadow(outline, lane.band)
-    blocked = obstacles.flat_map(((shape, berth)) => spans.near(shape, berth + slack, lane.y))
-    for water in spans.subtract([spans.whole_line], spans.union(blocked)) {
-      if wanted.all(span => span.overlap(water) is none) { continue }
+fn sortie_between(survey: Survey, from: End, to: End) -> Sortie? {
+  run = line_between(from, to)
+  Sortie {
+    outbound: try from.outbound,
+    run,
+    run_joules: survey.vehicle.joules(run),
+    homeward: try to.homeward,
+  }
+}
 
-      // A stretch with no room is kept whole. It's flown if there's a way through, or else listed.
-      usable = with_turning_room(survey, frame, lane.y, water) else water
-      for span in wanted.filter_map(each => each.overlap(usable)) {
-        start = Pose { at: frame.world(span.low, lane.y), course: frame.x_axis }
-        if span.length() >= shortest_pass { passes.push(straight(start, span.length())) }
+fn pass_between(survey: Survey, first: End, last: End) -> Pass {
+  sorties = [sortie_between(survey, first, last), sortie_between(survey, last, first)]
+  Pass { line: line_between(first, last), sorties: sorties.filter_map(sortie => sortie) }
+}
+
+// A line is cut at even steps, which are small beside both its length and the battery's range, but
+// no smaller than half a swath.
+fn step_count(survey: Survey, line: Leg) -> Int {
+  vehicle = survey.vehicle
+  range = F64(survey.battery.usable_joules()) / vehicle.power * vehicle.speed
+  step = max(min(line.length, range) / 16.0, survey.sonar_width / 2.0)
+  (line.length / step).ceil().to_int() else panic("the survey's ranges bound the steps")
+}
+
+// Cuts a line into the longest pieces that can be flown, and the pieces between them that can't.
+fn cut_up(survey: Survey, router: Router, line: Leg) -> List<Pass> {
+  usable = survey.battery.usable_joules()
+  steps = step_count(survey, line)
+  marks = List.filled_by(steps + 1, mark => line.pose_after(line.length * F64(mark) / F64(steps)))
+  firsts = marks[..steps].map(pose => End(survey, router, pose))
+  lasts = marks[1..].map(pose => End(survey, router, pose.reversed()))
+
+  // Each piece runs from the start of one step to the end of the same step or a later one.
+  var pieces = List<Pass>(), from = 0, stranded_from = 0
+  while from < steps {
+    to = lasts[from..].find_last_where(
+      last => pass_between(survey, firsts[from], last).obstacle(usable) is none
+    )
+    if to is some(extra) {
+      if stranded_from < from {
+        pieces.push(pass_between(survey, firsts[stranded_from], lasts[from - 1]))
       }
+
+      pieces.push(pass_between(survey, firsts[from], lasts[from + extra]))
+      from += extra + 1
+      stranded_from = from
+    } else {
+      from += 1
     }
   }
 
-  passes
+  if stranded_from < steps {
+    pieces.push(pass_between(survey, firsts[stranded_from], lasts[steps - 1]))
+  }
+
+  pieces
+}
+
+// Returns the passes that the lines make, in the same order.
+pub fn of_lines(survey: Survey, router: Router, lines: [Leg]) -> List<Pass> {
+  lines.flat_map(line => {
+    first = End(survey, router, line.start)
+    whole = pass_between(survey, first, End(survey, router, line.end.reversed()))
+    if whole.obstacle(survey.battery.usable_joules()) is none { return [whole] }
+    cut_up(survey, router, line)
+  })
 }

@@ -1,43 +1,50 @@
-import ./samples { bay, block, disk, polygon }
+import ./geometry { point }
+import ./legs { straight }
+import ./samples { bay, block, pose, site }
+import ./vehicle { Battery, Vehicle }
 
-// Describes each pass by its ends, to the nearest meter.
-fn ends(survey: Survey, heading: F64) -> List<Text> {
-  lay_out(survey, heading).map(pass => {
-    [pass.start.at, pass.end.at].map(at => "{at.x.round() + 0.0},{at.y.round() + 0.0}").join(" ")
+// Returns the length of each piece of a line due north from (25, 0), and what stops it.
+fn pieces(survey: Survey, length: F64) -> List<(F64, Obstacle?)> {
+  line = straight(pose(25.0, 0.0, 0.0), length)
+  of_lines(survey, Router(survey.chart, survey.vehicle), [line]).map(pass => {
+    (pass.line.length, pass.obstacle(survey.battery.usable_joules()))
   })
 }
 
-test "a rectangle that's four swaths wide takes four passes" {
-  expect ends(bay(), 0.0) == ["25,0 25,400", "75,0 75,400", "125,0 125,400", "175,0 175,400"]
-  expect ends(bay(), 90.0).size == 8
-  expect ends(Survey { ..bay(), sonar_width: 500.0 }, 0.0) == ["100,0 100,400"]
+test "a pass that fits stays whole" { expect pieces(bay(), 400.0) == [(400.0, none)] }
+
+test "the part of a pass that's out of range is cut off" {
+  // A dive can go 2,000 m, and the pass starts 100 m from the quay.
+  survey = Survey { ..bay(), battery: Battery { capacity: 25, reserve: 20 } }
+  expect pieces(survey, 1600.0) == [(800.0, none), (800.0, :out_of_range)]
 }
 
-test "overlap adds passes, and keeps the outer ones in place" {
-  passes = lay_out(Survey { ..bay(), spacing: 40.0 }, 0.0)
-  expect passes.map(pass => pass.start.at.x) == [25.0, 62.5, 100.0, 137.5, 175.0]
-}
-
-test "a pass runs on until its whole swath has left the outline" {
-  wedge = Survey { ..bay(), outline: polygon([(0.0, 0.0), (100.0, 0.0), (0.0, 400.0)]) }
-  expect ends(wedge, 0.0) == ["25,0 25,400", "75,0 75,200"]
-}
-
-test "passes stop a turning radius short of a wall" {
-  walled = ends(bay([block(-100.0, 200.0, 110.0, 220.0)]), 0.0)
-  expect walled[..2] == ["25,0 25,190", "25,230 25,400"]
-  expect walled[4..] == ["125,0 125,400", "175,0 175,400"]
-}
-
-test "no pass is near a zone, whatever the heading" {
-  survey = bay([disk(60.0, 100.0, 30.0), block(120.0, 250.0, 300.0, 300.0)])
-  for pass in lay_out(survey, F64(each(0..36)) * 5.0) {
-    for step in 0..=100 {
-      expect survey.chart.zone_near(pass.pose_after(pass.length * F64(step) / 100.0).at) is none
-    }
+test "the current shortens the range" {
+  // At 3 m/s out and 1 m/s back, the same battery goes 750 m each way.
+  survey = Survey {
+    ..bay(),
+    battery: Battery { capacity: 25, reserve: 20 },
+    vehicle: Vehicle { ..bay().vehicle, current: point(0.0, 1.0) },
   }
+
+  expect pieces(survey, 1600.0) == [(600.0, none), (1000.0, :out_of_range)]
 }
 
-test "an outline that's all forbidden has no passes" {
-  expect lay_out(bay([block(-10.0, -10.0, 210.0, 410.0)]), 0.0).is_empty()
+test "a pass that's longer than a battery is shared between launch points" {
+  sites = [site("south", 25.0, 0.0), site("middle", 25.0, 1600.0), site("north", 25.0, 3200.0)]
+  battery = Battery { capacity: 17, reserve: 0 }
+  survey = Survey { ..bay(), launch_points: sites, recovery_points: sites, battery }
+  cut = pieces(survey, 3200.0)
+  expect cut.size > 1 and cut.all(piece => piece.1 is none)
+  expect cut.sum(piece => piece.0).is_near(3200.0, 1e-6)
+}
+
+test "a pass down a blind alley is flown only as far as the robot can get out" {
+  alley = [
+    block(-100.0, 210.0, 20.0, 500.0),
+    block(30.0, 210.0, 150.0, 500.0),
+    block(-100.0, 450.0, 150.0, 500.0),
+  ]
+
+  expect pieces(bay(alley), 400.0) == [(175.0, none), (225.0, :no_route)]
 }
