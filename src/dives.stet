@@ -1,0 +1,121 @@
+// Joins passes into dives that each fit one battery.
+import ./legs { Leg, Pose }
+import ./passes { Pass, Sortie }
+import ./routes { Route, Router }
+import ./vehicle { Vehicle }
+
+// The robot gets to a pass, and flies it. `pass` is an index, which is one less than its number.
+pub data Visit { approach: Route, pass: Int, run: Leg, run_joules: Int }
+
+pub data Dive { visits: List<Visit>, homeward: Route }
+
+pub data Schedule { dives: List<Dive>, uncovered: List<Int> }
+
+pub fn Visit.joules(self) -> Int { @approach.joules + @run_joules }
+
+pub fn Dive.joules(self) -> Int { @visits.sum(visit => visit.joules()) + @homeward.joules }
+
+pub fn Dive.legs(self) -> List<Leg> {
+  @visits.flat_map(visit => visit.approach.legs + [visit.run]) + @homeward.legs
+}
+
+// What the dives are made from.
+pub data Planner { passes: [Pass], router: read Router, vehicle: Vehicle, usable_joules: Int }
+
+// A way to go on with a dive: the pass at `slot` in the waiting list, flown as in its `sortie`th
+// sortie. Getting there takes at least `least` joules.
+data Candidate { slot: Int, sortie: Int, least: Int }
+
+data Extension { slot: Int, visit: Visit, homeward: Route }
+
+fn is_nearer(candidate: Candidate, other: Candidate) -> Bool { candidate.least < other.least }
+
+fn Planner.candidates(self, from: Pose, waiting: [Int], left: Int) -> List<Candidate> {
+  var found = List<Candidate>()
+  for slot, pass in waiting {
+    for index, sortie in @passes[pass].sorties {
+      least = @vehicle.least_joules(from.at, sortie.run.start.at)
+      if least + sortie.run_joules + sortie.homeward.joules <= left {
+        found.push(Candidate { slot, sortie: index, least })
+      }
+    }
+  }
+
+  found
+}
+
+// Returns the waiting pass that's cheapest to get to, of those that the robot can fly and come home
+// from with `left` joules.
+fn Planner.extension(self, from: Pose, waiting: [Int], left: Int) -> Extension? {
+  var candidates = Heap.of(@candidates(from, waiting, left), is_nearer)
+  var best: Extension? = none, bound = left
+  while candidates.pop(is_nearer) is some(candidate) and candidate.least <= bound {
+    pass = waiting[candidate.slot]
+    sortie = @passes[pass].sorties[candidate.sortie]
+    limit = min(bound, left - sortie.run_joules - sortie.homeward.joules)
+    approach = @router.find([:pose(from)], [:pose(sortie.run.start)], limit) else continue
+    bound = approach.joules - 1
+    visit = Visit { approach, pass, run: sortie.run, run_joules: sortie.run_joules }
+    best = Extension { slot: candidate.slot, visit, homeward: sortie.homeward }
+  }
+
+  best
+}
+
+// A dive, and the passes that would still be waiting after it.
+data Draft { dive: Dive, waiting: List<Int> }
+
+// Starts a dive with a sortie to one pass, and adds waiting passes for as long as any fits.
+fn Planner.draft(self, first: Int, sortie: Sortie, waiting: [Int]) -> Draft {
+  visit = Visit {
+    approach: sortie.outbound,
+    pass: first,
+    run: sortie.run,
+    run_joules: sortie.run_joules,
+  }
+
+  var visits: List<Visit> = [visit], homeward = sortie.homeward, rest = copy waiting
+  var left = @usable_joules - visit.joules(), here = sortie.run.end
+  while @extension(here, rest, left) is some(next) {
+    left -= next.visit.joules()
+    here = next.visit.run.end
+    visits.push(next.visit)
+    homeward = next.homeward
+    _ = rest.remove(next.slot)
+  }
+
+  Draft { dive: Dive { visits, homeward }, waiting: rest }
+}
+
+// A dive is better if it surveys more whole meters, or as many for less energy.
+fn Dive.merit(self) -> (F64, Int) { (@visits.sum(visit => visit.run.length).round(), -@joules()) }
+
+// Returns the best dive that starts with this pass, in either direction, or none if neither fits.
+fn Planner.best_draft(self, first: Int, waiting: [Int]) -> Draft? {
+  var best: Draft? = none
+  for sortie in @passes[first].sorties {
+    if sortie.joules() > @usable_joules { continue }
+    draft = @draft(first, sortie, waiting)
+    if best is some(rival) and rival.dive.merit() >= draft.dive.merit() { continue }
+    best = draft
+  }
+
+  best
+}
+
+// Works across the outline, starting each dive at the first pass that's still waiting.
+pub fn Planner.schedule(self) -> Schedule {
+  var dives = List<Dive>(), uncovered = List<Int>()
+  var waiting = List.filled_by(@passes.size, pass => pass)
+  while not waiting.is_empty() {
+    first = waiting.remove(0)
+    if @best_draft(first, waiting) is some(draft) {
+      dives.push(draft.dive)
+      waiting = draft.waiting
+    } else {
+      uncovered.push(first)
+    }
+  }
+
+  Schedule { dives, uncovered }
+}
