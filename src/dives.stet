@@ -19,6 +19,26 @@ pub fn Dive.legs(self) -> List<Leg> {
   @visits.flat_map(visit => visit.approach.legs + [visit.run]) + @homeward.legs
 }
 
+// The exact energy of a dive's passes and the ways to them, as the claims count it.
+spec fn spent(visits: [Visit]) -> Int {
+  visits.sum(visit => visit.approach.joules + visit.run_joules)
+}
+
+pub spec fn Dive.fits(self, usable_joules: Int) -> Bool {
+  spent(@visits) + @homeward.joules <= usable_joules
+}
+
+spec fn times_visited(visits: [Visit], pass: Int) -> Int {
+  visits.count(visit => visit.pass == pass)
+}
+
+spec fn times_listed(list: [Int], pass: Int) -> Int { list.count(each => each == pass) }
+
+// How often the dives fly a pass, plus how often it's listed as uncovered.
+pub spec fn times_assigned(dives: [Dive], uncovered: [Int], pass: Int) -> Int {
+  dives.sum(dive => times_visited(dive.visits, pass)) + times_listed(uncovered, pass)
+}
+
 // What the dives are made from.
 pub data Planner { passes: [Pass], router: read Router, vehicle: Vehicle, usable_joules: Int }
 
@@ -47,6 +67,14 @@ fn Planner.candidates(self, from: Pose, waiting: [Int], left: Int) -> List<Candi
 // Returns the waiting pass that's cheapest to get to, of those that the robot can fly and come home
 // from with `left` joules.
 fn Planner.extension(self, from: Pose, waiting: [Int], left: Int) -> Extension? {
+  claim if result is some(next) {
+    0 <= next.slot < waiting.size and next.visit.pass == waiting[next.slot]
+  }
+
+  claim if result is some(next) {
+    next.visit.approach.joules + next.visit.run_joules + next.homeward.joules <= left
+  }
+
   var candidates = Heap.of(@candidates(from, waiting, left), is_nearer)
   var best: Extension? = none, bound = left
   while candidates.pop(is_nearer) is some(candidate) and candidate.least <= bound {
@@ -65,8 +93,22 @@ fn Planner.extension(self, from: Pose, waiting: [Int], left: Int) -> Extension? 
 // A dive, and the passes that would still be waiting after it.
 data Draft { dive: Dive, waiting: List<Int> }
 
+// The first pass and each that was waiting is now either in the dive or still waiting.
+spec fn Draft.follows(self, first: Int, waited: [Int]) -> Bool {
+  every pass: Int {
+    times_visited(@dive.visits, pass) + times_listed(@waiting, pass)
+      == times_listed(waited, pass) + if pass == first { 1 } else { 0 }
+  }
+}
+
 // Starts a dive with a sortie to one pass, and adds waiting passes for as long as any fits.
 fn Planner.draft(self, first: Int, sortie: Sortie, waiting: [Int]) -> Draft {
+  claim if sortie.outbound.joules + sortie.run_joules + sortie.homeward.joules <= @usable_joules {
+    result.dive.fits(@usable_joules)
+  }
+
+  claim result.follows(first, waiting)
+
   visit = Visit {
     approach: sortie.outbound,
     pass: first,
@@ -77,6 +119,17 @@ fn Planner.draft(self, first: Int, sortie: Sortie, waiting: [Int]) -> Draft {
   var visits: List<Visit> = [visit], homeward = sortie.homeward, rest = copy waiting
   var left = @usable_joules - visit.joules(), here = sortie.run.end
   while @extension(here, rest, left) is some(next) {
+    invariant left == @usable_joules - spent(visits)
+    invariant if sortie.outbound.joules + sortie.run_joules + sortie.homeward.joules
+        <= @usable_joules {
+      homeward.joules <= left
+    }
+
+    invariant every pass: Int {
+      times_visited(visits, pass) + times_listed(rest, pass)
+        == times_listed(waiting, pass) + if pass == first { 1 } else { 0 }
+    }
+
     left -= next.visit.joules()
     here = next.visit.run.end
     visits.push(next.visit)
@@ -90,8 +143,20 @@ fn Planner.draft(self, first: Int, sortie: Sortie, waiting: [Int]) -> Draft {
 // A dive is better if it surveys more whole meters, or as many for less energy.
 fn Dive.merit(self) -> (F64, Int) { (@visits.sum(visit => visit.run.length).round(), -@joules()) }
 
+pub spec fn Planner.is_out_of_reach(self, pass: Int) -> Bool {
+  0 <= pass < @passes.size and every sortie in @passes[pass].sorties {
+    sortie.outbound.joules + sortie.run_joules + sortie.homeward.joules > @usable_joules
+  }
+}
+
 // Returns the best dive that starts with this pass, in either direction, or none if neither fits.
 fn Planner.best_draft(self, first: Int, waiting: [Int]) -> Draft? {
+  claim if result is some(draft) {
+    draft.dive.fits(@usable_joules) and draft.follows(first, waiting)
+  }
+
+  claim if result is none { @is_out_of_reach(first) }
+
   var best: Draft? = none
   for sortie in @passes[first].sorties {
     if sortie.joules() > @usable_joules { continue }
@@ -105,9 +170,26 @@ fn Planner.best_draft(self, first: Int, waiting: [Int]) -> Draft? {
 
 // Works across the outline, starting each dive at the first pass that's still waiting.
 pub fn Planner.schedule(self) -> Schedule {
+  // Every dive gets home on the usable part of the battery.
+  claim every dive in result.dives { dive.fits(@usable_joules) }
+
+  // Each pass is in exactly one dive or is listed as uncovered, and there are no others.
+  claim every pass: Int {
+    times_assigned(result.dives, result.uncovered, pass)
+      == if 0 <= pass < @passes.size { 1 } else { 0 }
+  }
+
+  // No pass is given up on that a dive of its own could fly.
+  claim every pass in result.uncovered { @is_out_of_reach(pass) }
+
   var dives = List<Dive>(), uncovered = List<Int>()
   var waiting = List.filled_by(@passes.size, pass => pass)
   while not waiting.is_empty() {
+    invariant every pass: Int {
+      times_assigned(dives, uncovered, pass) + times_listed(waiting, pass)
+        == if 0 <= pass < @passes.size { 1 } else { 0 }
+    }
+
     first = waiting.remove(0)
     if @best_draft(first, waiting) is some(draft) {
       dives.push(draft.dive)

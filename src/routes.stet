@@ -68,6 +68,8 @@ fn Router.hop(self, from: Place, to: Place) -> Hop? {
 // Returns the cheapest route that it finds from any of the starts to any of the goals, if that
 // takes at most `limit` joules. The starts have to be in open water.
 pub fn Router.find(self, starts: [Place], goals: [Place], limit: Int = Int.max_value()) -> Route? {
+  claim if result is some(route) { route.joules <= limit }
+
   var best: Route? = none, bound = limit, least_obstructed: Int? = none
   for start in starts {
     for goal in goals {
@@ -109,6 +111,8 @@ fn Router.least_to_finish(self, gate: Pose, goals: [Place]) -> Int {
 
 // Searches by A* for the cheapest route that goes through gates.
 fn Router.detour(self, starts: [Place], goals: [Place], limit: Int) -> Route? {
+  claim if result is some(route) { route.joules <= limit }
+
   to_finish = @gates.map(gate => @least_to_finish(gate, goals))
   var first_leads = List<Lead>()
   for index, start in starts {
