@@ -1,0 +1,76 @@
+// Checks a finished dive against the survey, without trusting the code that planned it.
+import ./chart
+import ./dives { Dive }
+import ./geometry { Point, distance }
+import ./legs { Leg, Pose }
+import ./passes { Pass }
+import ./survey { Site, Survey }
+
+pub table Fault | message: Str {
+  wrong_start   | "doesn't start at a launch point"
+  wrong_end     | "doesn't end at a recovery point"
+  broken_track  | "has a gap or a corner"
+  tight_turn    | "turns too tightly"
+  trespass      | "comes too near a forbidden area"
+  wrong_energy  | "misstates its energy"
+  no_reserve    | "eats into the reserve"
+  wrong_pass    | "doesn't fly a pass that it's been given"
+}
+
+// Positions that are this close, in meters, are the same. So are courses, in radians.
+const tolerance = 1e-3
+
+pub fn site_at(sites: [Site], at: Point) -> read Site? {
+  sites.first_where(site => distance(site.at, at) <= tolerance)
+}
+
+fn is_same(pose: Pose, other: Pose) -> Bool {
+  distance(pose.at, other.at) <= tolerance and distance(pose.course, other.course) <= tolerance
+}
+
+// Whether the leg's length and circle really take the robot from its start to its end.
+fn is_whole(leg: Leg) -> Bool {
+  is_same(leg.pose_after(0.0), leg.start) and is_same(leg.pose_after(leg.length), leg.end)
+}
+
+fn is_along(run: Leg, line: Leg) -> Bool {
+  run.circle is none
+    and [line, line.reversed()].any(
+      way => is_same(run.start, way.start) and is_same(run.end, way.end)
+    )
+}
+
+// The track is unbroken, so if it starts outside a zone and keeps off its edges, it stays outside.
+fn trespasses(survey: Survey, track: [Leg]) -> Bool {
+  survey.chart.zones.any(zone => {
+    keep_off = zone.radius + survey.chart.clearance + chart.margin / 2.0
+    zone.shape.contains(track[0].start.at)
+      or zone.shape.edges().any(edge => not track.all(leg => leg.gap_to(edge) > keep_off))
+  })
+}
+
+// Returns the first thing that's wrong with a dive, or none if it's safe to fly.
+pub fn fault(survey: Survey, passes: [Pass], dive: Dive) -> Fault? {
+  track = dive.legs()
+  if dive.visits.is_empty() { return :wrong_pass }
+  if site_at(survey.launch_points, track[0].start.at) is none { return :wrong_start }
+  if site_at(survey.recovery_points, track[track.size - 1].end.at) is none { return :wrong_end }
+  for index, leg in track {
+    if not is_whole(leg) { return :broken_track }
+    if index > 0 and not is_same(track[index - 1].end, leg.start) { return :broken_track }
+    if leg.circle is some(circle) and circle.radius < survey.vehicle.turn_radius() {
+      return :tight_turn
+    }
+  }
+
+  if trespasses(survey, track) { return :trespass }
+  joules = track.sum(leg => survey.vehicle.joules(leg))
+  if joules != dive.joules() { return :wrong_energy }
+  if joules > survey.battery.usable_joules() { return :no_reserve }
+  for visit in dive.visits {
+    pass = passes.get(visit.pass) else return :wrong_pass
+    if not is_along(visit.run, pass.line) { return :wrong_pass }
+  }
+
+  none
+}

@@ -1,0 +1,51 @@
+import ./chart { Chart }
+import ./geometry { point }
+import ./plan
+import ./routes { Router }
+import ./samples { bay, block, disk, site }
+import ./vehicle { Battery, Vehicle }
+
+// Plans the bay's one dive, tampers with it, and audits it against another survey.
+fn fault_in(survey: Survey, tamper: fn(edit Dive)) -> Fault? {
+  made = plan.for_heading(bay(), Router(bay().chart, bay().vehicle), 0.0)
+  var dive = copy made.schedule.dives[0]
+  tamper(edit dive)
+  fault(survey, made.passes, dive)
+}
+
+fn fault_under(survey: Survey) -> Fault? {
+  fault_in(survey, _ => {})
+}
+
+test "a dive is only good for the survey that it was planned for" {
+  elsewhere = [site("pier", 26.0, -100.0)]
+  expect fault_under(bay()) is none
+  expect fault_under(Survey { ..bay(), launch_points: elsewhere }) == :wrong_start
+  expect fault_under(Survey { ..bay(), recovery_points: elsewhere }) == :wrong_end
+  expect fault_under(Survey { ..bay(), battery: Battery { capacity: 25, reserve: 20 } })
+    == :no_reserve
+  drifting = Vehicle { ..bay().vehicle, current: point(0.1, 0.0) }
+  expect fault_under(Survey { ..bay(), vehicle: drifting }) == :tight_turn
+}
+
+test "a zone is noticed on a pass, in a turn, on the way home and all around" {
+  for zone in [
+    disk(75.0, 200.0, 1.0),
+    disk(27.9, 407.1, 0.5),
+    disk(100.0, -56.0, 5.0),
+    block(-900.0, -900.0, 900.0, 900.0),
+  ] {
+    expect fault_under(bay([zone])) == :trespass
+  }
+
+  beside = [disk(50.0, 200.0, 20.0)]
+  expect fault_under(bay(beside)) is none
+  expect fault_under(Survey { ..bay(), chart: Chart(beside, 5.0) }) == :trespass
+}
+
+test "a dive that's been tampered with is refused" {
+  expect fault_in(bay(), dive => dive.visits[1].approach.legs.clear()) == :broken_track
+  expect fault_in(bay(), dive => dive.visits[1].run.length -= 1.0) == :broken_track
+  expect fault_in(bay(), dive => dive.homeward.joules -= 1) == :wrong_energy
+  expect fault_in(bay(), dive => dive.visits[1].pass = 2) == :wrong_pass
+}

@@ -1,0 +1,40 @@
+// Puts the steps together, from a survey and a heading to its dives and what they'd see.
+import ./audit
+import ./coverage { Coverage }
+import ./dives { Planner, Schedule }
+import ./layout
+import ./passes { Pass }
+import ./routes { Router }
+import ./survey { Survey }
+
+pub type Plan {
+  pub readonly heading: F64,
+  pub readonly passes: List<Pass>,
+  pub readonly schedule: Schedule,
+  pub readonly coverage: Coverage,
+}
+
+pub fn Plan.joules(self) -> Int { @schedule.dives.sum(dive => dive.joules()) }
+
+// Every dive fits the battery, and each pass is in exactly one dive or is listed as uncovered.
+pub spec fn Plan.is_sound(self, survey: Survey) -> Bool {
+  (every dive in @schedule.dives { dive.fits(survey.battery.usable_joules()) })
+    and every pass: Int {
+      dives.times_assigned(@schedule.dives, @schedule.uncovered, pass)
+        == if 0 <= pass < @passes.size { 1 } else { 0 }
+    }
+}
+
+pub fn for_heading(survey: Survey, router: Router, heading: F64) -> Plan {
+  claim result.is_sound(survey)
+
+  found = passes.of_lines(survey, router, layout.lay_out(survey, heading))
+  usable_joules = survey.battery.usable_joules()
+  schedule = Planner { passes: found, router, vehicle: survey.vehicle, usable_joules }.schedule()
+  for dive in schedule.dives {
+    if audit.fault(survey, found, dive) is some(fault) { panic("a planned dive {fault.message}") }
+  }
+
+  runs = schedule.dives.flat_map(dive => dive.visits.map(visit => visit.run))
+  Plan { heading, passes: found, schedule, coverage: coverage.measure(survey, heading, runs) }
+}
