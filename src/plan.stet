@@ -27,6 +27,7 @@ pub spec fn Plan.is_sound(self, survey: Survey) -> Bool {
 
 pub fn for_heading(survey: Survey, router: Router, heading: F64) -> Plan {
   claim result.is_sound(survey)
+  claim every dive in result.schedule.dives { audit.fault(survey, result.passes, dive) is none }
 
   found = passes.of_lines(survey, router, layout.lay_out(survey, heading))
   usable_joules = survey.battery.usable_joules()

@@ -1,0 +1,57 @@
+// Plans a survey at several headings, and chooses among them.
+import parallel
+import ./audit
+import ./geometry { bearing_of }
+import ./plan { Plan }
+import ./routes { Router }
+import ./survey { Survey }
+
+const degrees_apart = 15
+const edges_tried = 4
+
+// A plan that sees this share of what the best one sees is as good, so that a scrap of ground
+// doesn't cost a dive.
+const enough_seen = 0.995
+
+// Returns even steps around a half circle, and the bearings of the current and the longest edges.
+pub fn worth_trying(survey: Survey) -> List<F64> {
+  longest = survey.outline.edges().sorted_by(edge => -edge.length())
+  var directions = longest.first_items(edges_tried).map(edge => edge.to - edge.from)
+  if survey.vehicle.current.length() > 0.0 { directions.push(survey.vehicle.current) }
+  var headings = directions.map(direction => bearing_of(direction).floor_mod(180.0).round_to(1))
+  for degrees in 0..180 by degrees_apart { headings.push(F64(degrees)) }
+  headings.sort_by(heading => heading)
+  headings.dedup()
+  headings
+}
+
+// `seen` is in square meters.
+data Score { seen: F64, dives: Int, joules: Int }
+
+// Of those that see enough, the fewest dives win, then the least energy, and then the first.
+fn winner(scores: [Score]) -> Int {
+  most_seen = (scores.max_by(score => score.seen) else panic("there's a heading")).seen
+  best =
+    scores.find_min_by(score => (score.seen < enough_seen * most_seen, score.dives, score.joules))
+  best else panic("there's a heading")
+}
+
+pub data Comparison { plans: List<Plan>, chosen: Int }
+
+pub fn compare(survey: Survey, headings: [F64]) -> Comparison {
+  require not headings.is_empty()
+
+  claim result.plans.size == headings.size and 0 <= result.chosen < result.plans.size
+  claim every each in result.plans { each.is_sound(survey) }
+  claim every each in result.plans {
+    every dive in each.schedule.dives { audit.fault(survey, each.passes, dive) is none }
+  }
+
+  router = Router(survey.chart, survey.vehicle)
+  plans = parallel.map(headings, heading => plan.for_heading(survey, router, heading))
+  scores = plans.map(each => {
+    Score { seen: each.coverage.seen(), dives: each.schedule.dives.size, joules: each.joules() }
+  })
+
+  Comparison { plans, chosen: winner(scores) }
+}
