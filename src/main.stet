@@ -2,14 +2,17 @@
 import cli
 import io
 import system
-import ./survey
+import ./headings
+import ./report
+import ./survey { Bearing }
 
 // Plans the sonar passes over a patch of seabed, and divides them into dives.
 data Options {
-  file: cli.FileOrDash,  // the survey, as JSON, or - for standard input
+  file: cli.FileOrDash,     // the survey, as JSON, or - for standard input
+  headings: List<Bearing>,  // try only this compass heading
 }
 
-Options is cli.Cli { file as "SURVEY" }
+Options is cli.Cli { file as "SURVEY", headings as "--heading DEGREES" }
 
 fn complain(exit_code: u8, message: Str) -> u8 {
   io.report(exit_code, "seabed: {system.unquoted_line(message)}")
@@ -19,6 +22,20 @@ fn main() -> u8 {
   options = cli.read<Options>("seabed") catch e { return cli.report(e) }
   source = io.reader_or_stdin(options.file.path()).read_all() catch e { return complain(2, "{e}") }
   job = survey.parse(source) catch e { return complain(2, e.message) }
-  Console.print("The outline holds {job.outline.signed_area()} square meters.")
+  tried = if options.headings.is_empty() {
+    headings.worth_trying(job)
+  } else {
+    options.headings.map(heading => F64(heading))
+  }
+
+  comparison = headings.compare(job, tried)
+  io.with_stdout(add => add(report.write(job, comparison))) catch e {
+    return complain(3, "the plan is incomplete: {e}")
+  }
+
+  if comparison.plans[comparison.chosen].schedule.dives.is_empty() {
+    return complain(1, "no dive is possible")
+  }
+
   0
 }

@@ -1,17 +1,49 @@
 // These tests run the real main on a simulated machine.
 import server/scenarios { CommandResult, run_command }
 
-const fjord: Str = embed "../examples/fjord.json"
+const bay: Str = embed "../examples/bay.json"
+const bay_plan: Str = embed "../examples/bay.txt"
 
 fn with_tool(scene: fn()) {
-  scenarios.run(main, autostart: false, files: [("fjord.json", fjord)], scene)
+  scenarios.run(main, autostart: false, files: [("bay.json", bay)], scene)
 }
 
-test "a survey is read from a file or from standard input" with scenarios {
+test "the bay's plan, from a file and from standard input" with scenarios {
   with_tool(() => {
-    from_file = run_command("fjord.json")
-    expect from_file.exit_code == 0
-    expect run_command("-", input: fjord) == from_file
+    expect run_command("bay.json --heading 0") == CommandResult { stdout: bay_plan }
+    expect run_command("- --heading 0", input: bay) == CommandResult { stdout: bay_plan }
+  })
+}
+
+test "headings are compared, and one is chosen" with scenarios {
+  with_tool(() => {
+    rows = run_command("bay.json").stdout.split_text("\n\n").get(1) else panic("there's no table")
+    expect rows.lines().size == 2 + 12 and rows.count("chosen") == 1
+
+    // Going east takes another dive, but the mooring then falls between two passes and hides
+    // nothing.
+    expect run_command("bay.json --heading 0 --heading 90").stdout.starts_with("Heading  90 ")
+  })
+}
+
+test "a pass that's out of range is listed, with its ends" with scenarios {
+  with_tool(() => {
+    short = run_command("- --heading 0", input: bay.replace(`wh": 20`, `wh": 11`))
+    expect short.exit_code == 0
+    expect short.stdout.contains(
+      "\npass 2, (25.00, 300.00) to (25.00, 400.00): out of the battery's range\n"
+    )
+  })
+}
+
+test "a plan with no dives is printed, with exit code 1" with scenarios {
+  with_tool(() => {
+    flat = run_command("- --heading 0", input: bay.replace(`wh": 20`, `wh": 1`))
+    expect flat.exit_code == 1 and flat.stderr == "seabed: no dive is possible\n"
+    expect flat.stdout.contains("Passes   5, with 5 uncovered")
+
+    forbidden = run_command("-", input: bay.replace(`"radius_m": 10`, `"radius_m": 290`))
+    expect forbidden.exit_code == 1 and forbidden.stdout.contains("Unseen   0 of 0 square meters")
   })
 }
 
@@ -21,5 +53,6 @@ test "input that can't be used is refused with exit code 2" with scenarios {
       == CommandResult { exit_code: 2, stderr: "seabed: \"x\": no such file or folder\n" }
     expect run_command("-", input: "\{}")
       == CommandResult { exit_code: 2, stderr: "seabed: \"outline\": is needed\n" }
+    expect run_command("bay.json --heading 400").exit_code == 2
   })
 }

@@ -1,0 +1,145 @@
+// Writes a plan out for the operator.
+import unicode
+import ./audit
+import ./dives { Dive }
+import ./geometry { Point, bearing_of }
+import ./headings { Comparison }
+import ./legs { Leg, straight }
+import ./plan { Plan }
+import ./survey { Site, Survey }
+import ./vehicle { Battery, Percent, WattHours }
+
+// Adding 0 turns -0 into 0.
+fn meters(value: F64) -> Text { (value.round_to(2) + 0.0).to_fixed(2) }
+
+fn position(at: Point) -> Text { "({meters(at.x)}, {meters(at.y)})" }
+
+fn square_meters(area: F64) -> Text {
+  if 0.0 < area < 1.0 { return "<1" }
+  (area.round().to_int() else panic("the survey's ranges bound an area")).with_commas()
+}
+
+// Energy that's used is rounded up, and energy that's left is rounded down.
+fn watt_hours(joules: Int) -> WattHours { WattHours.units(joules.ceil_div(36)) }
+
+fn percent_left(battery: Battery, used: Int) -> Percent {
+  // A dive that fits is never shown as under its reserve, and none is shown with more than it has.
+  claim if used <= battery.usable_joules() { result.units >= battery.reserve.units }
+  claim result.units * battery.joules() <= (battery.joules() - used) * 10_000
+
+  Percent.units(((battery.joules() - used) * 10_000).floor_div(battery.joules()))
+}
+
+fn describe_current(current: Point) -> Text {
+  if current.length() == 0.0 { return "none" }
+  "{current.length().to_fixed(2)} m/s toward {bearing_of(current).to_fixed(1)} degrees"
+}
+
+fn summary(survey: Survey, plan: Plan) -> Text {
+  (unseen, ground) = (square_meters(plan.coverage.unseen), square_meters(plan.coverage.ground))
+  rows: List<List<Text>> = [
+    ["Heading", "{plan.heading} degrees"],
+    ["Passes", "{plan.passes.size}, with {plan.schedule.uncovered.size} uncovered"],
+    ["Dives", "{plan.schedule.dives.size}, using {watt_hours(plan.joules())} Wh in all"],
+    ["Battery", "{survey.battery.capacity} Wh, with a reserve of {survey.battery.reserve}%"],
+    ["Current", describe_current(survey.vehicle.current)],
+    ["Turns", "{meters(survey.vehicle.turn_radius())} m in radius over the ground"],
+    ["Unseen", "{unseen} of {ground} square meters"],
+  ]
+
+  unicode.format_table(rows, [])
+}
+
+fn heading_table(comparison: Comparison) -> Text {
+  var rows: List<List<Text>> = [
+    ["Heading", "Passes", "Uncovered", "Dives", "Energy Wh", "Unseen m2"],
+  ]
+
+  for index, plan in comparison.plans {
+    var row: List<Text> = [
+      plan.heading.to_fixed(1),
+      "{plan.passes.size}",
+      "{plan.schedule.uncovered.size}",
+      "{plan.schedule.dives.size}",
+      "{watt_hours(plan.joules())}",
+      square_meters(plan.coverage.unseen),
+    ]
+
+    if index == comparison.chosen { row.push("chosen") }
+    rows.push(row)
+  }
+
+  "Headings compared\n" + unicode.format_table(rows, List.filled(6, unicode.Align.right))
+}
+
+fn transit_name(leg: Leg) -> Text {
+  circle = leg.circle else return "straight"
+  "{circle.side} turn around {position(circle.center)}"
+}
+
+// A row is a waypoint: where a leg ends, the course there, and the energy used so far.
+fn waypoint_table(survey: Survey, dive: Dive) -> Text {
+  var named = List<(Leg, Text)>()
+  for visit in dive.visits {
+    for leg in visit.approach.legs { named.push((leg, transit_name(leg))) }
+    named.push((visit.run, "pass {visit.pass + 1}"))
+  }
+
+  for leg in dive.homeward.legs { named.push((leg, transit_name(leg))) }
+
+  var rows: List<List<Text>> = [["#", "East", "North", "Course", "Leg m", "Used Wh", "Reached by"]]
+  var used = 0
+  for number, (leg, name) in [(straight(named[0].0.start, 0.0), "launch")] + named {
+    used += survey.vehicle.joules(leg)
+    rows.push([
+      "{number}",
+      meters(leg.end.at.x),
+      meters(leg.end.at.y),
+      bearing_of(leg.end.course).to_fixed(1),
+      meters(leg.length),
+      "{watt_hours(used)}",
+      name,
+    ])
+  }
+
+  unicode.format_table(rows, List.filled(6, unicode.Align.right))
+}
+
+fn site_name(sites: [Site], at: Point) -> Text {
+  (audit.site_at(sites, at) else panic("the audit found the dive's sites")).name
+}
+
+fn dive_section(survey: Survey, number: Int, dive: Dive) -> Text {
+  track = dive.legs()
+  launch = site_name(survey.launch_points, track[0].start.at)
+  recovery = site_name(survey.recovery_points, track[track.size - 1].end.at)
+  flown = dive.visits.map(visit => "{visit.pass + 1}").join(", ")
+  length = track.sum(leg => leg.length).to_fixed(0)
+  minutes = (track.sum(leg => survey.vehicle.seconds(leg)) / 60.0).to_fixed(1)
+  left = percent_left(survey.battery, dive.joules())
+  "Dive {number}: from {launch} to {recovery}\n"
+    + "Passes: {flown}\n"
+    + "{length} m in {minutes} min, using {watt_hours(dive.joules())} Wh and leaving {left}%\n"
+    + waypoint_table(survey, dive)
+}
+
+fn uncovered_section(survey: Survey, plan: Plan) -> Text {
+  if plan.schedule.uncovered.is_empty() { return "Uncovered passes: none\n" }
+  var text = "Uncovered passes\n"
+  for index in plan.schedule.uncovered {
+    pass = plan.passes[index]
+    obstacle = pass.obstacle(survey.battery.usable_joules()) else panic("it would have had a dive")
+    ends = "{position(pass.line.start.at)} to {position(pass.line.end.at)}"
+    text.add("pass {index + 1}, {ends}: {obstacle.reason}\n")
+  }
+
+  text
+}
+
+pub fn write(survey: Survey, comparison: Comparison) -> Text {
+  plan = comparison.plans[comparison.chosen]
+  var sections: List<Text> = [summary(survey, plan), heading_table(comparison)]
+  for index, dive in plan.schedule.dives { sections.push(dive_section(survey, index + 1, dive)) }
+  sections.push(uncovered_section(survey, plan))
+  sections.join("\n")
+}
