@@ -44,3 +44,44 @@ Passes: 4, 5
 9   25.00  -100.00   237.8  171.76    11.86  straight
 
 Uncovered passes: none
+
+Map, north up. A character is 7.58 m wide and 15.15 m tall, and the top left corner is (-9.85, 422.73).
++-----------------------------+
+|                             |
+| ........................... |
+| ........................... |
+| ........................... |
+| ........................... |
+| ........................... |
+| ........................... |
+| ........................... |
+| ........................... |
+| ........................... |
+| ........................... |
+| ........................... |
+| ........................... |
+| .......xXxxxxx............. |
+| .......XXxxXXx............. |
+| .......XXXXXXx............. |
+| ........................... |
+| ........................... |
+| ........................... |
+| ........................... |
+| ........................... |
+| ........................... |
+| ........................... |
+| ........................... |
+| ........................... |
+| ........................... |
+| ........................... |
+| ........................... |
+|                             |
+|                             |
+|                             |
+|                             |
+|                             |
+|                             |
+|    L                        |
+|                             |
++-----------------------------+
+. seen   x partly unseen   X mostly unseen   # forbidden   L launch   R recovery

@@ -7,6 +7,7 @@ import ./headings { Comparison }
 import ./legs { Leg, straight }
 import ./plan { Plan }
 import ./survey { Site, Survey }
+import ./text_map
 import ./vehicle { Battery, Percent, WattHours }
 
 // Adding 0 turns -0 into 0.
@@ -141,5 +142,6 @@ pub fn write(survey: Survey, comparison: Comparison) -> Text {
   var sections: List<Text> = [summary(survey, plan), heading_table(comparison)]
   for index, dive in plan.schedule.dives { sections.push(dive_section(survey, index + 1, dive)) }
   sections.push(uncovered_section(survey, plan))
+  sections.push(text_map.draw(survey, plan.coverage.gaps))
   sections.join("\n")
 }

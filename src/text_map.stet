@@ -1,0 +1,109 @@
+// Draws the survey in characters, north up, to show the ground that's left unseen.
+import ./coverage { Gap }
+import ./geometry { Point, Polygon, point }
+import ./spans
+import ./survey { Survey }
+
+// A character is about twice as tall as it's wide, and so is the ground that it stands for.
+const most_columns = 96
+const most_rows = 36
+
+data Grid { west: F64, north: F64, cell_width: F64, columns: Int, rows: Int }
+
+fn whole(value: F64) -> Int {
+  value.floor().to_int() else panic("the survey's ranges bound the map")
+}
+
+// The grid holds the points, with a cell or more to spare on each side.
+fn Grid.around(points: [Point]) -> Grid {
+  (across, up) = (spans.hull(points.map(at => at.x)), spans.hull(points.map(at => at.y)))
+  cell_width = max(across.length() / F64(most_columns - 3), up.length() / F64(most_rows - 3) / 2.0)
+  columns = whole(across.length() / cell_width) + 3
+  rows = whole(up.length() / cell_width / 2.0) + 3
+  west = across.middle() - F64(columns) * cell_width / 2.0
+  Grid { west, north: up.middle() + F64(rows) * cell_width, cell_width, columns, rows }
+}
+
+// Cells are numbered in reading order.
+fn Grid.cell_at(self, at: Point) -> Int? {
+  column = whole((at.x - @west) / @cell_width)
+  row = whole((@north - at.y) / @cell_width / 2.0)
+  if 0 <= column < @columns and 0 <= row < @rows { row * @columns + column } else { none }
+}
+
+// Returns the cells that are within `pad` of the polygon, along any of four lines through each row.
+fn Grid.cells_near(self, polygon: Polygon, pad: F64) -> List<Int> {
+  var cells = polygon.corners.filter_map(corner => @cell_at(corner))
+  for line in 0..4 * @rows {
+    found = spans.near(polygon, pad, @north - (F64(line) + 0.5) * @cell_width / 2.0)
+    for column in 0..@columns {
+      west = @west + F64(column) * @cell_width
+      if found.any(span => span.low < west + @cell_width and west < span.high) {
+        cells.push(line / 4 * @columns + column)
+      }
+    }
+  }
+
+  cells
+}
+
+// Returns the square meters of each cell that the gaps take up.
+fn Grid.unseen_areas(self, gaps: [Gap]) -> List<F64> {
+  var areas = List.filled(@columns * @rows, 0.0)
+  for gap in gaps {
+    pieces = whole(4.0 * gap.line.length() / @cell_width) + 1
+    for piece in 0..pieces {
+      at = gap.line.from.mix(gap.line.to, (F64(piece) + 0.5) / F64(pieces))
+      cell = @cell_at(at) else panic("a gap is inside the outline")
+      areas[cell] += gap.thickness * gap.line.length() / F64(pieces)
+    }
+  }
+
+  areas
+}
+
+// The map takes in the sites, except for those that are so far off that they'd shrink the outline.
+fn points_shown(survey: Survey) -> List<Point> {
+  close = Grid.around(survey.outline.corners)
+  reach = close.cell_width * F64(max(close.columns, 2 * close.rows)) / 4.0
+  sites = (survey.launch_points + survey.recovery_points).map(site => site.at)
+  edges = survey.outline.edges()
+  survey.outline.corners + sites.filter(at => edges.any(edge => edge.distance_to(at) <= reach))
+}
+
+fn marks(survey: Survey, grid: Grid, gaps: [Gap]) -> List<Char> {
+  // Each kind of mark is drawn over those before it, so that nothing hides unseen ground.
+  var cells = List.filled(grid.columns * grid.rows, Char(' '))
+  for cell in grid.cells_near(survey.outline, 0.0) { cells[cell] = '.' }
+  for zone in survey.chart.zones {
+    for cell in grid.cells_near(zone.shape, zone.radius) { cells[cell] = '#' }
+  }
+
+  for site in survey.recovery_points { cells[grid.cell_at(site.at) else continue] = 'R' }
+  for site in survey.launch_points { cells[grid.cell_at(site.at) else continue] = 'L' }
+  for cell, area in grid.unseen_areas(gaps) {
+    if area > 0.0 {
+      cells[cell] = if area >= grid.cell_width * grid.cell_width { 'X' } else { 'x' }
+    }
+  }
+
+  cells
+}
+
+pub fn draw(survey: Survey, gaps: [Gap]) -> Text {
+  grid = Grid.around(points_shown(survey))
+  (width, height) = (grid.cell_width.to_fixed(2), (2.0 * grid.cell_width).to_fixed(2))
+  border = "+{"-".repeat(grid.columns)}+\n"
+  var text = "Map, north up. A character is {width} m wide and {height} m tall, and the top left "
+    + "corner is ({grid.west.to_fixed(2)}, {grid.north.to_fixed(2)}).\n"
+    + border
+  for row in marks(survey, grid, gaps).chunks(grid.columns) {
+    text.push('|')
+    for mark in row { text.push_char(mark) }
+    text.add("|\n")
+  }
+
+  text
+    + border
+    + ". seen   x partly unseen   X mostly unseen   # forbidden   L launch   R recovery\n"
+}
