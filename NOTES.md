@@ -19,3 +19,28 @@
 4. Each numbered pass is in exactly one dive, or is listed as uncovered.
 5. The robot can fly the track: it has no gaps, no corners and no turn that's too tight.
 6. Ground that the sonar didn't see is never shown as seen.
+
+## Other rules that a user would notice
+- The headings tried are every 15 degrees, the current's, and those of the four longest edges.
+- Of the headings that see at least 99.5% as much ground as the best, the one with the fewest dives
+  is chosen, and then the one with the least energy.
+- Passes are numbered from left to right, looking along the heading, and may be flown either way.
+  They're spread evenly, so they may overlap more than was asked.
+- Tracks stay 0.1 m farther from a forbidden area than the clearance. A launch or recovery point
+  that's nearer than that is refused.
+- A pass stops where the robot still has room to circle before an obstacle. The ground beyond has no
+  pass and no number, and shows as unseen. A scrap of a pass under 5 cm is dropped too.
+- A pass that no one dive can fly is cut into pieces before it's numbered, and those that still can't
+  be flown are listed as uncovered. The search for a route may miss one in very tight water.
+- Turns over the ground have a radius of `turn_radius_m * (1 + current / speed)^2`.
+- The robot may be launched and recovered on any course, and each dive starts with a full battery.
+- Energy is rounded up, and a turn is charged a little more than it takes.
+- The sonar sees only during passes, and not past a forbidden area. Forbidden ground doesn't count
+  as unseen, but ground within the clearance does.
+- Unseen ground is sampled along at least 800 lines across the passes, including both sides of each
+  pass's end. Slivers under 1 mm are ignored. On the map, it's drawn over every other mark.
+- The map leaves out launch and recovery points that are far from the outline.
+- A survey is refused for an unknown field, an outline that crosses itself or has no area, two sites
+  of one kind with the same name, or a robot that's not 0.01 m/s faster than the current.
+- Numbers have wide ranges that keep the arithmetic accurate, such as 0.1 m to 100 km for a length.
+  The battery and the reserve have at most two decimal places.
