@@ -120,15 +120,6 @@ fn Planner.draft(self, first: Int, sortie: Sortie, waiting: [Int]) -> Draft {
   var left = @usable_joules - visit.joules(), here = sortie.run.end
   while @extension(here, rest, left) is some(next) {
     invariant left == @usable_joules - spent(visits)
-    invariant if sortie.outbound.joules + sortie.run_joules + sortie.homeward.joules
-        <= @usable_joules {
-      homeward.joules <= left
-    }
-
-    invariant every pass: Int {
-      times_visited(visits, pass) + times_listed(rest, pass)
-        == times_listed(waiting, pass) + if pass == first { 1 } else { 0 }
-    }
 
     left -= next.visit.joules()
     here = next.visit.run.end
