@@ -40,3 +40,9 @@ test "the sonar doesn't see past a forbidden area" {
   coverage = measure(survey, 0.0, [straight(pose(100.0, 0.0, 0.0), 400.0)])
   expect coverage.unseen.is_near(70.0 * 100.0, 0.1)
 }
+
+test "a pass reaches the tip of a corner that its lane only just takes in" {
+  outline = polygon([(0.0, 0.0), (300.0, 20.0), (120.0, 150.0), (310.0, 400.0), (-40.0, 330.0)])
+  survey = Survey { ..bay(), outline, sonar_width: 29.0, spacing: 29.0 }
+  expect measure(survey, 263.0, layout.lay_out(survey, 263.0)).gaps.is_empty()
+}

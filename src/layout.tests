@@ -41,3 +41,11 @@ test "no pass is near a zone, whatever the heading" {
 test "an outline that's all forbidden has no passes" {
   expect lay_out(bay([block(-10.0, -10.0, 210.0, 410.0)]), 0.0).is_empty()
 }
+
+test "rounding at a corner doesn't break a pass in two" {
+  kite = polygon([(0.0, 0.0), (300.0, 20.0), (310.0, 400.0), (-40.0, 330.0)])
+  heading = F64(each(0..360))
+  passes = lay_out(Survey { ..bay(), outline: kite, sonar_width: 29.0, spacing: 29.0 }, heading)
+  lines = passes.map(pass => Frame.along(heading).local(pass.start.at).y)
+  for at in 1..lines.size { expect lines[at] - lines[at - 1] > 1.0 }
+}

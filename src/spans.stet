@@ -26,10 +26,11 @@ pub fn Span.overlap(self, other: Span) -> Span? {
   if common.low < common.high { common } else { none }
 }
 
-pub fn union(spans: [Span]) -> List<Span> {
+// Spans that are at most `slack` apart are joined too.
+pub fn union(spans: [Span], slack: F64 = 0.0) -> List<Span> {
   var joined = List<Span>()
   for span in spans.sorted_by(each => each.low) {
-    if edit joined.last() is some(last) and span.low <= last.high {
+    if edit joined.last() is some(last) and span.low <= last.high + slack {
       last.high = max(last.high, span.high)
     } else if span.low < span.high {
       joined.push(span)
@@ -96,7 +97,8 @@ fn edge_shadow(edge: Segment, band: Span) -> Span? {
 
 // Returns each x at which the polygon has any ground within a band of y.
 pub fn shadow(polygon: Polygon, band: Span) -> List<Span> {
-  union(
-    inside(polygon, band.middle()) + polygon.edges().filter_map(edge => edge_shadow(edge, band))
-  )
+  edges = polygon.edges().filter_map(edge => edge_shadow(edge, band))
+
+  // Rounding can leave a crack between the shadows of two edges that meet.
+  union(inside(polygon, band.middle()) + edges, slack: 1e-6)
 }
