@@ -29,7 +29,7 @@
 - Tracks stay 0.1 m farther from a forbidden area than the clearance. A launch or recovery point
   that's nearer than that is refused.
 - A pass stops where the robot still has room to circle before an obstacle. The ground beyond has no
-  pass and no number, and shows as unseen. A scrap of a pass under 5 cm is dropped too.
+  pass and no number, and shows as unseen. So does a pass that's clipped to under 5 cm.
 - A pass that no one dive can fly is cut into pieces before it's numbered, and those that still can't
   be flown are listed as uncovered. The search for a route may miss one in very tight water.
 - Turns over the ground have a radius of `turn_radius_m * (1 + current / speed)^2`.

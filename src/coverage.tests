@@ -43,6 +43,7 @@ test "the sonar doesn't see past a forbidden area" {
 
 test "a pass reaches the tip of a corner that its lane only just takes in" {
   outline = polygon([(0.0, 0.0), (300.0, 20.0), (120.0, 150.0), (310.0, 400.0), (-40.0, 330.0)])
-  survey = Survey { ..bay(), outline, sonar_width: 29.0, spacing: 29.0 }
-  expect measure(survey, 263.0, layout.lay_out(survey, 263.0)).gaps.is_empty()
+  (heading, width) = each((263.0, 29.0), (8.0, 44.0), (25.0, 167.0), (156.0, 209.0))
+  survey = Survey { ..bay(), outline, sonar_width: width, spacing: width }
+  expect measure(survey, heading, layout.lay_out(survey, heading)).gaps.is_empty()
 }

@@ -7,7 +7,7 @@ import ./survey { Survey }
 // Passes are clipped this many meters short, so that rounding can't put an end too near a zone.
 const slack = 0.01
 
-// A scrap of a pass that's shorter than this, in meters, isn't worth a number.
+// A pass that an obstacle clips to less than this, in meters, isn't worth a number.
 const shortest_pass = 0.05
 
 // The line at `y` that passes lie on, and the band of ground that's theirs to see.
@@ -27,6 +27,12 @@ fn lanes(extent: Span, width: F64, spacing: F64) -> List<Lane> {
     // An edge of the outline that lies between two bands mustn't be rounded into both.
     Lane { y, band: Span { low: low + 1e-6, high: high - 1e-6 } }
   })
+}
+
+// The tip of a corner may only just reach into a lane, and still needs a pass.
+fn long_enough(span: Span) -> Span {
+  middle = span.middle()
+  Span { low: min(span.low, middle - shortest_pass), high: max(span.high, middle + shortest_pass) }
 }
 
 fn has_room_to_turn(survey: Survey, pose: Pose) -> Bool {
@@ -66,7 +72,7 @@ pub fn lay_out(survey: Survey, heading: F64) -> List<Leg> {
   extent = spans.hull(outline.corners.map(corner => corner.y))
   var passes = List<Leg>()
   for lane in lanes(extent, survey.sonar_width, survey.spacing) {
-    wanted = spans.shadow(outline, lane.band)
+    wanted = spans.union(spans.shadow(outline, lane.band).map(span => long_enough(span)))
     blocked = obstacles.flat_map(((shape, berth)) => spans.near(shape, berth + slack, lane.y))
     for water in spans.subtract([spans.whole_line], spans.union(blocked)) {
       if wanted.all(span => span.overlap(water) is none) { continue }
