@@ -1,4 +1,6 @@
+import ./geometry { direction_of }
 import ./samples { bay, polygon }
+import ./vehicle { Vehicle }
 
 fn score(seen: F64, dives: Int, joules: Int) -> Score { Score { seen, dives, joules } }
 
@@ -20,4 +22,18 @@ test "a long strip is mowed along its length, at whatever angle it lies" {
   expect headings.size == 14 and headings.has(126.9)
   comparison = compare(strip, headings)
   expect comparison.plans[comparison.chosen].heading == 36.9
+}
+
+test "the headings tried are every 15 degrees, the current's and the four longest edges'" {
+  // The edges run at 95.7, 3.8, 314.1, 260.5 and 182.6 degrees, and the third is the shortest.
+  outline = polygon([(0.0, 0.0), (500.0, -50.0), (520.0, 250.0), (489.0, 280.0), (9.0, 200.0)])
+  still = Survey { ..bay(), outline }
+  drifting = Survey {
+    ..still,
+    vehicle: Vehicle { ..still.vehicle, current: direction_of(217.0) * 0.5 },
+  }
+
+  steps = List.filled_by(12, step => 15.0 * F64(step))
+  expect worth_trying(still) == (steps + [2.6, 3.8, 80.5, 95.7]).sorted_by(heading => heading)
+  expect worth_trying(drifting) == (worth_trying(still) + [37.0]).sorted_by(heading => heading)
 }

@@ -56,3 +56,33 @@ test "input that can't be used is refused with exit code 2" with scenarios {
     expect run_command("bay.json --heading 400").exit_code == 2
   })
 }
+
+// One pass of 480 m due north, from the launch point to the recovery point, at 2 m/s and 72 W.
+const strip = `
+  {
+    "outline": [[0, 0], [50, 0], [50, 480], [0, 480]],
+    "launch_points": [{"name": "south", "at": [25, 0]}],
+    "recovery_points": [{"name": "north", "at": [25, 480]}],
+    "current": {"speed_mps": 1.2, "toward_deg": TOWARD},
+    "sonar": {"width_m": 50},
+    "robot": {"speed_mps": 2, "turn_radius_m": 10, "power_w": 72,
+              "battery_wh": 20, "reserve_percent": 20}
+  }
+  `
+
+test "the current is printed as given, and a dive's minutes and energy allow for it"
+    with scenarios {
+  // Over the ground, the robot makes 3.2 m/s with the current, 1.6 across it and 0.8 against it.
+  (toward, cost) = each(
+    (0, "2.5 min, using 3.00 Wh and leaving 85.00%"),
+    (90, "5.0 min, using 6.00 Wh and leaving 70.00%"),
+    (180, "10.0 min, using 12.00 Wh and leaving 40.00%"),
+  )
+
+  with_tool(() => {
+    printed = run_command("- --heading 0", input: strip.replace("TOWARD", "{toward}")).stdout
+    expect printed.contains("\nCurrent  1.20 m/s toward {toward}.0 degrees\n")
+    expect printed.contains("\nTurns    25.60 m in radius over the ground\n")
+    expect printed.contains("\nDive 1: from south to north\nPasses: 1\n480 m in {cost}\n")
+  })
+}
