@@ -72,6 +72,9 @@ fn points_shown(survey: Survey) -> List<Point> {
 }
 
 fn marks(survey: Survey, grid: Grid, gaps: [Gap]) -> List<Char> {
+  // A cell is marked as unseen just when it has unseen ground, whatever else is in it.
+  claim every cell, area in grid.unseen_areas(gaps) { (area > 0.0) == (result[cell] is 'x' | 'X') }
+
   // Each kind of mark is drawn over those before it, so that nothing hides unseen ground.
   var cells = List.filled(grid.columns * grid.rows, Char(' '))
   for cell in grid.cells_near(survey.outline, 0.0) { cells[cell] = '.' }

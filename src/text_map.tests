@@ -33,3 +33,12 @@ test "the map fits a terminal, whatever the outline's shape and however far the 
   expect rows.size <= 36 and rows.all(row => row.size <= 98)
   expect rows.any(row => row.has('x') or row.has('X'))
 }
+
+test "a launch or recovery point doesn't hide the unseen ground under it" {
+  (launch, recovery) = ([site("buoy", 20.0, 100.0)], [site("boat", 20.0, 300.0)])
+  survey = Survey { ..bay(), launch_points: launch, recovery_points: recovery }
+  expect mark_at(survey, [], 20.0, 100.0) == 'L' and mark_at(survey, [], 20.0, 300.0) == 'R'
+
+  gaps = coverage.measure(survey, 0.0, []).gaps
+  expect mark_at(survey, gaps, 20.0, 100.0) == 'X' and mark_at(survey, gaps, 20.0, 300.0) == 'X'
+}
