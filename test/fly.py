@@ -1,108 +1,21 @@
 #!/usr/bin/env python3
-"""Plans random surveys with the built program, and flies the waypoints that it prints.
-
-This is a model written from the spec's words. It shares nothing with the program, and works by
-taking small steps along the track. To try other surveys, pass a first and a last seed.
-"""
-import json
-import math
-import os
-import random
+"""Plans random surveys with the built program, and flies the waypoints that it prints, in small steps."""
 import re
-import subprocess
-import sys
 
-PRINTED = 0.03  # how far, in meters, rounding the printed numbers may move a point
-NUMBER = r"(-?[\d.]+)"
-
-
-def unit(bearing):
-    """Points are complex numbers, east + north * i."""
-    return complex(math.sin(math.radians(bearing)), math.cos(math.radians(bearing)))
-
-
-def edges(ring):
-    corners = [complex(*corner) for corner in ring]
-    return list(zip(corners, corners[1:] + corners[:1]))
-
-
-def to_segment(p, a, b):
-    share = ((p - a) / (b - a)).real if a != b else 0
-    return abs(a + min(max(share, 0), 1) * (b - a) - p)
-
-
-def depth_in(p, ring):
-    """The distance from a ring's edge, which is negative outside it."""
-    nearest = min(to_segment(p, a, b) for a, b in ring)
-    if nearest == 0:
-        return 0
-    turns = [(b - p) / (a - p) for a, b in ring]
-    return nearest if abs(sum(math.atan2(t.imag, t.real) for t in turns)) > 1 else -nearest
-
-
-def distance_function(zone):
-    if "center" in zone:
-        return lambda p: abs(p - complex(*zone["center"])) - zone["radius_m"]
-    ring = edges(zone["outline"])
-    return lambda p: -depth_in(p, ring)
-
-
-class Robot:
-    def __init__(self, survey):
-        self.spec = survey["robot"]
-        self.current = survey["current"]["speed_mps"] * unit(survey["current"]["toward_deg"])
-        self.zones = [distance_function(zone) for zone in survey["avoid"]]
-        self.clearance = survey["clearance_m"]
-
-    def speed_along(self, course):
-        drift = self.current / course
-        return drift.real + math.sqrt(self.spec["speed_mps"] ** 2 - drift.imag ** 2)
-
-    def room_at(self, p):
-        return min([zone(p) for zone in self.zones], default=1e9) - self.clearance
-
-    def check_clear(self, position_after, length):
-        flown = 0
-        while flown <= length:
-            room = self.room_at(position_after(flown))
-            assert room > 0, f"too near a forbidden area at {position_after(flown)}"
-            flown += max(room, 0.02)
-
-    def fly_line(self, start, end, course):
-        """Returns the seconds that it takes."""
-        length = abs(end - start)
-        assert abs(start + length * course - end) < PRINTED + length * 0.001, "off course"
-        self.check_clear(lambda flown: start + (end - start) * flown / max(length, 1e-9), length)
-        return length / self.speed_along((end - start) / length if length > 20 else course)
-
-    def fly_arc(self, start, end, courses, center, side, length):
-        radius = abs(start - center)
-        spin = lambda flown: math.e ** (1j * side * flown / radius)
-        assert abs(center + (start - center) * spin(length) - end) < 5 * PRINTED, "a turn misses"
-        for at, course in zip((start, end), courses):
-            assert abs(at + 1j * side * course * radius - center) < PRINTED + radius * 0.001, "a corner"
-        self.check_clear(lambda flown: center + (start - center) * spin(flown), length)
-        seconds = 0
-        for step in range(100):
-            course = courses[0] * spin(length * (step + 0.5) / 100)
-            later = course * spin(radius * 1e-4)
-            noses = [way * self.speed_along(way) - self.current for way in (course, later)]
-            through_water = radius * 1e-4 / self.speed_along(course) * self.spec["speed_mps"]
-            turn_radius = through_water / abs((noses[1] / noses[0]).imag)
-            assert turn_radius > self.spec["turn_radius_m"] * 0.999 - PRINTED, "too tight a turn"
-            seconds += length / 100 / self.speed_along(course)
-        return seconds
+from model import NUMBER, PRINTED, Plan, Robot, depth_in, edges, for_each_survey, to_segment, unit
 
 
 def fly_dive(survey, robot, text):
-    """Returns the number and the ends of each pass that the dive flies."""
+    """Returns the watt-hours that the dive says it uses."""
     lines = text.split("\n")
     launch, recovery = re.fullmatch(r"Dive \d+: from (\w+) to (\w+)", lines[0]).groups()
     site = lambda sites, name: next(complex(*s["at"]) for s in sites if s["name"] == name)
     at, course, seconds, passes = site(survey["launch_points"], launch), None, 0, []
-    for line in lines[4:]:
-        _, east, north, bearing, length, used, how = line.split(maxsplit=6)
+    meters, rows = 0, lines[4:]
+    for index, line in enumerate(rows):
+        number, east, north, bearing, length, used, how = line.split(maxsplit=6)
         to, new_course = complex(float(east), float(north)), unit(float(bearing))
+        assert int(number) == index and (how == "launch") == (index == 0)
         if how == "launch":
             assert abs(to - at) < PRINTED, "not at the launch point"
         elif turn := re.fullmatch(rf"(left|right) turn around \({NUMBER}, {NUMBER}\)", how):
@@ -110,19 +23,26 @@ def fly_dive(survey, robot, text):
             seconds += robot.fly_arc(at, to, (course, new_course), center, side, float(length))
         else:
             assert abs(new_course - course) < 0.002, "a corner"
+            assert abs(abs(to - at) - float(length)) < PRINTED, "not the leg's length"
             seconds += robot.fly_line(at, to, course)
             if how != "straight":
-                passes.append((int(how.removeprefix("pass ")), at, to))
-        at, course = to, new_course
+                passes.append(how.removeprefix("pass "))
+        at, course, meters = to, new_course, meters + float(length)
+        spent = seconds * robot.spec["power_w"] / 3600
+        assert spent * 0.9995 <= float(used) <= spent * 1.03 + 0.02, f"{used} Wh, and not {spent}"
 
     recovery_points = survey.get("recovery_points", survey["launch_points"])
     assert abs(at - site(recovery_points, recovery)) < PRINTED, "not at the recovery point"
-    spent = seconds * robot.spec["power_w"] / 3600
-    usable = robot.spec["battery_wh"] * (1 - robot.spec["reserve_percent"] / 100)
-    assert spent * 0.9995 <= float(used) <= spent * 1.03 + 0.02, f"{used} Wh, and not {spent}"
-    assert float(used) <= usable + 0.01, "into the reserve"
-    assert lines[1] == "Passes: " + ", ".join(str(number) for number, _, _ in passes)
-    return passes
+    battery, reserve = robot.spec["battery_wh"], robot.spec["reserve_percent"]
+    assert float(used) <= battery * (1 - reserve / 100) + 0.01, "into the reserve"
+    assert lines[1] == "Passes: " + ", ".join(passes)
+
+    totals = rf"{NUMBER} m in {NUMBER} min, using {used} Wh and leaving {NUMBER}%"
+    length, minutes, left = map(float, re.fullmatch(totals, lines[2]).groups())
+    assert abs(length - meters) <= 0.5 + 0.005 * len(rows), f"{length} m, and not {meters}"
+    assert seconds * 0.9995 - 3 <= minutes * 60 <= seconds * 1.03 + 3, f"{minutes} min, and not {seconds} s"
+    assert left >= reserve and abs(left - 100 * (1 - float(used) / battery)) <= 0.01 + 1 / battery
+    return float(used)
 
 
 def check_map(survey, robot, text, passes, rng):
@@ -139,69 +59,30 @@ def check_map(survey, robot, text, passes, rng):
             assert rows[row][column + 1] in "xX", f"{p} is unseen"
 
 
+def check_summary(survey, plan, used):
+    """`used` has the watt-hours of each dive."""
+    robot, speed, toward = survey["robot"], survey["current"]["speed_mps"], survey["current"]["toward_deg"]
+    count = len(plan.flown) + len(plan.uncovered)
+    assert plan.summary["Passes"] == f"{count}, with {len(plan.uncovered)} uncovered"
+    assert sorted(each[0] for each in plan.flown + plan.uncovered) == list(range(1, count + 1))
+
+    total = float(re.fullmatch(rf"{len(used)}, using {NUMBER} Wh in all", plan.summary["Dives"])[1])
+    assert -1e-6 < sum(used) - total <= 0.01 * len(used), "the dives don't add up"
+    assert plan.summary["Battery"] == "{battery_wh:.2f} Wh, with a reserve of {reserve_percent:.2f}%".format(**robot)
+    assert plan.summary["Current"] == (f"{speed:.2f} m/s toward {toward:.1f} degrees" if speed else "none")
+    radius = robot["turn_radius_m"] * (1 + speed / robot["speed_mps"]) ** 2
+    assert plan.summary["Turns"] == f"{radius:.2f} m in radius over the ground"
+
+
 def check(survey, rng):
     """Returns how many passes are flown, and how many are uncovered."""
-    run = subprocess.run([os.environ["PROGRAM"], "-"], input=json.dumps(survey), text=True, capture_output=True)
-    summary, _, *dives, uncovered, chart = run.stdout.split("\n\n") if run.stdout else sys.exit(run.stderr)
-    assert run.returncode == (0 if dives else 1), run.stderr
-    robot = Robot(survey)
-    passes = [each for dive in dives for each in fly_dive(survey, robot, dive)]
-    listed = [int(number) for number in re.findall(r"^pass (\d+),", uncovered, re.M)]
-    count = int(re.search(r"Passes +(\d+)", summary)[1])
-    assert sorted([number for number, _, _ in passes] + listed) == list(range(1, count + 1))
-    check_map(survey, robot, chart, passes, rng)
-    return len(passes), len(listed)
-
-
-def random_survey(rng):
-    origin = rng.choice([0j, complex(297_000, 6_700_000)])
-    pair = lambda p: [round((origin + p).real, 2), round((origin + p).imag, 2)]
-    anywhere = lambda reach: complex(rng.uniform(-reach, reach), rng.uniform(-reach, reach))
-
-    def ring(center, size, corners):
-        bearings = [(index + rng.uniform(0, 0.8)) * 360 / corners for index in range(corners)]
-        return [pair(center + unit(bearing) * size * rng.uniform(0.3, 1)) for bearing in bearings]
-
-    def zone():
-        center, kind = anywhere(450), rng.randrange(3)
-        if kind == 0:
-            return {"center": pair(center), "radius_m": rng.randint(1, 90)}
-        if kind == 1:
-            return {"outline": ring(center, rng.uniform(20, 220), rng.randint(4, 12))}
-        wall = unit(15 * rng.randrange(24)) * rng.uniform(50, 400)
-        return {"outline": [pair(center + wall * corner) for corner in (-1, 1, 1 + 0.02j, -1 + 0.02j)]}
-
-    survey = {
-        "outline": ring(0, 550, rng.randint(4, 10)),
-        "avoid": [{"name": "zone", **zone()} for _ in range(rng.randrange(9))],
-        "clearance_m": rng.choice([0, 3, 20]),
-        "current": {"speed_mps": rng.choice([0, 0.3, 1.0]), "toward_deg": rng.randrange(360)},
-        "sonar": {"width_m": rng.randint(25, 120), "overlap_percent": rng.choice([0, 20])},
-        "robot": {"speed_mps": 1.5, "turn_radius_m": rng.choice([2, 10, 30]), "power_w": 120,
-                  "battery_wh": rng.choice([50, 100, 400]), "reserve_percent": rng.choice([0, 25])},
-    }
-    for kind in ["launch_points", "recovery_points"][:rng.randint(1, 2)]:
-        spots = (pair(anywhere(600)) for _ in range(1000))
-        clear = (at for at in spots if Robot(survey).room_at(complex(*at)) > 0.2)
-        survey[kind] = [{"name": f"site{index}", "at": next(clear)} for index in range(rng.randint(1, 3))]
-    return survey
-
-
-def main():
-    first, last = map(int, sys.argv[1:]) if sys.argv[1:] else (1, 60)
-    flown = uncovered = 0
-    for seed in range(first, last + 1):
-        rng = random.Random(seed)
-        survey = random_survey(rng)
-        try:
-            counts = check(survey, rng)
-        except BaseException:
-            print(f"seed {seed}: {json.dumps(survey)}")
-            raise
-        flown, uncovered = flown + counts[0], uncovered + counts[1]
-    print(f"{flown} passes flown, and {uncovered} uncovered")
-    assert flown > 2 * uncovered > 0, "these surveys should be mostly, but not all, flyable"
+    plan, robot = Plan(survey), Robot(survey)
+    check_summary(survey, plan, [fly_dive(survey, robot, dive) for dive in plan.dives])
+    check_map(survey, robot, plan.map, plan.flown, rng)
+    return len(plan.flown), len(plan.uncovered)
 
 
 if __name__ == "__main__":
-    main()
+    flown, uncovered = map(sum, zip(*for_each_survey(check, 60)))
+    print(f"{flown} passes flown, and {uncovered} uncovered")
+    assert flown > 2 * uncovered > 0, "these surveys should be mostly, but not all, flyable"
