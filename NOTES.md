@@ -37,8 +37,10 @@
 - Energy is rounded up, and a turn is charged a little more than it takes.
 - The sonar sees only during passes, and not past a forbidden area. Forbidden ground doesn't count
   as unseen, but ground within the clearance does.
-- Unseen ground is sampled along at least 800 lines across the passes, including both sides of each
-  pass's end. Slivers under 1 mm are ignored. On the map, it's drawn over every other mark.
+- The area of unseen ground is measured along at least 800 lines across the passes. Slivers under
+  1 mm are ignored.
+- On the map, a character with any unseen ground in it is marked so, over every other mark. So may
+  one that's within a third of a character's width of unseen ground.
 - The map leaves out launch and recovery points that are far from the outline.
 - A survey is refused for an unknown field, an outline that crosses itself or has no area, two sites
   of one kind with the same name, or a robot that's not 0.01 m/s faster than the current.

@@ -60,9 +60,9 @@ Map, north up. A character is 7.58 m wide and 15.15 m tall, and the top left cor
 | ........................... |
 | ........................... |
 | ........................... |
-| .......xXxxxxx............. |
-| .......XXxxXXx............. |
-| .......XXXXXXx............. |
+| ......xxxxxxxx............. |
+| ......xXXxxXXx............. |
+| ......xXXXXXXx............. |
 | ........................... |
 | ........................... |
 | ........................... |

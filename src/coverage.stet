@@ -2,13 +2,22 @@
 //
 // The survey's ground is what's inside the outline and not forbidden. The sonar sees half its width
 // to each side of a pass, but not past a forbidden area, which may be land.
-import ./geometry { Frame, Segment }
+import ./borders
+import ./chart { Zone }
+import ./geometry { Frame, Polygon, Segment }
 import ./legs { Leg }
 import ./spans { Span }
 import ./survey { Survey }
 
-// A strip of unseen ground, at right angles to the passes.
-pub data Gap { line: Segment, thickness: F64 }
+// A strip at right angles to the passes, which has `line` down its middle and `area` square meters
+// of unseen ground in it. All the unseen ground is in some gap.
+pub data Gap { line: Segment, thickness: F64, area: F64 }
+
+pub fn Gap.outline(self) -> Polygon {
+  (from, to) = (@line.from, @line.to)
+  aside = (to - from).perpendicular() * (@thickness / 2.0 / @line.length())
+  Polygon { corners: [from - aside, to - aside, to + aside, from + aside] }
+}
 
 // The areas are in square meters.
 pub data Coverage { ground: F64, unseen: F64, gaps: List<Gap> }
@@ -24,7 +33,8 @@ const hairline = 1e-3
 // Here x runs across the passes, and y along them.
 data Swath { x: F64, extent: Span }
 
-// Returns slices of y such that no pass ends, and no shape has a corner, inside one.
+// Returns slices of y such that no pass ends, and no border has a corner or crosses another, inside
+// one. So each stretch of ground on one side of a slice runs steadily across to the other.
 fn slices(extent: Span, landmarks: [F64]) -> List<Span> {
   even = List.filled_by(
     least_slices,
@@ -42,12 +52,23 @@ fn slices(extent: Span, landmarks: [F64]) -> List<Span> {
   found
 }
 
-// Returns what the sonar sees of the line at `y`, given the open water on it.
-fn seen_spans(swaths: [Swath], width: F64, y: F64, water: [Span]) -> List<Span> {
+// The stretches of the line at `y` that are the survey's ground, and those that aren't forbidden.
+data Cut { y: F64, ground: List<Span>, water: List<Span> }
+
+fn Cut.new(outline: Polygon, zones: [(Polygon, F64)], y: F64) -> Cut {
+  forbidden = spans.union(zones.flat_map(((shape, radius)) => spans.near(shape, radius, y)))
+
+  // Rounding leaves cracks where the outline follows a zone's edge.
+  ground = spans.subtract(spans.inside(outline, y), forbidden).filter(span => span.length() > 1e-6)
+  Cut { y, ground, water: spans.subtract([spans.whole_line], forbidden) }
+}
+
+// Returns the reach of the passes that no forbidden area hides this stretch of ground from.
+fn Cut.in_sight(self, ground: Span, swaths: [Swath], width: F64) -> List<Span> {
+  pool = @water.first_where(span => span.has(ground.middle())) else panic("ground is in water")
   spans.union(swaths.filter_map(swath => {
-    if not (swath.extent.low <= y <= swath.extent.high) { return none }
-    pool = try water.first_where(span => span.low <= swath.x <= span.high)
-    pool.overlap(Span { low: swath.x - width / 2.0, high: swath.x + width / 2.0 })
+    if not (swath.extent.has(@y) and pool.has(swath.x)) { return none }
+    Span { low: swath.x - width / 2.0, high: swath.x + width / 2.0 }
   }))
 }
 
@@ -70,22 +91,32 @@ pub fn measure(survey: Survey, heading: F64, runs: [Leg]) -> Coverage {
     }
   }
 
+  crossings = borders.crossings(survey.chart.zones + [Zone { name: "", shape: survey.outline }])
+  landmarks.extend(crossings.map(at => frame.local(at).y))
+
   var coverage = Coverage { ground: 0.0, unseen: 0.0, gaps: [] }
   for slice in slices(spans.hull(corners), landmarks) {
-    // A gap may taper to nothing within a slice, so it's looked for just inside both ends.
+    // A gap may taper to nothing within a slice, so each half is measured just inside its end.
     thickness = slice.length() / 2.0
     inset = min(hairline, thickness)
-    for y in [slice.low + inset, slice.high - inset] {
-      forbidden = spans.union(zones.flat_map(((shape, radius)) => spans.near(shape, radius, y)))
-      ground = spans.subtract(spans.inside(outline, y), forbidden)
-      seen =
-        seen_spans(swaths, survey.sonar_width, y, spans.subtract([spans.whole_line], forbidden))
-      coverage.ground += thickness * ground.sum(span => span.length())
-      for span in spans.subtract(ground, seen) {
-        if span.length() < hairline { continue }
-        coverage.unseen += thickness * span.length()
-        line = Segment { from: frame.world(span.low, y), to: frame.world(span.high, y) }
-        coverage.gaps.push(Gap { line, thickness })
+    cuts = [slice.low + inset, slice.high - inset].map(y => Cut(outline, zones, y))
+    for half, cut in cuts {
+      y = slice.low + (F64(half) + 0.5) * thickness
+      facing = cuts[1 - half].ground
+      for index, ground in cut.ground {
+        coverage.ground += thickness * ground.length()
+
+        // A stretch of ground may slant, so it's followed to the other side of the slice.
+        far = if facing.size == cut.ground.size { facing[index] } else { ground }
+        if max(ground.length(), far.length()) < hairline { continue }
+        swept = spans.hull([ground.low, ground.high, far.low, far.high])
+        for span in spans.subtract([swept], cut.in_sight(ground, swaths, survey.sonar_width)) {
+          if span.length() < hairline { continue }
+          area = thickness * (span.overlap(ground)?.length() else 0.0)
+          line = Segment { from: frame.world(span.low, y), to: frame.world(span.high, y) }
+          coverage.unseen += area
+          coverage.gaps.push(Gap { line, thickness, area })
+        }
       }
     }
   }

@@ -11,6 +11,8 @@ pub fn Span.length(self) -> F64 { @high - @low }
 
 pub fn Span.middle(self) -> F64 { (@low + @high) / 2.0 }
 
+pub fn Span.has(self, x: F64) -> Bool { @low <= x <= @high }
+
 // Returns the least span that holds all the values, of which there has to be one.
 pub fn hull(values: [F64]) -> Span {
   var span = Span { low: values[0], high: values[0] }

@@ -1,7 +1,7 @@
 // Draws the survey in characters, north up, to show the ground that's left unseen.
 import ./coverage { Gap }
 import ./geometry { Point, Polygon, point }
-import ./spans
+import ./spans { Span }
 import ./survey { Survey }
 
 // A character is about twice as tall as it's wide, and so is the ground that it stands for.
@@ -47,15 +47,34 @@ fn Grid.cells_near(self, polygon: Polygon, pad: F64) -> List<Int> {
   cells
 }
 
-// Returns the square meters of each cell that the gaps take up.
+// Says of each cell whether any gap reaches into it, however slightly.
+fn Grid.touched_by(self, gaps: [Gap]) -> List<Bool> {
+  var touched = List.filled(@columns * @rows, false)
+  for gap in gaps {
+    // Here x counts columns, and y counts rows.
+    scaled = gap.outline().corners.map(at => point(at.x - @west, (@north - at.y) / 2.0))
+    shape = Polygon { corners: scaled.map(at => at / @cell_width) }
+    down = spans.hull(shape.corners.map(at => at.y))
+    for row in max(whole(down.low), 0)..=min(whole(down.high), @rows - 1) {
+      for span in spans.shadow(shape, Span { low: F64(row), high: F64(row + 1) }) {
+        for column in max(whole(span.low), 0)..=min(whole(span.high), @columns - 1) {
+          touched[row * @columns + column] = true
+        }
+      }
+    }
+  }
+
+  touched
+}
+
+// Returns roughly how many square meters of each cell are unseen.
 fn Grid.unseen_areas(self, gaps: [Gap]) -> List<F64> {
   var areas = List.filled(@columns * @rows, 0.0)
   for gap in gaps {
-    pieces = whole(4.0 * gap.line.length() / @cell_width) + 1
+    pieces = whole(16.0 * gap.line.length() / @cell_width) + 1
     for piece in 0..pieces {
       at = gap.line.from.mix(gap.line.to, (F64(piece) + 0.5) / F64(pieces))
-      cell = @cell_at(at) else panic("a gap is inside the outline")
-      areas[cell] += gap.thickness * gap.line.length() / F64(pieces)
+      if @cell_at(at) is some(cell) { areas[cell] += gap.area / F64(pieces) }
     }
   }
 
@@ -72,8 +91,8 @@ fn points_shown(survey: Survey) -> List<Point> {
 }
 
 fn marks(survey: Survey, grid: Grid, gaps: [Gap]) -> List<Char> {
-  // A cell is marked as unseen just when it has unseen ground, whatever else is in it.
-  claim every cell, area in grid.unseen_areas(gaps) { (area > 0.0) == (result[cell] is 'x' | 'X') }
+  // A cell is marked as unseen just when a gap reaches into it, whatever else is there.
+  claim every cell, is_unseen in grid.touched_by(gaps) { is_unseen == (result[cell] is 'x' | 'X') }
 
   // Each kind of mark is drawn over those before it, so that nothing hides unseen ground.
   var cells = List.filled(grid.columns * grid.rows, Char(' '))
@@ -84,9 +103,10 @@ fn marks(survey: Survey, grid: Grid, gaps: [Gap]) -> List<Char> {
 
   for site in survey.recovery_points { cells[grid.cell_at(site.at) else continue] = 'R' }
   for site in survey.launch_points { cells[grid.cell_at(site.at) else continue] = 'L' }
-  for cell, area in grid.unseen_areas(gaps) {
-    if area > 0.0 {
-      cells[cell] = if area >= grid.cell_width * grid.cell_width { 'X' } else { 'x' }
+  areas = grid.unseen_areas(gaps)
+  for cell, is_unseen in grid.touched_by(gaps) {
+    if is_unseen {
+      cells[cell] = if areas[cell] >= grid.cell_width * grid.cell_width { 'X' } else { 'x' }
     }
   }
 

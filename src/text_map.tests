@@ -1,6 +1,7 @@
+import ./chart { Zone }
 import ./coverage
 import ./layout
-import ./samples { bay, disk, rectangle, site }
+import ./samples { bay, disk, polygon, rectangle, site }
 
 fn mark_at(survey: Survey, gaps: [Gap], x: F64, y: F64) -> Char? {
   grid = Grid.around(points_shown(survey))
@@ -41,4 +42,36 @@ test "a launch or recovery point doesn't hide the unseen ground under it" {
 
   gaps = coverage.measure(survey, 0.0, []).gaps
   expect mark_at(survey, gaps, 20.0, 100.0) == 'X' and mark_at(survey, gaps, 20.0, 300.0) == 'X'
+}
+
+type Degrees = Int where 0 <= it < 360
+
+// With no passes all the ground is unseen, so each of these points on it has to be marked.
+fn expect_marked(survey: Survey, heading: Int, from: Point, to: Point) {
+  grid = Grid.around(points_shown(survey))
+  drawn = marks(survey, grid, coverage.measure(survey, F64(heading), []).gaps)
+  for step in 0..=2000 {
+    cell = grid.cell_at(from.mix(to, F64(step) / 2000.0)) else panic("it's on the map")
+    expect drawn[cell] is 'x' | 'X'
+  }
+}
+
+test "unseen ground shows in a cell that it only just reaches into" (heading: Degrees) {
+  outline = polygon([(0.0, 0.0), (300.0, 20.0), (310.0, 400.0), (-40.0, 330.0)])
+  expect_marked(Survey { ..bay(), outline }, heading, point(-39.9, 329.9), point(309.9, 399.9))
+}
+
+test "a thin channel that slants across the passes shows all along its length" {
+  south = polygon([(-10.0, -10.0), (210.0, -10.0), (210.0, 201.1), (-10.0, 200.0)])
+  north = polygon([(-10.0, 200.02), (210.0, 201.12), (210.0, 410.0), (-10.0, 410.0)])
+  survey = bay([south, north].map(shape => Zone { name: "bank", shape }))
+  expect_marked(survey, 0, point(0.1, 200.06), point(199.9, 201.06))
+}
+
+test "a scrap of ground between three forbidden areas shows, though it's thinner than a slice" {
+  west = polygon([(-10.0, 200.1), (210.0, 200.9), (210.0, 410.0), (-10.0, 410.0)])
+  east = polygon([(-10.0, 200.9), (210.0, 200.1), (210.0, 410.0), (-10.0, 410.0)])
+  south = polygon([(-10.0, -10.0), (210.0, -10.0), (210.0, 200.8), (-10.0, 200.15)])
+  survey = bay([west, east, south].map(shape => Zone { name: "bank", shape }))
+  expect_marked(survey, 0, point(70.0, 200.388), point(100.0, 200.49))
 }
