@@ -2,7 +2,7 @@
 """Plans random surveys with the built program, and flies the waypoints that it prints, in small steps."""
 import re
 
-from model import NUMBER, PRINTED, Plan, Robot, depth_in, edges, for_each_survey, to_segment, unit
+from model import NUMBER, PRINTED, Plan, Robot, for_each_survey, unit
 
 
 def fly_dive(survey, robot, text):
@@ -45,20 +45,6 @@ def fly_dive(survey, robot, text):
     return float(used)
 
 
-def check_map(survey, robot, text, passes, rng):
-    """Ground that no pass came near mustn't be drawn as seen."""
-    caption, _, *rows = text.split("\n")
-    width, _, west, north = map(float, re.findall(r"-?\d+\.\d+", caption))
-    ring = edges(survey["outline"])
-    for _ in range(300):
-        row, column = rng.randrange(len(rows) - 3), rng.randrange(len(rows[0]) - 2)
-        p = complex(west + (column + 0.5) * width, north - (2 * row + 1) * width)
-        is_ground = depth_in(p, ring) > 0.5 and robot.room_at(p) + robot.clearance > 0.5
-        reach = survey["sonar"]["width_m"] / 2 + 0.5
-        if is_ground and all(to_segment(p, a, b) > reach for _, a, b in passes):
-            assert rows[row][column + 1] in "xX", f"{p} is unseen"
-
-
 def check_summary(survey, plan, used):
     """`used` has the watt-hours of each dive."""
     robot, speed, toward = survey["robot"], survey["current"]["speed_mps"], survey["current"]["toward_deg"]
@@ -74,11 +60,10 @@ def check_summary(survey, plan, used):
     assert plan.summary["Turns"] == f"{radius:.2f} m in radius over the ground"
 
 
-def check(survey, rng):
+def check(survey, _):
     """Returns how many passes are flown, and how many are uncovered."""
     plan, robot = Plan(survey), Robot(survey)
     check_summary(survey, plan, [fly_dive(survey, robot, dive) for dive in plan.dives])
-    check_map(survey, robot, plan.map, plan.flown, rng)
     return len(plan.flown), len(plan.uncovered)
 
 

@@ -1,0 +1,121 @@
+#!/usr/bin/env python3
+"""Works out the unseen ground from a plan's printed passes, and compares its figures and its map."""
+import bisect
+import collections
+import math
+import re
+
+from model import PRINTED, Plan, Robot, edges, for_each_survey, unit
+
+LINES = 1500  # across the passes, besides those that the corners and the passes' ends add
+
+
+def crossings(shape, y):
+    """Where the line at y goes into or out of a ring of edges, or a (center, radius)."""
+    if isinstance(shape, tuple):
+        center, radius = shape
+        squared = radius ** 2 - (y - center.imag) ** 2
+        return [center.real + sign * math.sqrt(squared) for sign in (-1, 1) if squared > 0]
+    return [(a + (b - a) * (y - a.imag) / (b - a).imag).real for a, b in shape if (a.imag > y) != (b.imag > y)]
+
+
+def ground_on_line(shapes, tracks, reach, y):
+    """Walks along a line, and yields each piece of ground as (from, to, is_seen).
+
+    The first shape is the outline, and the rest are forbidden. `tracks` has each pass's x, in order.
+    """
+    marks = [(x, index) for index, shape in enumerate(shapes) for x in crossings(shape, y)]
+    walls = sorted(x for x, index in marks if index > 0)
+    marks = sorted(marks + [(x + side * reach, -1) for x in tracks for side in (-1, 1)])
+    inside = set()
+    for (low, index), (high, _) in zip(marks, marks[1:]):
+        inside ^= {index} - {-1}
+        if inside == {0} and low < high:
+            middle = (low + high) / 2
+            after, pool = bisect.bisect(tracks, middle), bisect.bisect(walls, middle)
+            nearest = tracks[max(after - 1, 0):after + 1]
+            yield low, high, any(abs(x - middle) < reach and bisect.bisect(walls, x) == pool for x in nearest)
+
+
+def measure(survey, plan):
+    """Returns the area of the ground, and the strips of it that are unseen, as (from, to, thickness)."""
+    across = unit(plan.heading + 90)  # Dividing by this makes the passes run along y.
+    turned = lambda ring: [(a / across, b / across) for a, b in edges(ring)]
+    shapes = [turned(survey["outline"])] + [
+        turned(zone["outline"]) if "outline" in zone else (complex(*zone["center"]) / across, zone["radius_m"])
+        for zone in survey["avoid"]
+    ]
+    passes = [((a / across + b / across).real / 2, *sorted([(a / across).imag, (b / across).imag]))
+              for _, a, b in plan.flown]
+
+    low, *_, high = sorted(a.imag for a, _ in shapes[0])
+    cuts = [low + (high - low) * line / LINES for line in range(LINES + 1)]
+    cuts += [end for _, *ends in passes for end in ends]
+    for shape in shapes:
+        is_circle = isinstance(shape, tuple)
+        cuts += [shape[0].imag + side * shape[1] for side in (-1, 1)] if is_circle else [a.imag for a, _ in shape]
+    cuts.sort()
+
+    ground, unseen = 0, []
+    for below, above in zip(cuts, cuts[1:]):
+        y, thickness = (below + above) / 2, above - below
+
+        # Where the printed numbers leave it in doubt, the ground counts as seen.
+        tracks = sorted(x for x, start, end in passes if start - PRINTED < y < end + PRINTED)
+        for start, end, is_seen in ground_on_line(shapes, tracks, survey["sonar"]["width_m"] / 2 + 0.01, y):
+            ground += (end - start) * thickness
+            if not is_seen:
+                unseen.append((complex(start, y) * across, complex(end, y) * across, thickness))
+    return ground, unseen
+
+
+def check_figures(plan, ground, unseen):
+    printed = re.fullmatch(r"([<\d,]+) of ([<\d,]+) square meters", plan.summary["Unseen"]).groups()
+    printed_unseen, printed_ground = (float(re.sub("[<,]", "", figure)) for figure in printed)
+    area = sum(abs(end - start) * thickness for start, end, thickness in unseen)
+    doubt = PRINTED * sum(abs(end - start) for _, start, end in plan.flown) / 4
+    assert abs(printed_ground - ground) <= 0.0005 * ground + 1, f"{printed_ground} of ground, and not {ground}"
+    assert -0.01 * area - 5 <= printed_unseen - area <= 0.01 * area + doubt + 5, f"{printed_unseen} unseen, and not {area}"
+
+
+def check_map(survey, plan, unseen):
+    caption, _, *rows, _, _, _ = plan.map.split("\n")
+    width, height, west, north = map(float, re.findall(r"-?\d+\.\d+", caption))
+    shares = collections.Counter()
+    for start, end, thickness in unseen:
+        if abs(end - start) < 0.01 or thickness < 0.01:
+            continue
+        steps = math.ceil(abs(end - start) / width * 12)
+        for step in range(steps + 1):
+            p = start + (end - start) * step / steps
+            column, row = (p.real - west) / width, (north - p.imag) / height
+            length = abs(end - start) / steps / (1 if 0 < step < steps else 2)
+            shares[int(row), int(column)] += thickness * length / (width * height)
+
+            # The caption's rounding adds up from the corner, and may put a point in the next cell.
+            if rows[int(row)][int(column) + 1] not in "xX":
+                near = lambda index, size: {int(index + side * 0.005 * (index + 2) / size) for side in (-1, 1)}
+                marks = [rows[r][c + 1] for r in near(row, height) for c in near(column, width)]
+                assert "x" in marks or "X" in marks, f"{p} is unseen, but is drawn as {marks}"
+
+    for row, marks in enumerate(rows):
+        for column, mark in enumerate(marks[1:-1]):
+            share = shares[row, column]  # The program's slices may each be 15% of a cell's height.
+            assert {"X": share > 0.35, "x": share < 0.65}.get(mark, True), f"{share} of an {mark} is unseen"
+            around = [shares[row + down, column + right] for down in (-1, 0, 1) for right in (-1, 0, 1)]
+            if mark == "x" and not any(around):
+                # The tip of a forbidden area can cast a shadow that's too thin for printed numbers to show.
+                center = complex(west + (column + 0.5) * width, north - (row + 0.5) * height)
+                assert any(zone(center) < height for zone in Robot(survey).zones), f"{center} is seen"
+
+
+def check(survey, _):
+    plan = Plan(survey)
+    ground, unseen = measure(survey, plan)
+    check_figures(plan, ground, unseen)
+    check_map(survey, plan, unseen)
+    return bool(unseen)
+
+
+if __name__ == "__main__":
+    assert any(for_each_survey(check, 60)), "some of these surveys should leave ground unseen"
