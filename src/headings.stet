@@ -28,8 +28,23 @@ pub fn worth_trying(survey: Survey) -> List<F64> {
 // `seen` is in square meters.
 data Score { seen: F64, dives: Int, joules: Int }
 
+spec fn Score.sees_enough(self, scores: [Score]) -> Bool {
+  every other in scores { @seen >= 0.995 * other.seen }
+}
+
+spec fn Score.is_cheaper_than(self, other: Score) -> Bool {
+  @dives < other.dives or (@dives == other.dives and @joules < other.joules)
+}
+
 // Of those that see enough, the fewest dives win, then the least energy, and then the first.
 fn winner(scores: [Score]) -> Int {
+  claim 0 <= result < scores.size
+  claim if every score in scores { 0.0 <= score.seen <= 1e20 } {
+    scores[result].sees_enough(scores) and every other in scores {
+      if other.sees_enough(scores) { not other.is_cheaper_than(scores[result]) }
+    }
+  }
+
   most_seen = (scores.max_by(score => score.seen) else panic("there's a heading")).seen
   best =
     scores.find_min_by(score => (score.seen < enough_seen * most_seen, score.dives, score.joules))
