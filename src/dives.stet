@@ -15,9 +15,18 @@ pub fn Visit.joules(self) -> Int { @approach.joules + @run_joules }
 
 pub fn Dive.joules(self) -> Int { @visits.sum(visit => visit.joules()) + @homeward.joules }
 
-pub fn Dive.legs(self) -> List<Leg> {
-  @visits.flat_map(visit => visit.approach.legs + [visit.run]) + @homeward.legs
+// A leg of a dive, and the pass that it flies, if any.
+pub data Step { leg: Leg, pass: Int? = none }
+
+fn transit(route: Route) -> List<Step> { route.legs.map(leg => Step { leg }) }
+
+// This is the one track, which is both audited and printed.
+pub fn Dive.steps(self) -> List<Step> {
+  @visits.flat_map(visit => transit(visit.approach) + [Step { leg: visit.run, pass: visit.pass }])
+    + transit(@homeward)
 }
+
+pub fn Dive.legs(self) -> List<Leg> { @steps().map(step => step.leg) }
 
 // The exact energy of a dive's passes and the ways to them, as the claims count it.
 spec fn spent(visits: [Visit]) -> Int {

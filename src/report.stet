@@ -2,18 +2,20 @@
 import unicode
 import ./audit
 import ./dives { Dive }
+import ./exact { Spot }
 import ./geometry { Point, bearing_of }
 import ./headings { Comparison }
-import ./legs { Leg, straight }
 import ./plan { Plan }
 import ./survey { Site, Survey }
 import ./text_map
 import ./vehicle { Battery, Percent, WattHours }
+import ./waypoints { Way, Waypoint, centimeters, spot_at }
 
-// Adding 0 turns -0 into 0.
-fn meters(value: F64) -> Text { (value.round_to(2) + 0.0).to_fixed(2) }
+type Meters = Decimal(2)
 
-fn position(at: Point) -> Text { "({meters(at.x)}, {meters(at.y)})" }
+fn meters(length_cm: Int) -> Text { Meters.units(length_cm).text() }
+
+fn position(at: Spot) -> Text { "({meters(at.x)}, {meters(at.y)})" }
 
 fn square_meters(area: F64) -> Text {
   if 0.0 < area < 1.0 { return "<1" }
@@ -44,7 +46,7 @@ fn summary(survey: Survey, plan: Plan) -> Text {
     ["Dives", "{plan.schedule.dives.size}, using {watt_hours(plan.joules())} Wh in all"],
     ["Battery", "{survey.battery.capacity} Wh, with a reserve of {survey.battery.reserve}%"],
     ["Current", describe_current(survey.vehicle.current)],
-    ["Turns", "{meters(survey.vehicle.turn_radius())} m in radius over the ground"],
+    ["Turns", "{meters(centimeters(survey.vehicle.turn_radius()))} m in radius over the ground"],
     ["Unseen", "{unseen} of {ground} square meters"],
   ]
 
@@ -73,33 +75,26 @@ fn heading_table(comparison: Comparison) -> Text {
   "Headings compared\n" + unicode.format_table(rows, List.filled(6, unicode.Align.right))
 }
 
-fn transit_name(leg: Leg) -> Text {
-  circle = leg.circle else return "straight"
-  "{circle.side} turn around {position(circle.center)}"
+fn describe_way(way: Way) -> Text {
+  match way {
+    :launch => "launch"
+    :straight => "straight"
+    :pass(index) => "pass {index + 1}"
+    :turn(side, center) => "{side} turn around {position(center)}"
+  }
 }
 
-// A row is a waypoint: where a leg ends, the course there, and the energy used so far.
-fn waypoint_table(survey: Survey, dive: Dive) -> Text {
-  var named = List<(Leg, Text)>()
-  for visit in dive.visits {
-    for leg in visit.approach.legs { named.push((leg, transit_name(leg))) }
-    named.push((visit.run, "pass {visit.pass + 1}"))
-  }
-
-  for leg in dive.homeward.legs { named.push((leg, transit_name(leg))) }
-
+fn waypoint_table(route: [Waypoint]) -> Text {
   var rows: List<List<Text>> = [["#", "East", "North", "Course", "Leg m", "Used Wh", "Reached by"]]
-  var used = 0
-  for number, (leg, name) in [(straight(named[0].0.start, 0.0), "launch")] + named {
-    used += survey.vehicle.joules(leg)
+  for number, waypoint in route {
     rows.push([
       "{number}",
-      meters(leg.end.at.x),
-      meters(leg.end.at.y),
-      bearing_of(leg.end.course).to_fixed(1),
-      meters(leg.length),
-      "{watt_hours(used)}",
-      name,
+      meters(waypoint.at.x),
+      meters(waypoint.at.y),
+      waypoint.bearing.to_fixed(1),
+      meters(waypoint.length),
+      "{watt_hours(waypoint.joules)}",
+      describe_way(waypoint.way),
     ])
   }
 
@@ -121,7 +116,7 @@ fn dive_section(survey: Survey, number: Int, dive: Dive) -> Text {
   "Dive {number}: from {launch} to {recovery}\n"
     + "Passes: {flown}\n"
     + "{length} m in {minutes} min, using {watt_hours(dive.joules())} Wh and leaving {left}%\n"
-    + waypoint_table(survey, dive)
+    + waypoint_table(waypoints.of_dive(survey.vehicle, dive))
 }
 
 fn uncovered_section(survey: Survey, plan: Plan) -> Text {
@@ -130,7 +125,7 @@ fn uncovered_section(survey: Survey, plan: Plan) -> Text {
   for index in plan.schedule.uncovered {
     pass = plan.passes[index]
     obstacle = pass.obstacle(survey.battery.usable_joules()) else panic("it would have had a dive")
-    ends = "{position(pass.line.start.at)} to {position(pass.line.end.at)}"
+    ends = "{position(spot_at(pass.line.start.at))} to {position(spot_at(pass.line.end.at))}"
     text.add("pass {index + 1}, {ends}: {obstacle.reason}\n")
   }
 

@@ -1,0 +1,64 @@
+// The waypoints of a dive, with the very numbers that are printed.
+import ./dives { Dive, Step }
+import ./exact { Spot }
+import ./geometry { Point, bearing_of }
+import ./legs { Side }
+import ./vehicle { Vehicle }
+
+// How the robot gets to a waypoint. A pass has its index, and a turn has its center.
+pub type Way = launch | straight | pass(Int) | turn(Side, Spot)
+
+// `length` is the leg's, in centimeters, and `joules` is the energy used since the launch.
+pub data Waypoint { at: Spot, bearing: F64, length: Int, joules: Int, way: Way }
+
+pub fn centimeters(meters: F64) -> Int {
+  (meters * 100.0).round().to_int() else panic("the survey's ranges bound a distance")
+}
+
+pub fn spot_at(at: Point) -> Spot { Spot { x: centimeters(at.x), y: centimeters(at.y) } }
+
+fn way_of(step: Step) -> Way {
+  if step.pass is some(pass) { return :pass(pass) }
+  circle = step.leg.circle else return :straight
+  :turn(circle.side, spot_at(circle.center))
+}
+
+// Returns the launch, and then the end of each leg of the track that's audited.
+pub fn of_dive(vehicle: Vehicle, dive: Dive) -> List<Waypoint> {
+  claim result.size == dive.legs().size + 1
+  claim result[0].at == spot_at(dive.legs()[0].start.at) and result[0].joules == 0
+  claim every index, leg in dive.legs() {
+    result[index + 1].at == spot_at(leg.end.at)
+      and result[index + 1].joules == result[index].joules + vehicle.joules(leg)
+  }
+
+  steps = dive.steps()
+  start = steps[0].leg.start
+  var found: List<Waypoint> = [
+    Waypoint {
+      at: spot_at(start.at),
+      bearing: bearing_of(start.course),
+      length: 0,
+      joules: 0,
+      way: :launch,
+    },
+  ]
+
+  for index, step in steps {
+    invariant found.size == index + 1 and found[0].at == spot_at(start.at) and found[0].joules == 0
+    invariant every done in 0..index {
+      found[done + 1].at == spot_at(steps[done].leg.end.at)
+        and found[done + 1].joules == found[done].joules + vehicle.joules(steps[done].leg)
+    }
+
+    found.push(Waypoint {
+      at: spot_at(step.leg.end.at),
+      bearing: bearing_of(step.leg.end.course),
+      length: centimeters(step.leg.length),
+      joules: found[index].joules + vehicle.joules(step.leg),
+      way: way_of(step),
+    })
+  }
+
+  found
+}
