@@ -2,7 +2,7 @@
 import unicode
 import ./audit
 import ./dives { Dive }
-import ./exact { Spot }
+import ./exact { Area, Spot }
 import ./geometry { Point, bearing_of }
 import ./headings { Comparison }
 import ./plan { Plan }
@@ -84,7 +84,9 @@ fn describe_way(way: Way) -> Text {
   }
 }
 
-fn waypoint_table(route: [Waypoint]) -> Text {
+fn waypoint_table(route: [Waypoint], areas: ProofOnly<[Area]>) -> Text {
+  proved require waypoints.stays_out(areas, route)
+
   var rows: List<List<Text>> = [["#", "East", "North", "Course", "Leg m", "Used Wh", "Reached by"]]
   for number, waypoint in route {
     rows.push([
@@ -106,6 +108,10 @@ fn site_name(sites: [Site], at: Point) -> Text {
 }
 
 fn dive_section(survey: Survey, number: Int, dive: Dive) -> Text {
+  route = waypoints.of_dive(survey.vehicle, dive)
+  areas = waypoints.forbidden_areas(survey.chart)
+  if not waypoints.is_clear(areas, route) { panic("a dive's waypoints lead into a forbidden area") }
+
   track = dive.legs()
   launch = site_name(survey.launch_points, track[0].start.at)
   recovery = site_name(survey.recovery_points, track[track.size - 1].end.at)
@@ -116,7 +122,7 @@ fn dive_section(survey: Survey, number: Int, dive: Dive) -> Text {
   "Dive {number}: from {launch} to {recovery}\n"
     + "Passes: {flown}\n"
     + "{length} m in {minutes} min, using {watt_hours(dive.joules())} Wh and leaving {left}%\n"
-    + waypoint_table(waypoints.of_dive(survey.vehicle, dive))
+    + waypoint_table(route, proof_only(areas))
 }
 
 fn uncovered_section(survey: Survey, plan: Plan) -> Text {

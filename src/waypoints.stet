@@ -1,6 +1,7 @@
 // The waypoints of a dive, with the very numbers that are printed.
+import ./chart { Chart }
 import ./dives { Dive, Step }
-import ./exact { Spot }
+import ./exact { Area, Spot }
 import ./geometry { Point, bearing_of }
 import ./legs { Side }
 import ./vehicle { Vehicle }
@@ -61,4 +62,38 @@ pub fn of_dive(vehicle: Vehicle, dive: Dive) -> List<Waypoint> {
   }
 
   found
+}
+
+// Each area is a centimeter larger than its zone's clearance, since rounding moves its corners.
+pub fn forbidden_areas(chart: Chart) -> List<Area> {
+  chart.zones.map(zone => {
+    keep_off = ((zone.radius + chart.clearance) * 100.0).ceil().to_int(0, 1_000_000_000)
+      else panic("the survey's ranges bound a clearance")
+    Area { corners: zone.shape.corners.map(corner => spot_at(corner)), keep_off: keep_off + 1 }
+  })
+}
+
+spec fn leg_stays_out(areas: [Area], from: Spot, to: Waypoint) -> Bool {
+  to.way is :turn(_, _) or exact.line_stays_out(areas, from, to.at)
+}
+
+// No point on the way from any waypoint to the next is in a forbidden area.
+pub spec fn stays_out(areas: [Area], route: [Waypoint]) -> Bool {
+  every index in 1..route.size { leg_stays_out(areas, route[index - 1].at, route[index]) }
+}
+
+fn is_leg_clear(areas: [Area], from: Spot, to: Waypoint) -> Bool {
+  claim if result { leg_stays_out(areas, from, to) }
+
+  to.way is :turn(_, _) or exact.is_line_clear(areas, from, to.at)
+}
+
+pub fn is_clear(areas: [Area], route: [Waypoint]) -> Bool {
+  claim if result { stays_out(areas, route) }
+
+  for index in 1..route.size {
+    if not is_leg_clear(areas, route[index - 1].at, route[index]) { return false }
+  }
+
+  true
 }
