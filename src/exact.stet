@@ -44,34 +44,46 @@ spec fn Area.edge_end(self, index: Int) -> Spot {
   @corners.get(index + 1) else (@corners.get(0) else Spot { x: 0, y: 0 })
 }
 
-// The place is farther than `keep_off` from every point of every edge.
+// The way from a place to a spot, multiplied by the place's scale.
+spec data Arrow { x: Int, y: Int }
+
+spec fn Place.arrow_to(self, spot: Spot) -> Arrow {
+  Arrow { x: spot.x * @scale - @x, y: spot.y * @scale - @y }
+}
+
+spec fn Arrow.cross(self, other: Arrow) -> Int { @x * other.y - @y * other.x }
+
+// Whether the line between the arrows' tips passes due east of their tail.
+spec fn passes_east(first: Arrow, second: Arrow) -> Bool {
+  (first.y <= 0 < second.y and first.cross(second) > 0)
+    or (second.y <= 0 < first.y and second.cross(first) > 0)
+}
+
+// Whether a ray going east from the place crosses an odd number of the area's first edges.
+spec fn Place.crosses_oddly(self, area: Area, edges: Int) -> Bool {
+  corner = area.corners.get(edges - 1) else return false
+  @crosses_oddly(area, edges - 1)
+    != passes_east(@arrow_to(corner), @arrow_to(area.edge_end(edges - 1)))
+}
+
+spec fn Place.is_inside(self, area: Area) -> Bool { @crosses_oddly(area, area.corners.size) }
+
+// The place is outside the corners, and farther than `keep_off` from every point of every edge.
+spec fn Place.is_out_of(self, area: Area) -> Bool {
+  not @is_inside(area) and every index, corner in area.corners {
+    @keeps_off(corner, area.edge_end(index), area.keep_off)
+  }
+}
+
 pub spec fn Place.is_clear_of(self, areas: [Area]) -> Bool {
-  every area in areas {
-    every index, corner in area.corners { @keeps_off(corner, area.edge_end(index), area.keep_off) }
-  }
-}
-
-// The place is in each half of the plane that all the spots are in. So it's in their convex hull.
-spec fn Place.is_among(self, spots: [Spot]) -> Bool {
-  @scale > 0 and every half: HalfPlane {
-    if half.has_all(spots) { half.has(self) }
-  }
-}
-
-// The points that are at least `level` along the direction (x, y).
-spec data HalfPlane { x: Int, y: Int, level: Int }
-
-spec fn HalfPlane.has(self, place: Place) -> Bool {
-  @x * place.x + @y * place.y >= @level * place.scale
-}
-
-spec fn HalfPlane.has_all(self, spots: [Spot]) -> Bool {
-  every spot in spots { @x * spot.x + @y * spot.y >= @level }
+  every area in areas { @is_out_of(area) }
 }
 
 fn Spot.minus(self, other: Spot) -> Spot { Spot { x: @x - other.x, y: @y - other.y } }
 
 fn Spot.dot(self, other: Spot) -> i128 { i128(@x) * other.x + i128(@y) * other.y }
+
+fn Spot.cross(self, other: Spot) -> i128 { i128(@x) * other.y - i128(@y) * other.x }
 
 fn Spot.perpendicular(self) -> Spot { Spot { x: -@y, y: @x } }
 
@@ -80,11 +92,7 @@ const wide_enough = 1_000_000_000_000_000_000
 
 // Whether all the spots are more than `distance` past both ends of an edge, in this direction.
 fn is_past(spots: [Spot], from: Spot, to: Spot, distance: Size, direction: Spot) -> Bool {
-  claim if result {
-    every place: Place {
-      if place.is_among(spots) { place.keeps_off(from, to, distance) }
-    }
-  }
+  claim if result { is_separated(spots, from, to, distance) }
 
   edge = max(direction.dot(from), direction.dot(to))
   var gap: i128 = wide_enough
@@ -98,7 +106,7 @@ fn is_past(spots: [Spot], from: Spot, to: Spot, distance: Size, direction: Spot)
   }
 
   if gap * gap <= i128(distance) * distance * direction.dot(direction) { return false }
-  proof all_keep_off(
+  proof gap_separates(
     spots,
     from,
     to,
@@ -112,11 +120,7 @@ fn is_past(spots: [Spot], from: Spot, to: Spot, distance: Size, direction: Spot)
 // Looks for a direction in which the spots are far enough past the edge. If their hull is a line or
 // an upright box, and there is such a direction, it's one of these or its opposite.
 fn is_apart(spots: [Spot], from: Spot, to: Spot, distance: Size) -> Bool {
-  claim if result {
-    every place: Place {
-      if place.is_among(spots) { place.keeps_off(from, to, distance) }
-    }
-  }
+  claim if result { is_separated(spots, from, to, distance) }
 
   axes = [
     Spot { x: 1, y: 0 },
@@ -138,6 +142,40 @@ fn is_apart(spots: [Spot], from: Spot, to: Spot, distance: Size) -> Bool {
   false
 }
 
+fn Spot.has_to_its_east(self, from: Spot, to: Spot) -> Bool {
+  claim result == passes_east(place_of(self).arrow_to(from), place_of(self).arrow_to(to))
+
+  (first, second) = (from.minus(self), to.minus(self))
+  (first.y <= 0 < second.y and first.cross(second) > 0)
+    or (second.y <= 0 < first.y and second.cross(first) > 0)
+}
+
+// If no edge comes near the hull, and one of its spots is outside, then all of it is.
+fn Area.is_clear_of(self, spots: [Spot]) -> Bool {
+  claim if result {
+    every place: Place {
+      if place.is_among(spots) { place.is_out_of(self) }
+    }
+  }
+
+  anchor = spots[0]
+  var is_inside = false
+  for index, corner in @corners {
+    invariant is_inside == place_of(anchor).crosses_oddly(self, index)
+    invariant every done in 0..index {
+      is_separated(spots, @corners[done], @edge_end(done), @keep_off)
+    }
+
+    next = @corner_after(index)
+    if not is_apart(spots, corner, next, @keep_off) { return false }
+    if anchor.has_to_its_east(corner, next) { is_inside = not is_inside }
+  }
+
+  if is_inside { return false }
+  proof hull_is_outside(self, spots)
+  true
+}
+
 fn is_hull_clear(areas: [Area], spots: [Spot]) -> Bool {
   claim if result {
     every place: Place {
@@ -145,13 +183,7 @@ fn is_hull_clear(areas: [Area], spots: [Spot]) -> Bool {
     }
   }
 
-  for area in areas {
-    for index, corner in area.corners {
-      if not is_apart(spots, corner, area.corner_after(index), area.keep_off) { return false }
-    }
-  }
-
-  true
+  areas.all(area => area.is_clear_of(spots))
 }
 
 pub spec fn line_stays_out(areas: [Area], from: Spot, to: Spot) -> Bool {

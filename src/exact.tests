@@ -19,6 +19,14 @@ test "a line may come as near as a centimeter more than the distance to keep" {
   expect not is_line_clear(square(0), spot(-50, 50), spot(150, 50))
 }
 
+test "a line that's deep inside an area isn't clear, and one in its notch is" {
+  corners = [spot(0, 0), spot(100, 0), spot(100, 100), spot(50, 40), spot(0, 100)]
+  notched = [Area { corners, keep_off: 1 }]
+  expect not is_line_clear(notched, spot(10, 40), spot(20, 20))
+  expect is_line_clear(notched, spot(45, 70), spot(55, 100))
+  expect is_line_clear(notched, spot(-10, 40), spot(-10, 100))
+}
+
 // The claims only say that a line that's accepted is clear. This shows that no clear one is
 // refused.
 test "a line is accepted just when the planner's formula finds it clear" (
