@@ -204,3 +204,158 @@ pub fn is_line_clear(areas: [Area], from: Spot, to: Spot) -> Bool {
 
   is_hull_clear(areas, ends)
 }
+
+// A counterclockwise turn. Rounding may have left its ends at different distances from its center.
+pub data Turn { center: Spot, from: Spot, to: Spot }
+
+// Rounding could swap the ends of a turn that's nearly a whole circle. So if they're this near each
+// other, it's taken for a whole one.
+const closed_within = 5
+
+spec fn Spot.arrow_to(self, place: Place) -> Arrow {
+  Arrow { x: place.x - @x * place.scale, y: place.y - @y * place.scale }
+}
+
+// The place is in the turn's sweep, and as far from the center as one end, or the other, or
+// between.
+pub spec fn Turn.has(self, place: Place) -> Bool {
+  first = Arrow { x: @from.x - @center.x, y: @from.y - @center.y }
+  last = Arrow { x: @to.x - @center.x, y: @to.y - @center.y }
+  ray = @center.arrow_to(place)
+  (one, other) = (squared(first.x, first.y), squared(last.x, last.y))
+  zoom = place.scale * place.scale
+  (is_after_first, is_before_last) = (first.cross(ray) >= 0, ray.cross(last) >= 0)
+  place.scale > 0
+    and min(one, other) * zoom <= squared(ray.x, ray.y) <= max(one, other) * zoom
+    and if squared(@to.x - @from.x, @to.y - @from.y) <= closed_within * closed_within {
+      true
+    } else if first.cross(last) > 0 {
+      is_after_first and is_before_last
+    } else {
+      is_after_first or is_before_last
+    }
+}
+
+data Tile { west: Int, south: Int, east: Int, north: Int }
+
+fn Tile.corners(self) -> [Spot; 4] {
+  [
+    Spot { x: @west, y: @south },
+    Spot { x: @east, y: @south },
+    Spot { x: @east, y: @north },
+    Spot { x: @west, y: @north },
+  ]
+}
+
+fn Tile.halves(self) -> (Tile, Tile) {
+  claim every place: Place {
+    if @has(place) { result.0.has(place) or result.1.has(place) }
+  }
+
+  if @east - @west > @north - @south {
+    middle = (@west + @east) / 2
+    return (Tile { ..self, east: middle }, Tile { ..self, west: middle })
+  }
+
+  middle = (@south + @north) / 2
+  (Tile { ..self, north: middle }, Tile { ..self, south: middle })
+}
+
+// Whether the tile is all nearer to the center than the turn is, or all farther.
+fn Turn.is_off_ring(self, tile: Tile) -> Bool {
+  claim if result { @misses(tile) }
+
+  (first, last) = (@from.minus(@center), @to.minus(@center))
+  (west, east) = (tile.west - @center.x, tile.east - @center.x)
+  (south, north) = (tile.south - @center.y, tile.north - @center.y)
+  nearest = Spot { x: max(max(west, -east), 0), y: max(max(south, -north), 0) }
+  farthest = Spot { x: max(-west, east), y: max(-south, north) }
+  prove every place: Place {
+    if tile.has(place) { place.is_between(@center, nearest, farthest) }
+  } by {
+    tile_is_between(tile, place, @center, nearest, farthest)
+  }
+
+  is_off = nearest.dot(nearest) > max(first.dot(first), last.dot(last))
+    or farthest.dot(farthest) < min(first.dot(first), last.dot(last))
+  prove every place: Place {
+    if is_off and tile.has(place) { not @has(place) }
+  } by {
+    ring_excludes(self, place, nearest, farthest)
+  }
+
+  is_off
+}
+
+// Whether the tile is all to the right of a line, looking along it.
+fn Tile.is_right_of(self, through: Spot, direction: Spot) -> Bool {
+  claim if result {
+    @lies_right_of(through, Arrow { x: direction.x, y: direction.y })
+  }
+
+  corners = @corners()
+  is_right = corners.all(corner => direction.cross(corner.minus(through)) < 0)
+  prove if is_right {
+    @lies_right_of(through, Arrow { x: direction.x, y: direction.y })
+  } by {
+    corners_decide_side(self, corners, through, Arrow { x: direction.x, y: direction.y })
+  }
+
+  is_right
+}
+
+fn Turn.is_off_sweep(self, tile: Tile) -> Bool {
+  claim if result { @misses(tile) }
+
+  chord = @to.minus(@from)
+  if chord.dot(chord) <= closed_within * closed_within { return false }
+  (first, last) = (@from.minus(@center), @to.minus(@center))
+  is_before = tile.is_right_of(@center, first)
+  is_after = tile.is_right_of(@center, @center.minus(@to))
+  if first.cross(last) > 0 { is_before or is_after } else { is_before and is_after }
+}
+
+// Halves the tile until each piece is off the turn or clear, and gives up at a square centimeter.
+fn Turn.is_clear_in(self, areas: [Area], tile: Tile) -> Bool {
+  claim if result {
+    every place: Place {
+      if tile.has(place) and @has(place) { place.is_clear_of(areas) }
+    }
+  }
+
+  if @is_off_ring(tile) or @is_off_sweep(tile) { return true }
+  corners = tile.corners()
+  proof tile_is_among_corners(tile, corners)
+  if is_hull_clear(areas, corners) { return true }
+  if max(tile.east - tile.west, tile.north - tile.south) <= 1 { return false }
+  (one, other) = tile.halves()
+  @is_clear_in(areas, one) and @is_clear_in(areas, other)
+}
+
+pub spec fn Turn.stays_out(self, areas: [Area]) -> Bool {
+  every place: Place {
+    if @has(place) { place.is_clear_of(areas) }
+  }
+}
+
+pub fn Turn.is_clear(self, areas: [Area]) -> Bool {
+  claim if result { @stays_out(areas) }
+
+  (first, last) = (@from.minus(@center), @to.minus(@center))
+  outer = Int(max(first.dot(first), last.dot(last)))
+  reach = outer.isqrt() + 1
+  around = Tile {
+    west: @center.x - reach,
+    south: @center.y - reach,
+    east: @center.x + reach,
+    north: @center.y + reach,
+  }
+
+  prove every place: Place {
+    if @has(place) { around.has(place) }
+  } by {
+    circle_is_in_square(@center, place, outer, reach)
+  }
+
+  @is_clear_in(areas, around)
+}

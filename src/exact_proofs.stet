@@ -209,3 +209,175 @@ proof fn hull_is_outside(area: Area, spots: [Spot]) {
     }
   }
 }
+
+spec fn Tile.has(self, place: Place) -> Bool {
+  place.scale > 0
+    and @west * place.scale <= place.x <= @east * place.scale
+    and @south * place.scale <= place.y <= @north * place.scale
+}
+
+spec fn Turn.misses(self, tile: Tile) -> Bool {
+  every place: Place {
+    if tile.has(place) { not @has(place) }
+  }
+}
+
+spec fn Tile.is_cornered_by(self, spots: [Spot]) -> Bool {
+  spots.size == 4
+    and spots[0].x == @west
+    and spots[0].y == @south
+    and spots[1].x == @east
+    and spots[1].y == @south
+    and spots[2].x == @east
+    and spots[2].y == @north
+    and spots[3].x == @west
+    and spots[3].y == @north
+}
+
+proof fn end_is_least(factor: Int, value: Int, low: Int, high: Int) {
+  require low <= value <= high
+  claim factor * value >= factor * if factor >= 0 { low } else { high }
+
+  if factor >= 0 { mul_monotonic(low, value, factor) } else { mul_monotonic(value, high, -factor) }
+}
+
+proof fn tile_is_in_half(tile: Tile, corners: [Spot], place: Place, half: HalfPlane) {
+  require tile.is_cornered_by(corners), tile.has(place), half.has_all(corners)
+  claim half.has(place)
+
+  x = if half.x >= 0 { tile.west } else { tile.east }
+  y = if half.y >= 0 { tile.south } else { tile.north }
+  end_is_least(half.x, place.x, tile.west * place.scale, tile.east * place.scale)
+  end_is_least(half.y, place.y, tile.south * place.scale, tile.north * place.scale)
+  prove half.x * x + half.y * y >= half.level
+  mul_monotonic(half.level, half.x * x + half.y * y, place.scale)
+}
+
+proof fn tile_is_among_corners(tile: Tile, corners: [Spot]) {
+  require tile.is_cornered_by(corners)
+  claim every place: Place {
+    if tile.has(place) { place.is_among(corners) }
+  }
+
+  prove every place: Place {
+    if tile.has(place) { place.is_among(corners) }
+  } by {
+    prove every half: HalfPlane {
+      if half.has_all(corners) { half.has(place) }
+    } by {
+      tile_is_in_half(tile, corners, place, half)
+    }
+  }
+}
+
+spec fn Tile.lies_right_of(self, through: Spot, direction: Arrow) -> Bool {
+  every place: Place {
+    if @has(place) { direction.cross(through.arrow_to(place)) < 0 }
+  }
+}
+
+proof fn corners_decide_side(tile: Tile, corners: [Spot], through: Spot, direction: Arrow) {
+  require tile.is_cornered_by(corners)
+  require every corner in corners { direction.cross(through.arrow_to(place_of(corner))) < 0 }
+  claim tile.lies_right_of(through, direction)
+
+  level = direction.y * through.x - direction.x * through.y + 1
+  prove every place: Place {
+    if tile.has(place) { direction.cross(through.arrow_to(place)) < 0 }
+  } by {
+    tile_is_in_half(tile, corners, place, HalfPlane { x: direction.y, y: -direction.x, level })
+  }
+}
+
+// The place is as far from the center as `nearest` is long, and no farther than `farthest` is.
+spec fn Place.is_between(self, center: Spot, nearest: Spot, farthest: Spot) -> Bool {
+  ray = center.arrow_to(self)
+  squared(nearest.x, nearest.y) * (@scale * @scale)
+    <= squared(ray.x, ray.y)
+    <= squared(farthest.x, farthest.y) * (@scale * @scale)
+}
+
+proof fn square_is_between(value: Int, scale: Int, low: Int, high: Int, least: Int, most: Int) {
+  require scale > 0, low * scale <= value <= high * scale
+  require least == max(max(low, -high), 0), most == max(-low, high)
+  claim least * scale * (least * scale) <= value * value <= most * scale * (most * scale)
+
+  size = max(value, -value)
+  mul_nonnegative(least, scale)
+  mul_monotonic(-low, most, scale)
+  mul_monotonic(high, most, scale)
+  product_grows(least * scale, least * scale, size, size)
+  product_grows(size, size, most * scale, most * scale)
+}
+
+proof fn tile_is_between(tile: Tile, place: Place, center: Spot, nearest: Spot, farthest: Spot) {
+  require tile.has(place)
+  require nearest.x == max(max(tile.west - center.x, center.x - tile.east), 0)
+  require nearest.y == max(max(tile.south - center.y, center.y - tile.north), 0)
+  require farthest.x == max(center.x - tile.west, tile.east - center.x)
+  require farthest.y == max(center.y - tile.south, tile.north - center.y)
+  claim place.is_between(center, nearest, farthest)
+
+  ray = center.arrow_to(place)
+  square_is_between(
+    ray.x,
+    place.scale,
+    tile.west - center.x,
+    tile.east - center.x,
+    nearest.x,
+    farthest.x,
+  )
+  square_is_between(
+    ray.y,
+    place.scale,
+    tile.south - center.y,
+    tile.north - center.y,
+    nearest.y,
+    farthest.y,
+  )
+}
+
+spec fn Spot.squared_distance(self, other: Spot) -> Int { squared(other.x - @x, other.y - @y) }
+
+proof fn ring_excludes(turn: Turn, place: Place, nearest: Spot, farthest: Spot) {
+  require place.is_between(turn.center, nearest, farthest), place.scale > 0
+  require squared(nearest.x, nearest.y)
+      > max(turn.center.squared_distance(turn.from), turn.center.squared_distance(turn.to))
+    or squared(farthest.x, farthest.y)
+      < min(turn.center.squared_distance(turn.from), turn.center.squared_distance(turn.to))
+  claim not turn.has(place)
+
+  (one, other) = (turn.center.squared_distance(turn.from), turn.center.squared_distance(turn.to))
+  zoom = place.scale * place.scale
+  product_grows(1, 1, place.scale, place.scale)
+  if squared(nearest.x, nearest.y) > max(one, other) {
+    mul_monotonic(max(one, other) + 1, squared(nearest.x, nearest.y), zoom)
+  } else {
+    mul_monotonic(squared(farthest.x, farthest.y) + 1, min(one, other), zoom)
+  }
+}
+
+proof fn root_is_bounded(value: Int, bound: Int) {
+  require bound >= 0, value * value <= bound * bound
+  claim -bound <= value <= bound
+
+  size = max(value, -value)
+  if size > bound { product_grows(bound + 1, bound + 1, size, size) }
+}
+
+proof fn circle_is_in_square(center: Spot, place: Place, outer: Int, reach: Int) {
+  require place.scale > 0, reach >= 0, outer <= reach * reach
+  require squared(center.arrow_to(place).x, center.arrow_to(place).y)
+    <= outer * (place.scale * place.scale)
+  claim -reach * place.scale <= center.arrow_to(place).x <= reach * place.scale
+  claim -reach * place.scale <= center.arrow_to(place).y <= reach * place.scale
+
+  ray = center.arrow_to(place)
+  square_is_not_negative(ray.x)
+  square_is_not_negative(ray.y)
+  square_is_not_negative(place.scale)
+  mul_nonnegative(reach, place.scale)
+  mul_monotonic(outer, reach * reach, place.scale * place.scale)
+  root_is_bounded(ray.x, reach * place.scale)
+  root_is_bounded(ray.y, reach * place.scale)
+}

@@ -1,7 +1,7 @@
 // The waypoints of a dive, with the very numbers that are printed.
 import ./chart { Chart }
 import ./dives { Dive, Step }
-import ./exact { Area, Spot }
+import ./exact { Area, Spot, Turn }
 import ./geometry { Point, bearing_of }
 import ./legs { Side }
 import ./vehicle { Vehicle }
@@ -73,8 +73,17 @@ pub fn forbidden_areas(chart: Chart) -> List<Area> {
   })
 }
 
+// A turn of at most this many centimeters is taken for a line, since rounding may swap its ends.
+const least_turn = 10
+
 spec fn leg_stays_out(areas: [Area], from: Spot, to: Waypoint) -> Bool {
-  to.way is :turn(_, _) or exact.line_stays_out(areas, from, to.at)
+  match to.way {
+    :turn(:left, center) if to.length > least_turn =>
+      Turn { center, from, to: to.at }.stays_out(areas)
+    :turn(:right, center) if to.length > least_turn =>
+      Turn { center, from: to.at, to: from }.stays_out(areas)
+    else => exact.line_stays_out(areas, from, to.at)
+  }
 }
 
 // No point on the way from any waypoint to the next is in a forbidden area.
@@ -85,7 +94,12 @@ pub spec fn stays_out(areas: [Area], route: [Waypoint]) -> Bool {
 fn is_leg_clear(areas: [Area], from: Spot, to: Waypoint) -> Bool {
   claim if result { leg_stays_out(areas, from, to) }
 
-  to.way is :turn(_, _) or exact.is_line_clear(areas, from, to.at)
+  if to.way is :turn(side, center) and to.length > least_turn {
+    (first, last) = if side is :left { (from, to.at) } else { (to.at, from) }
+    return Turn { center, from: first, to: last }.is_clear(areas)
+  }
+
+  exact.is_line_clear(areas, from, to.at)
 }
 
 pub fn is_clear(areas: [Area], route: [Waypoint]) -> Bool {

@@ -1,6 +1,9 @@
+import ./chart { Zone }
+import ./geometry { direction_of, point }
+import ./legs { Circle, Leg }
 import ./plan
 import ./routes { Router }
-import ./samples { bay }
+import ./samples { bay, block, disk }
 
 test "the waypoints are the launch and the end of each leg, in centimeters" {
   dive = plan.for_heading(bay(), Router(bay().chart, bay().vehicle), 0.0).schedule.dives[0]
@@ -10,4 +13,60 @@ test "the waypoints are the launch and the end of each leg, in centimeters" {
   expect found[..4].map(each => each.way)
     == [:launch, :straight, :pass(0), :turn(:right, Spot { x: 3500, y: 40_000 })]
   expect found.last()?.at == found[0].at and found.last()?.joules == dive.joules()
+}
+
+test "a zone is noticed on a pass, in a turn, on the way home and all around" {
+  dive = plan.for_heading(bay(), Router(bay().chart, bay().vehicle), 0.0).schedule.dives[0]
+  route = of_dive(bay().vehicle, dive)
+  for zone in [
+    disk(75.0, 200.0, 1.0),
+    disk(27.9, 407.1, 0.5),
+    disk(100.0, -56.0, 5.0),
+    block(-900.0, -900.0, 900.0, 900.0),
+  ] {
+    expect not is_clear(forbidden_areas(Chart([zone], 0.0)), route)
+  }
+
+  // The second of these is on the first turn's circle, but not in its sweep.
+  beside = [disk(50.0, 200.0, 20.0), disk(35.0, 390.0, 1.0)]
+  expect is_clear(forbidden_areas(Chart(beside, 4.9)), route)
+  expect not is_clear(forbidden_areas(Chart(beside, 5.0)), route)
+}
+
+type Degrees = Int where 0 <= it < 360
+type Scale = Int where -1 <= it <= 5
+
+// Whether the exact check accepts an arc, once it's rounded as it would be printed.
+fn accepts(arc: Leg, chart: Chart) -> Bool {
+  end = Waypoint {
+    at: spot_at(arc.end.at),
+    bearing: 0.0,
+    length: centimeters(arc.length),
+    joules: 0,
+    way: way_of(Step { leg: arc }),
+  }
+
+  is_leg_clear(forbidden_areas(chart), spot_at(arc.start.at), end)
+}
+
+// The claims only say that a turn that's accepted is clear. This shows that rounding doesn't get
+// one of the planner's refused, and that the claims are about the same arc as the planner's.
+test "a turn is accepted with the planner's margin, and refused within the clearance" (
+  from: Degrees,
+  sweep: Degrees,
+  hair: Degrees,
+  side: Side,
+  scale: Scale,
+  toward: Degrees,
+  reach: Degrees,
+) {
+  radius = 1.003 * 10.0.powi(scale)
+  circle = Circle { center: point(297_000.004, 6_700_000.006), radius, side }
+  to = F64(from + sweep) + (F64(hair) - 180.0) * 1e-4
+  arc = circle.arc(direction_of(F64(from)), direction_of(to))
+  at = circle.center + direction_of(F64(toward)) * (radius * F64(reach) / 150.0)
+  zones: List<Zone> = [disk(at.x, at.y, 0.0)]
+  gap = arc.distance_to(at)
+  if gap >= chart.margin { expect accepts(arc, Chart(zones, gap - chart.margin)) }
+  expect not accepts(arc, Chart(zones, gap + 0.03))
 }
