@@ -1,4 +1,5 @@
 // Writes a plan out for the operator.
+import parallel
 import unicode
 import ./audit
 import ./dives { Dive }
@@ -141,7 +142,10 @@ fn uncovered_section(survey: Survey, plan: Plan) -> Text {
 pub fn write(survey: Survey, comparison: Comparison) -> Text {
   plan = comparison.plans[comparison.chosen]
   var sections: List<Text> = [summary(survey, plan), heading_table(comparison)]
-  for index, dive in plan.schedule.dives { sections.push(dive_section(survey, index + 1, dive)) }
+  flown = plan.schedule.dives
+  sections.append(
+    parallel.filled_by(flown.size, index => dive_section(survey, index + 1, flown[index]))
+  )
   sections.push(uncovered_section(survey, plan))
   sections.push(text_map.draw(survey, plan.coverage.gaps))
   sections.join("\n")

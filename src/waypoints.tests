@@ -34,7 +34,7 @@ test "a zone is noticed on a pass, in a turn, on the way home and all around" {
 }
 
 type Degrees = Int where 0 <= it < 360
-type Scale = Int where -1 <= it <= 5
+type Scale = Int where -1 <= it <= 2
 
 // Whether the exact check accepts an arc, once it's rounded as it would be printed.
 fn accepts(arc: Leg, chart: Chart) -> Bool {
@@ -51,6 +51,16 @@ fn accepts(arc: Leg, chart: Chart) -> Bool {
 
 // The claims only say that a turn that's accepted is clear. This shows that rounding doesn't get
 // one of the planner's refused, and that the claims are about the same arc as the planner's.
+fn expect_margin_decides(radius: F64, side: Side, from: F64, to: F64, zone_offset: Point) {
+  circle = Circle { center: point(297_000.004, 6_700_000.006), radius, side }
+  arc = circle.arc(direction_of(from), direction_of(to))
+  at = circle.center + zone_offset * radius
+  zones: List<Zone> = [disk(at.x, at.y, 0.0)]
+  gap = arc.distance_to(at)
+  if gap >= chart.margin { expect accepts(arc, Chart(zones, gap - chart.margin)) }
+  expect not accepts(arc, Chart(zones, gap + 0.03))
+}
+
 test "a turn is accepted with the planner's margin, and refused within the clearance" (
   from: Degrees,
   sweep: Degrees,
@@ -60,13 +70,12 @@ test "a turn is accepted with the planner's margin, and refused within the clear
   toward: Degrees,
   reach: Degrees,
 ) {
-  radius = 1.003 * 10.0.powi(scale)
-  circle = Circle { center: point(297_000.004, 6_700_000.006), radius, side }
   to = F64(from + sweep) + (F64(hair) - 180.0) * 1e-4
-  arc = circle.arc(direction_of(F64(from)), direction_of(to))
-  at = circle.center + direction_of(F64(toward)) * (radius * F64(reach) / 150.0)
-  zones: List<Zone> = [disk(at.x, at.y, 0.0)]
-  gap = arc.distance_to(at)
-  if gap >= chart.margin { expect accepts(arc, Chart(zones, gap - chart.margin)) }
-  expect not accepts(arc, Chart(zones, gap + 0.03))
+  offset = direction_of(F64(toward)) * (F64(reach) / 150.0)
+  expect_margin_decides(1.003 * 10.0.powi(scale), side, F64(from), to, offset)
+}
+
+test "so is a turn of the widest radius" {
+  offset = direction_of(each(10.0, 200.0)) * each(0.9, 1.0, 1.1)
+  expect_margin_decides(400_000.0, each(Side.all), 5.0, each(5.0, 5.00001, 130.0), offset)
 }
