@@ -5,6 +5,7 @@ import ./geometry { Point, distance }
 import ./legs { Leg, Pose }
 import ./passes { Pass }
 import ./survey { Site, Survey }
+import ./vehicle { Vehicle }
 
 pub table Fault | message: Str {
   wrong_start   | "doesn't start at a launch point"
@@ -13,6 +14,7 @@ pub table Fault | message: Str {
   tight_turn    | "turns too tightly"
   trespass      | "comes too near a forbidden area"
   wrong_energy  | "misstates its energy"
+  undercharged  | "takes more energy than it's charged"
   no_reserve    | "eats into the reserve"
   wrong_pass    | "doesn't fly a pass that it's been given"
 }
@@ -49,6 +51,31 @@ fn trespasses(survey: Survey, track: [Leg]) -> Bool {
   })
 }
 
+// The time at which the robot, drifting as it goes, has had just long enough to get from one point
+// to the other. This works through the water, where the planner works over the ground.
+fn seconds_between(vehicle: Vehicle, from: Point, to: Point) -> F64 {
+  apart = to - from
+  help = vehicle.current.dot(apart)
+  headway = vehicle.speed * vehicle.speed - vehicle.current.length_squared()
+  ((help * help + headway * apart.length_squared()).sqrt() - help) / headway
+}
+
+// A turn is timed along this many chords, which come to at least 99.8% of its length.
+const chords = 32
+
+fn is_enough(vehicle: Vehicle, leg: Leg, joules: Int) -> Bool {
+  count = if leg.circle is none { 1 } else { chords }
+  var seconds = 0.0, from = leg.start.at
+  for chord in 1..=count {
+    to = leg.pose_after(leg.length * F64(chord) / F64(count)).at
+    seconds += seconds_between(vehicle, from, to)
+    from = to
+  }
+
+  rounding = seconds * 1e-9 + tolerance / (vehicle.speed - vehicle.current.length())
+  F64(joules) >= (seconds - rounding) * vehicle.power
+}
+
 // Returns the first thing that's wrong with a dive, or none if it's safe to fly.
 pub fn fault(survey: Survey, passes: [Pass], dive: Dive) -> Fault? {
   track = dive.legs()
@@ -64,7 +91,12 @@ pub fn fault(survey: Survey, passes: [Pass], dive: Dive) -> Fault? {
   }
 
   if trespasses(survey, track) { return :trespass }
-  joules = track.sum(leg => survey.vehicle.joules(leg))
+  charges = track.map(leg => survey.vehicle.joules(leg))
+  for index, leg in track {
+    if not is_enough(survey.vehicle, leg, charges[index]) { return :undercharged }
+  }
+
+  joules = charges.sum()
   if joules != dive.joules() { return :wrong_energy }
   if joules > survey.battery.usable_joules() { return :no_reserve }
   for visit in dive.visits {

@@ -1,8 +1,9 @@
 import ./chart { Chart }
-import ./geometry { point }
+import ./geometry { direction_of, point }
+import ./legs { Side, straight }
 import ./plan
 import ./routes { Router }
-import ./samples { bay, block, disk, site }
+import ./samples { bay, block, disk, pose, site }
 import ./vehicle { Battery, Vehicle }
 
 // Plans the bay's one dive, tampers with it, and audits it against another survey.
@@ -48,4 +49,24 @@ test "a dive that's been tampered with is refused" {
   expect fault_in(bay(), dive => dive.visits[1].run.length -= 1.0) == :broken_track
   expect fault_in(bay(), dive => dive.homeward.joules -= 1) == :wrong_energy
   expect fault_in(bay(), dive => dive.visits[1].pass = 2) == :wrong_pass
+}
+
+type Degrees = Int where 0 <= it < 360
+type Tenths = Int where 0 <= it <= 19
+
+test "a leg's charge is enough in any current, and a little less isn't" (
+  from: Degrees,
+  sweep: Degrees,
+  side: Side,
+  strength: Tenths,
+) {
+  vehicle = Vehicle { ..bay().vehicle, current: direction_of(37.0) * (F64(strength) / 10.0) }
+  start = pose(297_000.0, 6_700_000.0, F64(from))
+  line = straight(start, 1000.0)
+  expect is_enough(vehicle, line, vehicle.joules(line))
+  expect not is_enough(vehicle, line, vehicle.joules(line) - 3)
+
+  turn = start.turning_circle(side, 500.0).arc(start.course, direction_of(F64(from + sweep) + 0.5))
+  expect is_enough(vehicle, turn, vehicle.joules(turn))
+  expect not is_enough(vehicle, turn, vehicle.joules(turn) * 9 / 10 - 3)
 }

@@ -117,6 +117,8 @@ fn read_sites(kind: Str, entries: [SiteEntry], chart: Chart) -> List<Site> {
 }
 
 fn read_vehicle(robot: RobotEntry, current: CurrentEntry) -> Vehicle {
+  tested claim if succeeds { result.is_in_range() }
+
   if robot.speed_mps - current.speed_mps < least_headway - 1e-9 {
     fail Invalid {
       message: "the robot has to be at least {least_headway} m/s faster than the current",

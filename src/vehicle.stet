@@ -35,9 +35,63 @@ pub fn Vehicle.turn_radius(self) -> F64 {
   @still_water_radius * (1.0 + @current.length() / @speed).powi(2)
 }
 
+// The ranges that a survey allows, with a little room for rounding.
+pub spec fn Vehicle.is_in_range(self) -> Bool {
+  0.009 <= @speed <= 100.0
+    and 0.1 <= @power <= 1e6
+    and @current.x.abs() <= 100.0
+    and @current.y.abs() <= 100.0
+    and @speed * @speed - @current.length_squared() >= 0.00009
+}
+
+spec fn is_unit(course: Point) -> Bool {
+  course.x.abs() <= 1.01
+    and course.y.abs() <= 1.01
+    and (course.length_squared() - 1.0).abs() <= 1e-13
+}
+
+// The robot's own speed through the water, added to the current, gives this speed along the course.
+spec fn Vehicle.makes(self, ground_speed: F64, course: Point) -> Bool {
+  ground_speed > 0.0
+    and ((course * ground_speed - @current).length_squared() - @speed * @speed).abs() <= 1e-7
+}
+
 // `push` is the part of the current that runs along the course. More push is always faster.
 fn Vehicle.ground_speed(self, push: F64) -> F64 {
+  claim if @is_in_range() and push.abs() <= 210.0 {
+    0.0 < result <= 450.0
+      and (
+        result * result - 2.0 * result * push + @current.length_squared() - @speed * @speed
+      ).abs() <= 1e-9
+  }
+
   push + (@speed * @speed - @current.length_squared() + push * push).sqrt()
+}
+
+fn Vehicle.speed_along(self, course: Point) -> F64 {
+  claim if @is_in_range() and is_unit(course) { @makes(result, course) }
+
+  over_ground = @ground_speed(@current.dot(course))
+  prove if @is_in_range() and is_unit(course) { @makes(over_ground, course) } by {
+    law_of_cosines(@speed, @current, course, over_ground)
+  }
+
+  over_ground
+}
+
+proof fn law_of_cosines(speed: F64, current: Point, course: Point, over_ground: F64) {
+  require 0.009 <= speed <= 100.0, current.x.abs() <= 100.0, current.y.abs() <= 100.0
+  require course.x.abs() <= 1.01,
+    course.y.abs() <= 1.01,
+    (course.length_squared() - 1.0).abs() <= 1e-13
+  require 0.0 < over_ground <= 450.0
+  require (
+    over_ground * over_ground
+      - 2.0 * over_ground * current.dot(course)
+      + current.length_squared()
+      - speed * speed
+  ).abs() <= 1e-9
+  claim ((course * over_ground - current).length_squared() - speed * speed).abs() <= 1e-7
 }
 
 // An arc is charged in slices of at most this angle, each at its slowest speed.
@@ -64,17 +118,26 @@ fn Vehicle.arc_seconds(self, arc: Leg, circle: Circle) -> F64 {
 
 // This is exact for a straight leg, and a little too high for an arc.
 pub fn Vehicle.seconds(self, leg: Leg) -> F64 {
+  // A straight leg takes its length over a speed that the robot really makes in the current.
+  claim if @is_in_range() and leg.circle is none and is_unit(leg.start.course) {
+    over_ground = @speed_along(leg.start.course)
+    @makes(over_ground, leg.start.course) and identical(result, leg.length / over_ground)
+  }
+
   if leg.circle is some(circle) { return @arc_seconds(leg, circle) }
-  leg.length / @ground_speed(@current.dot(leg.start.course))
+  leg.length / @speed_along(leg.start.course)
 }
 
 pub fn Vehicle.joules(self, leg: Leg) -> Int {
+  // A leg is charged for all of its time.
+  claim if 0.0 <= @seconds(leg) * @power <= 1e15 { F64(result) >= @seconds(leg) * @power }
+
   (@seconds(leg) * @power).ceil().to_int() else panic("the survey's ranges bound a leg's energy")
 }
 
 // No track between two points takes less than this, since a straight line is the quickest.
 pub fn Vehicle.least_joules(self, from: Point, to: Point) -> Int {
   course = (to - from).normalize() else return 0
-  seconds = distance(from, to) / @ground_speed(@current.dot(course))
+  seconds = distance(from, to) / @speed_along(course)
   (seconds * @power).floor().to_int() else panic("the survey's ranges bound a leg's energy")
 }
