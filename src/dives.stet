@@ -18,15 +18,50 @@ pub fn Dive.joules(self) -> Int { @visits.sum(visit => visit.joules()) + @homewa
 // A leg of a dive, and the pass that it flies, if any.
 pub data Step { leg: Leg, pass: Int? = none }
 
-fn transit(route: Route) -> List<Step> { route.legs.map(leg => Step { leg }) }
-
 // This is the one track, which is both audited and printed.
 pub fn Dive.steps(self) -> List<Step> {
-  @visits.flat_map(visit => transit(visit.approach) + [Step { leg: visit.run, pass: visit.pass }])
-    + transit(@homeward)
+  claim every vehicle: Vehicle {
+    if @is_priced(vehicle) {
+      charged(vehicle, result) == spent(@visits) + @homeward.joules
+    }
+  }
+
+  var found = List<Step>()
+  for index, visit in @visits {
+    invariant every vehicle: Vehicle {
+      if @is_priced(vehicle) { charged(vehicle, found) == spent(@visits[..index]) }
+    }
+
+    add_transit(edit found, visit.approach)
+    found.push(Step { leg: visit.run, pass: visit.pass })
+  }
+
+  add_transit(edit found, @homeward)
+  found
+}
+
+fn add_transit(edit steps: List<Step>, route: Route) {
+  claim every vehicle: Vehicle {
+    if route.is_priced(vehicle) {
+      charged(vehicle, steps) == charged(vehicle, old steps) + route.joules
+    }
+  }
+
+  for index, leg in route.legs {
+    invariant every vehicle: Vehicle {
+      charged(vehicle, steps)
+        == charged(vehicle, old steps) + route.legs[..index].sum(each => vehicle.joules(each))
+    }
+
+    steps.push(Step { leg })
+  }
 }
 
 pub fn Dive.legs(self) -> List<Leg> { @steps().map(step => step.leg) }
+
+pub spec fn charged(vehicle: Vehicle, steps: [Step]) -> Int {
+  steps.sum(step => vehicle.joules(step.leg))
+}
 
 // The exact energy of a dive's passes and the ways to them, as the claims count it.
 spec fn spent(visits: [Visit]) -> Int {
@@ -35,6 +70,15 @@ spec fn spent(visits: [Visit]) -> Int {
 
 pub spec fn Dive.fits(self, usable_joules: Int) -> Bool {
   spent(@visits) + @homeward.joules <= usable_joules
+}
+
+spec fn Visit.is_priced(self, vehicle: Vehicle) -> Bool {
+  @approach.is_priced(vehicle) and @run_joules == vehicle.joules(@run)
+}
+
+// The energy that's booked for each part is that of its legs.
+pub spec fn Dive.is_priced(self, vehicle: Vehicle) -> Bool {
+  @homeward.is_priced(vehicle) and every visit in @visits { visit.is_priced(vehicle) }
 }
 
 spec fn times_visited(visits: [Visit], pass: Int) -> Int {
@@ -50,6 +94,10 @@ pub spec fn times_assigned(dives: [Dive], uncovered: [Int], pass: Int) -> Int {
 
 // What the dives are made from.
 pub data Planner { passes: [Pass], router: read Router, vehicle: Vehicle, usable_joules: Int }
+
+pub spec fn Planner.is_priced(self) -> Bool {
+  identical(@router.vehicle, @vehicle) and every pass in @passes { pass.is_priced(@vehicle) }
+}
 
 // A way to go on with a dive: the pass at `slot` in the waiting list, flown as in its `sortie`th
 // sortie. Getting there takes at least `least` joules.
@@ -82,6 +130,10 @@ fn Planner.extension(self, from: Pose, waiting: [Int], left: Int) -> Extension? 
 
   claim if result is some(next) {
     next.visit.approach.joules + next.visit.run_joules + next.homeward.joules <= left
+  }
+
+  claim if @is_priced() and result is some(next) {
+    next.visit.is_priced(@vehicle) and next.homeward.is_priced(@vehicle)
   }
 
   var candidates = Heap.of(@candidates(from, waiting, left), is_nearer)
@@ -117,6 +169,7 @@ fn Planner.draft(self, first: Int, sortie: Sortie, waiting: [Int]) -> Draft {
   }
 
   claim result.follows(first, waiting)
+  claim if @is_priced() and sortie.is_priced(@vehicle) { result.dive.is_priced(@vehicle) }
 
   visit = Visit {
     approach: sortie.outbound,
@@ -155,6 +208,7 @@ fn Planner.best_draft(self, first: Int, waiting: [Int]) -> Draft? {
     draft.dive.fits(@usable_joules) and draft.follows(first, waiting)
   }
 
+  claim if @is_priced() and result is some(draft) { draft.dive.is_priced(@vehicle) }
   claim if result is none { @is_out_of_reach(first) }
 
   var best: Draft? = none
@@ -172,6 +226,9 @@ fn Planner.best_draft(self, first: Int, waiting: [Int]) -> Draft? {
 pub fn Planner.schedule(self) -> Schedule {
   // Every dive gets home on the usable part of the battery.
   claim every dive in result.dives { dive.fits(@usable_joules) }
+  claim if @is_priced() {
+    every dive in result.dives { dive.is_priced(@vehicle) }
+  }
 
   // Each pass is in exactly one dive or is listed as uncovered, and there are no others.
   claim every pass: Int {

@@ -3,6 +3,7 @@ import ./geometry { distance }
 import ./legs { Leg, Pose }
 import ./routes { Place, Route, Router }
 import ./survey { Survey }
+import ./vehicle { Vehicle }
 
 // A whole dive for just one pass, in one of its two directions.
 pub data Sortie { outbound: Route, run: Leg, run_joules: Int, homeward: Route }
@@ -11,6 +12,17 @@ pub fn Sortie.joules(self) -> Int { @outbound.joules + @run_joules + @homeward.j
 
 // There's a sortie for each direction that has a safe way out and home, whatever energy that takes.
 pub data Pass { line: Leg, sorties: List<Sortie> }
+
+// The energy that's booked for each part is that of its legs.
+pub spec fn Sortie.is_priced(self, vehicle: Vehicle) -> Bool {
+  @outbound.is_priced(vehicle)
+    and @run_joules == vehicle.joules(@run)
+    and @homeward.is_priced(vehicle)
+}
+
+pub spec fn Pass.is_priced(self, vehicle: Vehicle) -> Bool {
+  every sortie in @sorties { sortie.is_priced(vehicle) }
+}
 
 pub table Obstacle | reason: Str {
   no_route         | "no safe way out to it and home was found"
@@ -26,7 +38,14 @@ pub fn Pass.obstacle(self, usable_joules: Int) -> Obstacle? {
 // One end of a pass. `inward` faces along the pass, and `homeward` sets off the other way.
 data End { inward: Pose, outbound: Route?, homeward: Route? }
 
+spec fn End.is_priced(self, vehicle: Vehicle) -> Bool {
+  (if @outbound is some(route) { route.is_priced(vehicle) })
+    and if @homeward is some(route) { route.is_priced(vehicle) }
+}
+
 fn End.new(survey: Survey, router: Router, inward: Pose) -> End {
+  claim result.is_priced(router.vehicle)
+
   launches = survey.launch_points.map(site => Place.site(site.at))
   recoveries = survey.recovery_points.map(site => Place.site(site.at))
   End {
@@ -55,6 +74,10 @@ fn sortie_between(survey: Survey, from: End, to: End) -> Sortie? {
 }
 
 fn pass_between(survey: Survey, first: End, last: End) -> Pass {
+  claim if first.is_priced(survey.vehicle) and last.is_priced(survey.vehicle) {
+    result.is_priced(survey.vehicle)
+  }
+
   sorties = [sortie_between(survey, first, last), sortie_between(survey, last, first)]
   Pass { line: line_between(first, last), sorties: sorties.filter_map(sortie => sortie) }
 }
@@ -70,6 +93,9 @@ fn step_count(survey: Survey, line: Leg) -> Int {
 
 // Cuts a line into the longest pieces that can be flown, and the pieces between them that can't.
 fn cut_up(survey: Survey, router: Router, line: Leg) -> List<Pass> {
+  proved require identical(router.vehicle, survey.vehicle)
+  claim every pass in result { pass.is_priced(survey.vehicle) }
+
   usable = survey.battery.usable_joules()
   steps = step_count(survey, line)
   marks = List.filled_by(steps + 1, mark => line.pose_after(line.length * F64(mark) / F64(steps)))
@@ -104,6 +130,9 @@ fn cut_up(survey: Survey, router: Router, line: Leg) -> List<Pass> {
 
 // Returns the passes that the lines make, in the same order.
 pub fn of_lines(survey: Survey, router: Router, lines: [Leg]) -> List<Pass> {
+  proved require identical(router.vehicle, survey.vehicle)
+  claim every pass in result { pass.is_priced(survey.vehicle) }
+
   lines.flat_map(line => {
     first = End(survey, router, line.start)
     whole = pass_between(survey, first, End(survey, router, line.end.reversed()))

@@ -16,9 +16,12 @@ pub type Plan {
 
 pub fn Plan.joules(self) -> Int { @schedule.dives.sum(dive => dive.joules()) }
 
-// Every dive fits the battery, and each pass is in exactly one dive or is listed as uncovered.
+// Every dive's legs fit the battery, and each pass is in exactly one dive or is listed as
+// uncovered.
 pub spec fn Plan.is_sound(self, survey: Survey) -> Bool {
-  (every dive in @schedule.dives { dive.fits(survey.battery.usable_joules()) })
+  (every dive in @schedule.dives {
+    dive.is_priced(survey.vehicle) and dive.fits(survey.battery.usable_joules())
+  })
     and every pass: Int {
       dives.times_assigned(@schedule.dives, @schedule.uncovered, pass)
         == if 0 <= pass < @passes.size { 1 } else { 0 }
@@ -26,6 +29,7 @@ pub spec fn Plan.is_sound(self, survey: Survey) -> Bool {
 }
 
 pub fn for_heading(survey: Survey, router: Router, heading: F64) -> Plan {
+  proved require identical(router.vehicle, survey.vehicle)
   claim result.is_sound(survey)
   claim every dive in result.schedule.dives { audit.fault(survey, result.passes, dive) is none }
 

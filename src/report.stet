@@ -85,8 +85,14 @@ fn describe_way(way: Way) -> Text {
   }
 }
 
-fn waypoint_table(route: [Waypoint], areas: ProofOnly<[Area]>) -> Text {
+fn waypoint_table(
+  route: [Waypoint],
+  areas: ProofOnly<[Area]>,
+  usable_joules: ProofOnly<Int>,
+) -> Text {
+  // No route is printed that enters a forbidden area, or that eats into the reserve.
   proved require waypoints.stays_out(areas, route)
+  proved require route.size > 0 and route[route.size - 1].joules <= usable_joules
 
   var rows: List<List<Text>> = [["#", "East", "North", "Course", "Leg m", "Used Wh", "Reached by"]]
   for number, waypoint in route {
@@ -109,6 +115,8 @@ fn site_name(sites: [Site], at: Point) -> Text {
 }
 
 fn dive_section(survey: Survey, number: Int, dive: Dive) -> Text {
+  proved require dive.is_priced(survey.vehicle) and dive.fits(survey.battery.usable_joules())
+
   route = waypoints.of_dive(survey.vehicle, dive)
   areas = waypoints.forbidden_areas(survey.chart)
   if not waypoints.is_clear(areas, route) { panic("a dive's waypoints lead into a forbidden area") }
@@ -123,7 +131,7 @@ fn dive_section(survey: Survey, number: Int, dive: Dive) -> Text {
   "Dive {number}: from {launch} to {recovery}\n"
     + "Passes: {flown}\n"
     + "{length} m in {minutes} min, using {watt_hours(dive.joules())} Wh and leaving {left}%\n"
-    + waypoint_table(route, proof_only(areas))
+    + waypoint_table(route, proof_only(areas), proof_only(survey.battery.usable_joules()))
 }
 
 fn uncovered_section(survey: Survey, plan: Plan) -> Text {
@@ -140,6 +148,8 @@ fn uncovered_section(survey: Survey, plan: Plan) -> Text {
 }
 
 pub fn write(survey: Survey, comparison: Comparison) -> Text {
+  proved require every each in comparison.plans { each.is_sound(survey) }
+
   plan = comparison.plans[comparison.chosen]
   var sections: List<Text> = [summary(survey, plan), heading_table(comparison)]
   flown = plan.schedule.dives

@@ -19,15 +19,34 @@ fn Place.at(self) -> Point {
 
 pub data Route { legs: List<Leg>, joules: Int }
 
+fn Route.new(vehicle: Vehicle, take legs: List<Leg>) -> Route {
+  claim result.is_priced(vehicle)
+
+  joules = legs.sum(leg => vehicle.joules(leg))
+  Route { legs, joules }
+}
+
+// The energy that's booked for the route is that of its legs.
+pub spec fn Route.is_priced(self, vehicle: Vehicle) -> Bool {
+  @joules == @legs.sum(leg => vehicle.joules(leg))
+}
+
 // A hop is a route by one track. It's `is_shortest` unless a zone is in the way of a shorter one.
 data Hop { route: Route, is_shortest: Bool }
 
 data Link { to: Int, joules: Int }
 
 // `links[g]` has the hops from gate g to other gates.
-pub type Router { chart: Chart, vehicle: Vehicle, gates: List<Pose>, links: List<List<Link>> }
+pub type Router {
+  chart: Chart,
+  pub readonly vehicle: Vehicle,
+  gates: List<Pose>,
+  links: List<List<Link>>,
+}
 
 pub fn Router.new(chart: Chart, vehicle: Vehicle) -> Router {
+  claim identical(result.vehicle, vehicle)
+
   unlinked = Router { chart, vehicle, gates: gates.around(chart), links: [] }
   links = parallel.map(unlinked.gates, gate => unlinked.links_from(gate))
   Router { ..unlinked, links }
@@ -55,10 +74,11 @@ fn tracks(from: Place, to: Place, radius: F64) -> List<Track> {
 }
 
 fn Router.hop(self, from: Place, to: Place) -> Hop? {
+  claim if result is some(hop) { hop.route.is_priced(@vehicle) }
+
   for rank, track in tracks(from, to, @vehicle.turn_radius()) {
     if track.legs.all(leg => @chart.is_clear(leg)) {
-      route = Route { legs: track.legs, joules: track.legs.sum(leg => @vehicle.joules(leg)) }
-      return Hop { route, is_shortest: rank == 0 }
+      return Hop { route: Route(@vehicle, track.legs), is_shortest: rank == 0 }
     }
   }
 
@@ -68,7 +88,7 @@ fn Router.hop(self, from: Place, to: Place) -> Hop? {
 // Returns the cheapest route that it finds from any of the starts to any of the goals, if that
 // takes at most `limit` joules. The starts have to be in open water.
 pub fn Router.find(self, starts: [Place], goals: [Place], limit: Int = Int.max_value()) -> Route? {
-  claim if result is some(route) { route.joules <= limit }
+  claim if result is some(route) { route.joules <= limit and route.is_priced(@vehicle) }
 
   var best: Route? = none, bound = limit, least_obstructed: Int? = none
   for start in starts {
@@ -111,7 +131,7 @@ fn Router.least_to_finish(self, gate: Pose, goals: [Place]) -> Int {
 
 // Searches by A* for the cheapest route that goes through gates.
 fn Router.detour(self, starts: [Place], goals: [Place], limit: Int) -> Route? {
-  claim if result is some(route) { route.joules <= limit }
+  claim if result is some(route) { route.joules <= limit and route.is_priced(@vehicle) }
 
   to_finish = @gates.map(gate => @least_to_finish(gate, goals))
   var first_leads = List<Lead>()
@@ -138,12 +158,10 @@ fn Router.detour(self, starts: [Place], goals: [Place], limit: Int) -> Route? {
     came_by[lead.gate] = lead.via
     for goal in goals {
       if @hop(here, goal) is some(last) and joules + last.route.joules <= bound {
-        best = Route {
-          legs: @legs_to(lead.gate, came_by, starts) + last.route.legs,
-          joules: joules + last.route.joules,
-        }
-
-        bound = joules + last.route.joules - 1
+        route = Route(@vehicle, @legs_to(lead.gate, came_by, starts) + last.route.legs)
+        if route.joules > bound { panic("a route costs what the search added up") }
+        bound = route.joules - 1
+        best = route
       }
     }
 

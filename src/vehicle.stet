@@ -14,7 +14,11 @@ pub type Reserve = Percent where 0 <= it < 100, "must be at least 0 and under 10
 pub data Battery { capacity: Capacity, reserve: Reserve }
 
 // A hundredth of a watt-hour is 36 joules.
-pub fn Battery.joules(self) -> Int { @capacity.units * 36 }
+pub fn Battery.joules(self) -> Int {
+  claim result * 100 == @capacity.units * 60 * 60
+
+  @capacity.units * 36
+}
 
 // Returns the most that one dive may use.
 pub fn Battery.usable_joules(self) -> Int {

@@ -33,6 +33,13 @@ pub fn of_dive(vehicle: Vehicle, dive: Dive) -> List<Waypoint> {
       and result[index + 1].joules == result[index].joules + vehicle.joules(leg)
   }
 
+  // The last waypoint shows all that was booked for the dive.
+  claim every usable_joules: Int {
+    if dive.is_priced(vehicle) and dive.fits(usable_joules) {
+      result[result.size - 1].joules <= usable_joules
+    }
+  }
+
   steps = dive.steps()
   start = steps[0].leg.start
   var found: List<Waypoint> = [
@@ -47,6 +54,7 @@ pub fn of_dive(vehicle: Vehicle, dive: Dive) -> List<Waypoint> {
 
   for index, step in steps {
     invariant found.size == index + 1 and found[0].at == spot_at(start.at) and found[0].joules == 0
+    invariant found[index].joules == dives.charged(vehicle, steps[..index])
     invariant every done in 0..index {
       found[done + 1].at == spot_at(steps[done].leg.end.at)
         and found[done + 1].joules == found[done].joules + vehicle.joules(steps[done].leg)
