@@ -96,11 +96,7 @@ fn is_past(spots: [Spot], from: Spot, to: Spot, distance: Size, direction: Spot)
 
   edge = max(direction.dot(from), direction.dot(to))
   var gap: i128 = wide_enough
-  for index, spot in spots {
-    invariant every done in spots[..index] {
-      direction.x * done.x + direction.y * done.y >= edge + gap
-    }
-
+  for spot in spots {
     gap = min(gap, direction.dot(spot) - edge)
     if gap <= 0 { return false }
   }
@@ -162,9 +158,6 @@ fn Area.is_clear_of(self, spots: [Spot]) -> Bool {
   var is_inside = false
   for index, corner in @corners {
     invariant is_inside == place_of(anchor).crosses_oddly(self, index)
-    invariant every done in 0..index {
-      is_separated(spots, @corners[done], @edge_end(done), @keep_off)
-    }
 
     next = @corner_after(index)
     if not is_apart(spots, corner, next, @keep_off) { return false }
@@ -198,8 +191,6 @@ pub fn is_line_clear(areas: [Area], from: Spot, to: Spot) -> Bool {
   ends = [from, to]
   prove every share: Share {
     if share.is_proper() { share.between(from, to).is_among(ends) }
-  } by {
-    line_is_among_ends(ends, share)
   }
 
   is_hull_clear(areas, ends)

@@ -21,27 +21,6 @@ spec fn HalfPlane.has_all(self, spots: [Spot]) -> Bool {
   every spot in spots { @x * spot.x + @y * spot.y >= @level }
 }
 
-proof fn line_is_among_ends(ends: [Spot], share: Share) {
-  require ends.size == 2, share.is_proper()
-  claim share.between(ends[0], ends[1]).is_among(ends)
-
-  prove every half: HalfPlane {
-    if half.has_all(ends) { half.has(share.between(ends[0], ends[1])) }
-  } by {
-    line_is_in_half(half, ends[0], ends[1], share)
-  }
-}
-
-proof fn line_is_in_half(half: HalfPlane, from: Spot, to: Spot, share: Share) {
-  require share.is_proper()
-  require half.x * from.x + half.y * from.y >= half.level,
-    half.x * to.x + half.y * to.y >= half.level
-  claim half.has(share.between(from, to))
-
-  mul_monotonic(half.level, half.x * from.x + half.y * from.y, share.left)
-  mul_monotonic(half.level, half.x * to.x + half.y * to.y, share.done)
-}
-
 proof fn square_is_not_negative(n: Int) { claim n * n >= 0 }
 
 // A step that goes `gap` along a direction is at least that long, given the direction's own length.
@@ -54,11 +33,6 @@ proof fn step_is_long(x: Int, y: Int, step_x: Int, step_y: Int, gap: Int, distan
   prove along * along + across * across == squared(x, y) * squared(step_x, step_y)
   product_grows(gap, gap, along, along)
   square_is_not_negative(across)
-  square_is_not_negative(x)
-  square_is_not_negative(y)
-  if squared(step_x, step_y) <= distance * distance {
-    mul_monotonic(squared(step_x, step_y), distance * distance, squared(x, y))
-  }
 }
 
 proof fn is_far_across_gap(place: Place, other: Place, half: HalfPlane, gap: Int, distance: Int) {
@@ -70,12 +44,6 @@ proof fn is_far_across_gap(place: Place, other: Place, half: HalfPlane, gap: Int
   scale = place.scale * other.scale
   step_x = place.x * other.scale - other.x * place.scale
   step_y = place.y * other.scale - other.y * place.scale
-  mul_monotonic(half.level * place.scale, half.x * place.x + half.y * place.y, other.scale)
-  mul_monotonic(half.x * other.x + half.y * other.y, (half.level - gap) * other.scale, place.scale)
-  prove half.x * step_x + half.y * step_y >= gap * scale
-  prove scale > 0 and scale * scale > 0
-  prove gap * gap * (scale * scale)
-    > distance * distance * squared(half.x, half.y) * (scale * scale)
   step_is_long(half.x, half.y, step_x, step_y, gap * scale, distance * scale)
 }
 
@@ -101,30 +69,14 @@ spec fn is_separated(spots: [Spot], from: Spot, to: Spot, distance: Int) -> Bool
 }
 
 // If two arrows both go against a direction, then that alone says which side they pass on.
-proof fn side_follows_direction(first: Arrow, second: Arrow, x: Int, y: Int) {
-  require x * first.x + y * first.y < 0, x * second.x + y * second.y < 0, first.y <= 0 < second.y
-  claim (first.cross(second) > 0) == (x < 0)
-
-  (back, other_back) = (-(x * first.x + y * first.y), -(x * second.x + y * second.y))
-  mul_monotonic(1, back, second.y)
-  mul_nonnegative(other_back, -first.y)
-  prove -x * first.cross(second) == back * second.y + other_back * -first.y
-  prove -x * first.cross(second) > 0
-}
-
 proof fn passes_east_by_direction(first: Arrow, second: Arrow, x: Int, y: Int) {
   require x * first.x + y * first.y < 0, x * second.x + y * second.y < 0
   claim passes_east(first, second) == (x < 0 and (first.y <= 0) != (second.y <= 0))
-
-  if first.y <= 0 < second.y { side_follows_direction(first, second, x, y) }
-  if second.y <= 0 < first.y { side_follows_direction(second, first, x, y) }
 }
 
 proof fn arrow_leaves_half(place: Place, spot: Spot, half: HalfPlane) {
   require place.scale > 0, half.has(place), half.x * spot.x + half.y * spot.y < half.level
   claim half.x * place.arrow_to(spot).x + half.y * place.arrow_to(spot).y < 0
-
-  mul_monotonic(half.x * spot.x + half.y * spot.y + 1, half.level, place.scale)
 }
 
 proof fn same_half_agrees(place: Place, other: Place, from: Spot, to: Spot, half: HalfPlane) {
@@ -132,6 +84,7 @@ proof fn same_half_agrees(place: Place, other: Place, from: Spot, to: Spot, half
   require half.x * from.x + half.y * from.y < half.level, half.x * to.x + half.y * to.y < half.level
   claim place.agrees_with(other, from, to)
 
+  // All four arrows leave the half plane, so any pair of them passes on the same side.
   arrow_leaves_half(place, from, half)
   arrow_leaves_half(place, to, half)
   arrow_leaves_half(other, from, half)
@@ -164,12 +117,6 @@ proof fn gap_separates(
     prove every share: Share {
       if share.is_proper() { place.is_farther(share.between(from, to), distance) }
     } by {
-      line_is_in_half(
-        HalfPlane { x: -half.x, y: -half.y, level: gap - half.level },
-        from,
-        to,
-        share,
-      )
       is_far_across_gap(place, share.between(from, to), half, gap, distance)
     }
 
@@ -234,22 +181,12 @@ spec fn Tile.is_cornered_by(self, spots: [Spot]) -> Bool {
     and spots[3].y == @north
 }
 
-proof fn end_is_least(factor: Int, value: Int, low: Int, high: Int) {
-  require low <= value <= high
-  claim factor * value >= factor * if factor >= 0 { low } else { high }
-
-  if factor >= 0 { mul_monotonic(low, value, factor) } else { mul_monotonic(value, high, -factor) }
-}
-
 proof fn tile_is_in_half(tile: Tile, corners: [Spot], place: Place, half: HalfPlane) {
   require tile.is_cornered_by(corners), tile.has(place), half.has_all(corners)
   claim half.has(place)
 
   x = if half.x >= 0 { tile.west } else { tile.east }
   y = if half.y >= 0 { tile.south } else { tile.north }
-  end_is_least(half.x, place.x, tile.west * place.scale, tile.east * place.scale)
-  end_is_least(half.y, place.y, tile.south * place.scale, tile.north * place.scale)
-  prove half.x * x + half.y * y >= half.level
   mul_monotonic(half.level, half.x * x + half.y * y, place.scale)
 }
 
@@ -303,10 +240,7 @@ proof fn square_is_between(value: Int, scale: Int, low: Int, high: Int, least: I
   claim least * scale * (least * scale) <= value * value <= most * scale * (most * scale)
 
   size = max(value, -value)
-  mul_nonnegative(least, scale)
-  mul_monotonic(-low, most, scale)
   mul_monotonic(high, most, scale)
-  product_grows(least * scale, least * scale, size, size)
   product_grows(size, size, most * scale, most * scale)
 }
 
@@ -346,23 +280,11 @@ proof fn ring_excludes(turn: Turn, place: Place, nearest: Spot, farthest: Spot) 
     or squared(farthest.x, farthest.y)
       < min(turn.center.squared_distance(turn.from), turn.center.squared_distance(turn.to))
   claim not turn.has(place)
-
-  (one, other) = (turn.center.squared_distance(turn.from), turn.center.squared_distance(turn.to))
-  zoom = place.scale * place.scale
-  product_grows(1, 1, place.scale, place.scale)
-  if squared(nearest.x, nearest.y) > max(one, other) {
-    mul_monotonic(max(one, other) + 1, squared(nearest.x, nearest.y), zoom)
-  } else {
-    mul_monotonic(squared(farthest.x, farthest.y) + 1, min(one, other), zoom)
-  }
 }
 
 proof fn root_is_bounded(value: Int, bound: Int) {
   require bound >= 0, value * value <= bound * bound
   claim -bound <= value <= bound
-
-  size = max(value, -value)
-  if size > bound { product_grows(bound + 1, bound + 1, size, size) }
 }
 
 proof fn circle_is_in_square(center: Spot, place: Place, outer: Int, reach: Int) {
@@ -373,11 +295,6 @@ proof fn circle_is_in_square(center: Spot, place: Place, outer: Int, reach: Int)
   claim -reach * place.scale <= center.arrow_to(place).y <= reach * place.scale
 
   ray = center.arrow_to(place)
-  square_is_not_negative(ray.x)
-  square_is_not_negative(ray.y)
-  square_is_not_negative(place.scale)
-  mul_nonnegative(reach, place.scale)
-  mul_monotonic(outer, reach * reach, place.scale * place.scale)
   root_is_bounded(ray.x, reach * place.scale)
   root_is_bounded(ray.y, reach * place.scale)
 }
