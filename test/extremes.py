@@ -1,0 +1,49 @@
+#!/usr/bin/env python3
+"""Plans surveys at the far ends of the ranges, where rounding mustn't make a run's own checks panic."""
+import json
+import os
+import re
+import subprocess
+
+from model import for_each_survey, random_survey
+
+
+def extreme_survey(rng):
+    """A random survey that's shrunk to a meter or grown to 9,000 km, for a very slow or fast robot."""
+    survey = random_survey(rng)
+    scale = rng.choice([0.001, 0.003, 0.01, 0.1, 1, 30, 800, 8000])
+    old, new = complex(*survey["outline"][0]), rng.choice([0, complex(9e6, -9e6)])
+    moved = lambda at: [part for p in [(complex(*at) - old) * scale + new] for part in (p.real, p.imag)]
+    length = lambda meters: min(max(meters * scale, 0.1), 1e5)
+    for shape in [survey] + survey["avoid"]:
+        if "center" in shape:
+            shape.update(center=moved(shape["center"]), radius_m=length(shape["radius_m"]))
+        else:
+            shape["outline"] = [moved(at) for at in shape["outline"]]
+    for site in survey["launch_points"] + survey.get("recovery_points", []):
+        site["at"] = moved(site["at"])
+
+    speed, power = rng.choice([0.02, 1.5, 100]), rng.choice([0.1, 120, 1e6])
+    watt_hours = rng.choice([3e3, 1e4, 1e7]) * scale / speed * power / 3600
+    survey["clearance_m"] = min(survey["clearance_m"] * scale, 1e5)
+    survey["sonar"]["width_m"] = length(survey["sonar"]["width_m"])
+    survey["current"]["speed_mps"] = rng.choice([0, speed / 3, speed - 0.01])
+    survey["robot"].update(speed_mps=speed, power_w=power, battery_wh=round(min(max(watt_hours, 0.01), 1e9), 2),
+                           turn_radius_m=length(rng.choice([0.1, 2, 10, 30, 900])))
+    return survey
+
+
+def check(survey, rng):
+    """Returns the exit code."""
+    run = subprocess.run([os.environ["PROGRAM"], "-", "--heading", str(15 * rng.randrange(24))],
+                         input=json.dumps(survey), text=True, capture_output=True)
+
+    # Shrinking a survey may put a site within the margin of an area, or leave an area too small.
+    message = {0: "", 1: "seabed: no dive is possible\n", 2: "seabed: .* (is in or too near|has no area) .*\n"}
+    assert run.returncode in message and re.fullmatch(message[run.returncode], run.stderr), run.stderr
+    return run.returncode
+
+
+if __name__ == "__main__":
+    codes = for_each_survey(check, 500, extreme_survey)
+    assert codes.count(0) > len(codes) / 2, "most of these surveys should have a dive"
