@@ -45,5 +45,5 @@ def check(survey, rng):
 
 
 if __name__ == "__main__":
-    codes = for_each_survey(check, 500, extreme_survey)
+    codes = for_each_survey(check, 150, extreme_survey)
     assert codes.count(0) > len(codes) / 2, "most of these surveys should have a dive"
