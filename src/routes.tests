@@ -49,6 +49,19 @@ test "a channel that's too narrow to turn in is still a way through" {
   expect length(route) < 800.0
 }
 
+test "there's a way between a large round area and the shore" {
+  // The water on each side of the area is 40 m wide, and the robot turns in 5 m.
+  fjord = [
+    block(-1500.0, 540.0, 1700.0, 700.0),
+    block(-1500.0, -700.0, 1700.0, -540.0),
+    block(1500.0, -700.0, 1700.0, 700.0),
+    disk(0.0, 0.0, 500.0),
+  ]
+
+  route = router(fjord, 5.0).find([:site(point(-1000.0, 0.0))], [:pose(pose(1000.0, 0.0, 90.0))])
+  expect length(route) < 2400.0
+}
+
 test "the way home is to the site that's nearest by water" {
   sites = [Place.site(point(0.0, 140.0)), :site(point(0.0, -300.0))]
   from = [Place.pose(pose(0.0, 0.0, 180.0))]
