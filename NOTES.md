@@ -31,7 +31,8 @@
 - A pass stops where the robot still has room to circle before an obstacle. The ground beyond has no
   pass and no number, and shows as unseen. So does a pass that's clipped to under 5 cm.
 - A pass that no one dive can fly is cut into pieces before it's numbered, and those that still can't
-  be flown are listed as uncovered. The search for a route may miss one in very tight water.
+  be flown are listed as uncovered. The search for a route may miss one through water that's too
+  narrow to circle in.
 - Turns over the ground have a radius of `turn_radius_m * (1 + current / speed)^2`.
 - The robot may be launched and recovered on any course, and each dive starts with a full battery.
 - Energy is rounded up, and a turn is charged a little more than it takes.

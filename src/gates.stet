@@ -4,11 +4,30 @@ import ./chart { Chart, Zone }
 import ./geometry { Point, point }
 import ./legs { Pose }
 
-// A corner has a gate for each this much that it turns.
-const gate_angle = tau / 8.0
+// Gates are `distance` from their corner, which has one for each `angle` that it turns.
+data Spacing { distance: F64, angle: F64 }
 
-// Gates stand off by this multiple of the berth, so that the way between two neighbors is clear.
-const standoff = 1.1
+// Gates stand off beyond the berth, so that the way between two neighbors is clear. That's by a
+// tenth of the berth if there are eight to a circle, and a quarter as far if there are twice as
+// many.
+const widest_standoff = 0.1
+const widest_angle = tau / 8.0
+
+// This keeps a circle to about 250 gates.
+const least_standoff = 1e-4
+
+// Standing off by half a turning radius leaves the gates inside any channel with room to circle.
+fn Spacing.new(berth: F64, turn_radius: F64) -> Spacing {
+  standoff = (turn_radius / 2.0 / berth).clamp(least_standoff, widest_standoff)
+  Spacing {
+    distance: berth * (1.0 + standoff),
+    angle: widest_angle * (standoff / widest_standoff).sqrt(),
+  }
+}
+
+fn steps_in(turn: F64, gate_angle: F64) -> Int {
+  (turn / gate_angle - 1e-9).ceil().to_int() else panic("the least standoff bounds the gates")
+}
 
 fn turned(direction: Point, angle: F64) -> Point {
   direction.rotate(point(angle.cos(), angle.sin()))
@@ -16,9 +35,10 @@ fn turned(direction: Point, angle: F64) -> Point {
 
 // Returns the directions in which a corner's gates lie from it. At a sharp corner, the first and
 // the last are parallel to its edges, which lets the robot into a narrow channel.
-fn outward_directions(zone: Zone, corner: Int) -> List<Point> {
+fn outward_directions(zone: Zone, corner: Int, gate_angle: F64) -> List<Point> {
   if zone.shape.corners.size == 1 {
-    return List.filled_by(8, index => turned(point(1.0, 0.0), gate_angle * F64(index)))
+    count = steps_in(tau, gate_angle)
+    return List.filled_by(count, index => turned(point(1.0, 0.0), tau * F64(index) / F64(count)))
   }
 
   (before, after) = (zone.shape.edge(corner - 1), zone.shape.edge(corner))
@@ -28,21 +48,18 @@ fn outward_directions(zone: Zone, corner: Int) -> List<Point> {
   outward = -arriving.perpendicular()  // The corners run counterclockwise.
   if turn <= 0.0 { return [] }
   if turn < gate_angle / 2.0 { return [turned(outward, turn / 2.0)] }
-  steps = (turn / gate_angle - 1e-9).ceil().to_int() else panic("a corner turns at most halfway")
+  steps = steps_in(turn, gate_angle)
   List.filled_by(steps + 1, index => turned(outward, turn * F64(index) / F64(steps)))
 }
 
 // Returns the gates that are in open water, each in both directions.
-pub fn around(chart: Chart) -> List<Pose> {
+pub fn around(chart: Chart, turn_radius: F64) -> List<Pose> {
   var gates = List<Pose>()
   for zone in chart.zones {
+    spacing = Spacing(chart.berth(zone), turn_radius)
     for index, corner in zone.shape.corners {
-      for outward in outward_directions(zone, index) {
-        gate = Pose {
-          at: corner + outward * (chart.berth(zone) * standoff),
-          course: outward.perpendicular(),
-        }
-
+      for outward in outward_directions(zone, index, spacing.angle) {
+        gate = Pose { at: corner + outward * spacing.distance, course: outward.perpendicular() }
         if chart.zone_near(gate.at) is none { gates.extend([gate, gate.reversed()]) }
       }
     }

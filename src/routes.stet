@@ -47,7 +47,7 @@ pub type Router {
 pub fn Router.new(chart: Chart, vehicle: Vehicle) -> Router {
   claim identical(result.vehicle, vehicle)
 
-  unlinked = Router { chart, vehicle, gates: gates.around(chart), links: [] }
+  unlinked = Router { chart, vehicle, gates: gates.around(chart, vehicle.turn_radius()), links: [] }
   links = parallel.map(unlinked.gates, gate => unlinked.links_from(gate))
   Router { ..unlinked, links }
 }
