@@ -20,6 +20,11 @@ test "a clockwise ring that repeats its corners is tidied" {
   expect ring.corners.size == 3 and ring.signed_area() == 3.0
 }
 
+test "an outline may have many corners along one straight side" {
+  in_line: List<Position> = [(-117.6, 302.4), (-100.8, 259.2), (-33.6, 86.4), (-16.8, 43.2)]
+  expect read_polygon("it", in_line + [(700.0, 400.0)]).corners.size == 5
+}
+
 test "a polygon needs an area" {
   expect read_polygon("it", []) fails Invalid {
     message: "it needs at least three different corners",
