@@ -18,6 +18,23 @@ test "the gap between segments that cross, are parallel, are in line or are poin
   expect base.gap_to(segment(13.0, 4.0, 13.0, 4.0)) == 5.0
 }
 
+type Tenths = Int where -999 <= it <= 999
+
+test "pieces of one line are as far apart as their nearest ends, whatever the rounding" (
+  x: Tenths,
+  y: Tenths,
+) {
+  at = List.filled_by(20, step => point(F64(x * (step - 7)) / 10.0, F64(y * (step - 7)) / 10.0))
+  pieces = at
+    .flat_map(from => at.map(to => Segment { from, to }))
+    .filter(piece => (piece.from.x, piece.from.y) < (piece.to.x, piece.to.y))
+  for piece in pieces {
+    for later in pieces.filter(each => (piece.to.x, piece.to.y) <= (each.from.x, each.from.y)) {
+      expect piece.gap_to(later).is_near(distance(piece.to, later.from), 1e-9)
+    }
+  }
+}
+
 test "a notch is outside its polygon, even level with a corner" {
   notched = polygon([(0.0, 0.0), (10.0, 0.0), (10.0, 10.0), (5.0, 4.0), (0.0, 10.0)])
   expect notched.signed_area() == 70.0
