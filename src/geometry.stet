@@ -35,9 +35,21 @@ fn Segment.separates(self, other: Segment) -> Bool {
   span.cross(other.from - @from) * span.cross(other.to - @from) < 0.0
 }
 
+// Whether the other segment lies wholly before this one's start, or wholly past its end.
+fn Segment.falls_short_of(self, other: Segment) -> Bool {
+  span = @to - @from
+  [other.from, other.to].all(end => (end - @from).dot(span) < 0.0)
+    or [other.from, other.to].all(end => (end - @to).dot(span) > 0.0)
+}
+
+// Rounding can make two pieces of one line seem to separate each other, however far apart they are.
+fn Segment.crosses(self, other: Segment) -> Bool {
+  @separates(other) and other.separates(self) and not @falls_short_of(other)
+}
+
 // Returns the least distance between the two, which is 0 if they cross.
 pub fn Segment.gap_to(self, other: Segment) -> F64 {
-  if @separates(other) and other.separates(self) { return 0.0 }
+  if @crosses(other) { return 0.0 }
   min(
     min(@distance_to(other.from), @distance_to(other.to)),
     min(other.distance_to(@from), other.distance_to(@to)),
