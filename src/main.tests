@@ -36,6 +36,16 @@ test "a pass that's out of range is listed, with its ends" with scenarios {
   })
 }
 
+test "a turn of 2 mm isn't printed as a circle that runs through an area" with scenarios {
+  // The quay is almost in line with the first pass, and the mooring is on the circle that joins it.
+  survey = bay.replace("[25, -100]", "[25.02, -100]").replace("[75, 200]", "[45, 0]")
+  with_tool(() => {
+    printed = run_command("- --heading 0", input: survey).stdout
+    expect printed.contains(" 25.00     0.00     0.0    0.00     1.01  ")
+    expect not printed.contains("turn around (35.00, 0.00)")
+  })
+}
+
 test "a plan with no dives is printed, with exit code 1" with scenarios {
   with_tool(() => {
     flat = run_command("- --heading 0", input: bay.replace(`wh": 20`, `wh": 1`))
