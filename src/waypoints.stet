@@ -86,10 +86,8 @@ const least_turn = 10
 
 spec fn leg_stays_out(areas: [Area], from: Spot, to: Waypoint) -> Bool {
   match to.way {
-    :turn(:left, center) if to.length > least_turn =>
-      Turn { center, from, to: to.at }.stays_out(areas)
-    :turn(:right, center) if to.length > least_turn =>
-      Turn { center, from: to.at, to: from }.stays_out(areas)
+    :turn(:left, center) => Turn { center, from, to: to.at }.stays_out(areas)
+    :turn(:right, center) => Turn { center, from: to.at, to: from }.stays_out(areas)
     else => exact.line_stays_out(areas, from, to.at)
   }
 }
