@@ -41,7 +41,7 @@ test "a turn of 2 mm isn't printed as a circle that runs through an area" with s
   survey = bay.replace("[25, -100]", "[25.02, -100]").replace("[75, 200]", "[45, 0]")
   with_tool(() => {
     printed = run_command("- --heading 0", input: survey).stdout
-    expect printed.contains(" 25.00     0.00     0.0    0.00     1.01  ")
+    expect printed.contains(" 25.00     0.00     0.0    0.00     1.01  slight right\n")
     expect not printed.contains("turn around (35.00, 0.00)")
   })
 }

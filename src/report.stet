@@ -82,6 +82,7 @@ fn describe_way(way: Way) -> Text {
     :straight => "straight"
     :pass(index) => "pass {index + 1}"
     :turn(side, center) => "{side} turn around {position(center)}"
+    :slight(side) => "slight {side}"
   }
 }
 

@@ -7,7 +7,7 @@ import ./legs { Side }
 import ./vehicle { Vehicle }
 
 // How the robot gets to a waypoint. A pass has its index, and a turn has its center.
-pub type Way = launch | straight | pass(Int) | turn(Side, Spot)
+pub type Way = launch | straight | pass(Int) | turn(Side, Spot) | slight(Side)
 
 // `length` is the leg's, in centimeters, and `joules` is the energy used since the launch.
 pub data Waypoint { at: Spot, bearing: F64, length: Int, joules: Int, way: Way }
@@ -18,9 +18,14 @@ pub fn centimeters(meters: F64) -> Int {
 
 pub fn spot_at(at: Point) -> Spot { Spot { x: centimeters(at.x), y: centimeters(at.y) } }
 
+// A turn of at most this many centimeters is slight. It's flown as a line and has no center, since
+// rounding may join or swap its ends, and an arc between them would then be a whole circle.
+const longest_slight = 10
+
 fn way_of(step: Step) -> Way {
   if step.pass is some(pass) { return :pass(pass) }
   circle = step.leg.circle else return :straight
+  if centimeters(step.leg.length) <= longest_slight { return :slight(circle.side) }
   :turn(circle.side, spot_at(circle.center))
 }
 
@@ -81,9 +86,6 @@ pub fn forbidden_areas(chart: Chart) -> List<Area> {
   })
 }
 
-// A turn of at most this many centimeters is taken for a line, since rounding may swap its ends.
-const least_turn = 10
-
 spec fn leg_stays_out(areas: [Area], from: Spot, to: Waypoint) -> Bool {
   match to.way {
     :turn(:left, center) => Turn { center, from, to: to.at }.stays_out(areas)
@@ -100,7 +102,7 @@ pub spec fn stays_out(areas: [Area], route: [Waypoint]) -> Bool {
 fn is_leg_clear(areas: [Area], from: Spot, to: Waypoint) -> Bool {
   claim if result { leg_stays_out(areas, from, to) }
 
-  if to.way is :turn(side, center) and to.length > least_turn {
+  if to.way is :turn(side, center) {
     (first, last) = if side is :left { (from, to.at) } else { (to.at, from) }
     return Turn { center, from: first, to: last }.is_clear(areas)
   }

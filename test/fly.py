@@ -20,7 +20,11 @@ def fly_dive(survey, robot, text):
             assert abs(to - at) < PRINTED, "not at the launch point"
         elif turn := re.fullmatch(rf"(left|right) turn around \({NUMBER}, {NUMBER}\)", how):
             center, side = complex(float(turn[2]), float(turn[3])), 1 if turn[1] == "left" else -1
+            assert float(length) > 0.1, "too short for its ends to say how far to turn"
             seconds += robot.fly_arc(at, to, (course, new_course), center, side, float(length))
+        elif how.startswith("slight "):
+            side = {"slight left": 1, "slight right": -1}[how]
+            seconds += robot.fly_slight(at, to, (course, new_course), side, float(length))
         else:
             assert abs(new_course - course) < 0.002, "a corner"
             assert abs(abs(to - at) - float(length)) < PRINTED, "not the leg's length"

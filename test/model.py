@@ -3,6 +3,7 @@
 This is written from the words of SPEC.md and NOTES.md, and shares nothing with the program. To try
 other surveys, pass a script a first and a last seed.
 """
+import cmath
 import json
 import math
 import os
@@ -57,6 +58,9 @@ class Robot:
         drift = self.current / course
         return drift.real + math.sqrt(self.spec["speed_mps"] ** 2 - drift.imag ** 2)
 
+    def turn_radius(self):
+        return self.spec["turn_radius_m"] * (1 + abs(self.current) / self.spec["speed_mps"]) ** 2
+
     def room_at(self, p):
         return min([zone(p) for zone in self.zones], default=1e9) - self.clearance
 
@@ -73,6 +77,12 @@ class Robot:
         assert abs(start + length * course - end) < PRINTED + length * 0.001, "off course"
         self.check_clear(lambda flown: start + (end - start) * flown / max(length, 1e-9), length)
         return length / self.speed_along((end - start) / length if length > 20 else course)
+
+    def fly_slight(self, start, end, courses, side, length):
+        turn, radius = side * cmath.phase(courses[1] / courses[0]), self.turn_radius()
+        assert length <= 0.1 and abs(abs(end - start) - length) < PRINTED, "not the leg's length"
+        assert abs(turn - length / radius) < 0.002 + 0.005 / radius, "a corner"
+        return self.fly_line(start, end, courses[0])
 
     def fly_arc(self, start, end, courses, center, side, length):
         radius = abs(start - center)

@@ -11,10 +11,6 @@ MARGIN = 0.1  # how far, in meters, tracks stay beyond the clearance
 NO_ROUTE, OUT_OF_RANGE = "no safe way out to it and home was found", "out of the battery's range"
 
 
-def turn_radius(robot):
-    return robot.spec["turn_radius_m"] * (1 + abs(robot.current) / robot.spec["speed_mps"]) ** 2
-
-
 def has_room(robot, position_after, length):
     """Whether a track keeps the margin with some to spare, so that the planner has to accept it."""
     flown = 0
@@ -27,7 +23,7 @@ def has_room(robot, position_after, length):
 
 
 def can_circle(robot, at, course):
-    radius = turn_radius(robot)
+    radius = robot.turn_radius()
     return any(has_room(robot, lambda flown: center + cmath.rect(radius, flown / radius), math.tau * radius)
                for center in (at + 1j * course * radius, at - 1j * course * radius))
 
@@ -47,7 +43,7 @@ def check_ends(survey, robot, plan):
     ring = [(a / across, b / across) for a, b in edges(survey["outline"])]
     assert all(((end - start) / course).real > 0 for _, start, end, _ in plan.uncovered), "listed backward"
     waiting = [(start / across, end / across) for _, start, end, *_ in sorted(plan.flown + plan.uncovered)]
-    step = max(turn_radius(robot) / 8, 0.25)
+    step = max(robot.turn_radius() / 8, 0.25)
     for x, (left, right) in lanes(survey, ring):
         def has_ground(y):
             xs = sorted(crossings(ring, y))
@@ -73,7 +69,7 @@ def check_ends(survey, robot, plan):
         low, *_, high = sorted(a.imag for a, _ in ring)
         for y in range(int(low), int(high), 10):
             if has_ground(y) and not any(is_covered(y + slip) for slip in (-PRINTED, PRINTED)):
-                assert robot.room_at(world(y)) < 2 * turn_radius(robot) + step + 1, f"{world(y)} has no pass"
+                assert robot.room_at(world(y)) < 2 * robot.turn_radius() + step + 1, f"{world(y)} has no pass"
     assert not waiting, f"pass {len(plan.flown + plan.uncovered) - len(waiting) + 1} is off its lane"
 
 
@@ -82,7 +78,7 @@ def plain_way(robot, at, course, site, way):
 
     If `way` is -1, that track is flown backward, from the site.
     """
-    radius, found = turn_radius(robot), []
+    radius, found = robot.turn_radius(), []
     for side in (1, -1):
         center = at + 1j * side * course * radius
         if abs(site - center) > radius:
