@@ -19,6 +19,11 @@ test "the part of a pass that's out of range is cut off" {
   expect pieces(survey, 1600.0) == [(800.0, none), (800.0, :out_of_range)]
 }
 
+test "a pass that a mistyped corner has made 6,000 km long is cut up promptly" {
+  survey = Survey { ..bay(), battery: Battery { capacity: 25, reserve: 20 } }
+  expect pieces(survey, 6e6) == [(875.0, none), (6e6 - 875.0, :out_of_range)]
+}
+
 test "the current shortens the range" {
   // At 3 m/s out and 1 m/s back, the same battery goes 750 m each way.
   survey = Survey {
