@@ -1,0 +1,35 @@
+#!/usr/bin/env python3
+"""Plans surveys with a slip that puts most of the ground out of range, which has to show promptly."""
+import json
+import os
+import resource
+import subprocess
+
+from model import for_each_survey, random_survey
+
+CPU_SECONDS = 30  # These take a second or two. Work that is quadratic in a pass's length takes far longer.
+
+
+def slipped_survey(rng):
+    """A corner is hundreds of kilometers off, or the battery is in kWh."""
+    survey = random_survey(rng)
+    if rng.random() < 0.5:
+        max(survey["outline"], key=lambda corner: corner[1])[1] += rng.uniform(5e5, 2e6)
+        survey["outline"] = sorted(survey["outline"], key=lambda corner: corner[1])[-3:]
+    else:
+        survey["robot"]["battery_wh"] /= 1000
+        survey["sonar"]["width_m"] /= 50
+    return survey
+
+
+def check(survey, _):
+    limit = lambda: resource.setrlimit(resource.RLIMIT_CPU, (CPU_SECONDS, CPU_SECONDS))
+    run = subprocess.run([os.environ["PROGRAM"], "-", "--heading", "0"], input=json.dumps(survey),
+                         text=True, capture_output=True, preexec_fn=limit)
+    assert run.returncode >= 0, "it ran out of time"
+    assert run.returncode == (0 if "\nDive 1: " in run.stdout else 1), run.stderr
+    assert "out of the battery's range" in run.stdout
+
+
+if __name__ == "__main__":
+    for_each_survey(check, 10, slipped_survey)
