@@ -1,5 +1,5 @@
 // Finds the ways out to each pass and home from it, and cuts up a pass that one battery can't fly.
-import ./geometry { distance }
+import ./geometry { Point, distance }
 import ./legs { Leg, Pose }
 import ./routes { Place, Route, Router }
 import ./survey { Survey }
@@ -82,6 +82,22 @@ fn pass_between(survey: Survey, first: End, last: End) -> Pass {
   Pass { line: line_between(first, last), sorties: sorties.filter_map(sortie => sortie) }
 }
 
+// Both poses face along the pass.
+fn pass_along(survey: Survey, router: Router, start: Pose, end: Pose) -> Pass {
+  proved require identical(router.vehicle, survey.vehicle)
+  claim result.is_priced(survey.vehicle)
+
+  pass_between(survey, End(survey, router, start), End(survey, router, end.reversed()))
+}
+
+// Whether a dive could go to the point and home if nothing were in the way.
+fn is_in_reach(survey: Survey, at: Point) -> Bool {
+  survey.launch_points.any(launch => {
+    left = survey.battery.usable_joules() - survey.vehicle.least_joules(launch.at, at)
+    survey.recovery_points.any(site => survey.vehicle.least_joules(at, site.at) <= left)
+  })
+}
+
 // A line is cut at even steps, which are small beside both its length and the battery's range, but
 // no smaller than half a swath.
 fn step_count(survey: Survey, line: Leg) -> Int {
@@ -99,30 +115,31 @@ fn cut_up(survey: Survey, router: Router, line: Leg) -> List<Pass> {
   usable = survey.battery.usable_joules()
   steps = step_count(survey, line)
   marks = List.filled_by(steps + 1, mark => line.pose_after(line.length * F64(mark) / F64(steps)))
-  firsts = marks[..steps].map(pose => End(survey, router, pose))
-  lasts = marks[1..].map(pose => End(survey, router, pose.reversed()))
 
-  // Each piece runs from the start of one step to the end of the same step or a later one.
-  var pieces = List<Pass>(), from = 0, stranded_from = 0
-  while from < steps {
-    to = lasts[from..].find_last_where(
-      last => pass_between(survey, firsts[from], last).obstacle(usable) is none
-    )
-    if to is some(extra) {
-      if stranded_from < from {
-        pieces.push(pass_between(survey, firsts[stranded_from], lasts[from - 1]))
-      }
+  // A line may run far beyond the battery's range, so only the marks in reach are tried as ends.
+  reached =
+    List.filled_by(steps + 1, mark => mark).filter(mark => is_in_reach(survey, marks[mark].at))
+  lasts = reached.map(mark => (mark, End(survey, router, marks[mark].reversed())))
 
-      pieces.push(pass_between(survey, firsts[from], lasts[from + extra]))
-      from += extra + 1
-      stranded_from = from
-    } else {
-      from += 1
+  // The pieces so far cover the line as far as the mark `done`.
+  var pieces = List<Pass>(), done = 0
+  for index, from in reached {
+    if from < done { continue }
+    first = End(survey, router, marks[from])
+    (to, _) = lasts[index + 1..].last_where(
+      ((_, last)) => pass_between(survey, first, last).obstacle(usable) is none
+    ) else continue
+
+    if done < from {
+      pieces.push(pass_along(survey, router, marks[done], marks[from]))
     }
+
+    pieces.push(pass_along(survey, router, marks[from], marks[to]))
+    done = to
   }
 
-  if stranded_from < steps {
-    pieces.push(pass_between(survey, firsts[stranded_from], lasts[steps - 1]))
+  if done < steps {
+    pieces.push(pass_along(survey, router, marks[done], marks[steps]))
   }
 
   pieces
@@ -134,8 +151,7 @@ pub fn of_lines(survey: Survey, router: Router, lines: [Leg]) -> List<Pass> {
   claim every pass in result { pass.is_priced(survey.vehicle) }
 
   lines.flat_map(line => {
-    first = End(survey, router, line.start)
-    whole = pass_between(survey, first, End(survey, router, line.end.reversed()))
+    whole = pass_along(survey, router, line.start, line.end)
     if whole.obstacle(survey.battery.usable_joules()) is none { return [whole] }
     cut_up(survey, router, line)
   })
