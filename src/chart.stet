@@ -18,7 +18,12 @@ pub fn Zone.distance_to(self, target: Point) -> F64 {
 }
 
 // A run of one zone's edges. A leg that's farther than `reach` from `center` clears them all.
-data Fence { edges: List<Segment>, berth: F64, center: Point, reach: F64 }
+data Fence { run: Run, berth: F64, center: Point, reach: F64 }
+
+// A long run is split in two, so that a leg is only measured against the edges that are near it.
+type Run = edges(List<Segment>) | halves(List<Fence>)
+
+const longest_run = 2
 
 fn Fence.new(edges: [Segment], berth: F64) -> Fence {
   center = (edges[0].from + edges[edges.size - 1].to) / 2.0
@@ -27,7 +32,21 @@ fn Fence.new(edges: [Segment], berth: F64) -> Fence {
     farthest = max(farthest, max(distance(center, edge.from), distance(center, edge.to)))
   }
 
-  Fence { edges, berth, center, reach: farthest + berth }
+  run: Run = if edges.size <= longest_run {
+    :edges(copy edges)
+  } else {
+    :halves(edges.chunks(edges.size.ceil_div(2)).map(half => Fence(half, berth)))
+  }
+
+  Fence { run, berth, center, reach: farthest + berth }
+}
+
+fn Fence.is_cleared_by(self, leg: Leg) -> Bool {
+  if leg.distance_to(@center) > @reach { return true }
+  match @run {
+    :edges(edges) => edges.all(edge => leg.gap_to(edge) >= @berth)
+    :halves(halves) => halves.all(half => half.is_cleared_by(leg))
+  }
 }
 
 pub type Chart { pub readonly zones: List<Zone>, pub readonly clearance: F64, fences: List<Fence> }
@@ -35,9 +54,7 @@ pub type Chart { pub readonly zones: List<Zone>, pub readonly clearance: F64, fe
 pub fn Chart.new(zones: [Zone], clearance: F64) -> Chart {
   var chart = Chart { zones, clearance, fences: [] }
   for zone in zones {
-    edges = zone.shape.edges()
-    berth = chart.berth(zone)
-    for run in edges.chunks(max(edges.size.isqrt(), 4)) { chart.fences.push(Fence(run, berth)) }
+    chart.fences.push(Fence(zone.shape.edges(), chart.berth(zone)))
   }
 
   chart
@@ -52,9 +69,4 @@ pub fn Chart.zone_near(self, target: Point) -> read Zone? {
 }
 
 // Whether a leg that starts in open water stays there. Only the zones' edges are looked at.
-pub fn Chart.is_clear(self, leg: Leg) -> Bool {
-  @fences.all(fence => {
-    leg.distance_to(fence.center) > fence.reach
-      or fence.edges.all(edge => leg.gap_to(edge) >= fence.berth)
-  })
-}
+pub fn Chart.is_clear(self, leg: Leg) -> Bool { @fences.all(fence => fence.is_cleared_by(leg)) }

@@ -18,6 +18,30 @@ test "a turn that bulges into a zone isn't clear, though its ends are" {
   expect Chart([disk(30.0, 0.0, 29.0)], 0.0).is_clear(turn)
 }
 
+type Corners = Int where 3 <= it <= 200
+type Meters = Int where -150 <= it <= 150
+type Degrees = Int where 0 <= it < 360
+
+test "the fences give the same answer as measuring every edge" (
+  count: Corners,
+  x: Meters,
+  y: Meters,
+  from: Degrees,
+  to: Degrees,
+) {
+  corners = List.filled_by(count, index => {
+    direction_of(-360.0 * F64(index) / F64(count)) * (80.0 + F64(index * 7 % 11))
+  })
+
+  island = Zone { name: "island", shape: Polygon { corners } }
+  chart = Chart([island], 5.0)
+  start = pose(F64(x), F64(y), F64(from))
+  turn = start.turning_circle(:left, 20.0).arc(start.course, direction_of(F64(to)))
+  for leg in [straight(start, F64(to)), turn] {
+    expect chart.is_clear(leg) == island.shape.edges().all(edge => leg.gap_to(edge) >= 5.0 + margin)
+  }
+}
+
 test "a point is near a zone if it's inside or within the clearance" {
   chart = Chart([block(0.0, 0.0, 100.0, 100.0), disk(300.0, 50.0, 20.0)], 5.0)
   expect chart.zone_near(point(50.0, 50.0))?.name == "block"
