@@ -35,6 +35,25 @@ test "the current shortens the range" {
   expect pieces(survey, 1600.0) == [(600.0, none), (1000.0, :out_of_range)]
 }
 
+// A nimble robot that makes 2 m/s for 1,000 seconds, and is launched where the line starts.
+fn in_current(current: Point) -> Survey {
+  quay = [site("quay", 25.0, 0.0)]
+  Survey {
+    ..bay(),
+    launch_points: quay,
+    recovery_points: quay,
+    sonar_width: 10.0,
+    battery: Battery { capacity: 25, reserve: 20 },
+    vehicle: Vehicle { ..bay().vehicle, still_water_radius: 0.1, current },
+  }
+}
+
+test "the near end of a pass is flown in a current that's almost as fast as the robot" {
+  // At 3.9 m/s out and 0.1 m/s back, the battery goes 97.5 m each way.
+  (length, obstacle) = pieces(in_current(point(0.0, 1.9)), 2000.0)[0]
+  expect obstacle is none and 80.0 < length < 97.5
+}
+
 test "a pass that's longer than a battery is shared between launch points" {
   sites = [site("south", 25.0, 0.0), site("middle", 25.0, 1600.0), site("north", 25.0, 3200.0)]
   battery = Battery { capacity: 17, reserve: 0 }
