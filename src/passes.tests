@@ -1,4 +1,4 @@
-import ./geometry { point }
+import ./geometry { direction_of, point }
 import ./legs { straight }
 import ./samples { bay, block, pose, site }
 import ./vehicle { Battery, Vehicle }
@@ -52,6 +52,17 @@ test "the near end of a pass is flown in a current that's almost as fast as the 
   // At 3.9 m/s out and 0.1 m/s back, the battery goes 97.5 m each way.
   (length, obstacle) = pieces(in_current(point(0.0, 1.9)), 2000.0)[0]
   expect obstacle is none and 80.0 < length < 97.5
+}
+
+type Tenths = Int where 0 <= it <= 19
+type Degrees = Int where 0 <= it < 360
+
+test "in any current, most of what's in range is flown" (speed: Tenths, toward: Degrees) {
+  current = direction_of(F64(toward)) * (F64(speed) / 10.0)
+  ahead = (4.0 - current.x * current.x).sqrt()
+  reach = 1000.0 / (1.0 / (ahead + current.y) + 1.0 / (ahead - current.y))
+  (length, obstacle) = pieces(in_current(current), 3000.0)[0]
+  expect obstacle is none and 0.85 * reach < length < reach
 }
 
 test "a pass that's longer than a battery is shared between launch points" {
