@@ -33,6 +33,9 @@
 - A pass that no one dive can fly is cut into pieces before it's numbered, and those that still can't
   be flown are listed as uncovered. The search for a route may miss one through water that's too
   narrow to circle in.
+- Those cuts fall at even steps. A step is about a sixteenth of the pass, or of the battery's range
+  down the current and back if that's shorter, and about half a swath at the least. So an uncovered
+  piece may have up to a step at each end that could have been flown.
 - Turns over the ground have a radius of `turn_radius_m * (1 + current / speed)^2`.
 - The robot may be launched and recovered on any course, and each dive starts with a full battery.
 - Energy is rounded up, and a turn is charged a little more than it takes.

@@ -102,7 +102,10 @@ fn is_in_reach(survey: Survey, at: Point) -> Bool {
 // no smaller than half a swath.
 fn step_count(survey: Survey, line: Leg) -> Int {
   vehicle = survey.vehicle
-  range = F64(survey.battery.usable_joules()) / vehicle.power * vehicle.speed
+
+  // This is the average speed of a trip down the current and back up it.
+  speed = vehicle.speed - vehicle.current.length_squared() / vehicle.speed
+  range = F64(survey.battery.usable_joules()) / vehicle.power * speed
   step = max(min(line.length, range) / 16.0, survey.sonar_width / 2.0)
   (line.length / step).ceil().to_int() else panic("the survey's ranges bound the steps")
 }

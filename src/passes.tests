@@ -32,7 +32,7 @@ test "the current shortens the range" {
     vehicle: Vehicle { ..bay().vehicle, current: point(0.0, 1.0) },
   }
 
-  expect pieces(survey, 1600.0) == [(600.0, none), (1000.0, :out_of_range)]
+  expect pieces(survey, 1500.0) == [(562.5, none), (937.5, :out_of_range)]
 }
 
 // A nimble robot that makes 2 m/s for 1,000 seconds, and is launched where the line starts.
