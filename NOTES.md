@@ -11,6 +11,12 @@
   to cover going down and coming up.
 - **Is the turning radius through the water or over the ground?** Through the water, which is the
   safer reading: turns are drawn wider in a current, so that the robot can hold them.
+- **Should a survey that's plainly mistyped be refused?** The spec sets no size, so none is. A corner
+  that's 6,000 km off gets a plan with 100,000 uncovered passes and exit code 0. An area to avoid
+  that's given in degrees, or with east and north swapped, lands far away and keeps the robot out of
+  nothing, with no warning but its absence from the map.
+- **How detailed may a shore be?** Any number of corners is accepted, but the time grows with its
+  square (README.md). A chart with tens of thousands has to be simplified first.
 
 ## Rules that must always hold
 1. The robot never enters a forbidden area, on a pass, in a turn or on its way out or home.
