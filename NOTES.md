@@ -1,22 +1,10 @@
 # Notes
 
 ## Open questions about the spec
-- **Where may a dive be recovered?** The operator supplies only launch points, so each of those is
-  also a recovery point, and a dive may end at another one than it began at. A survey that lists
-  `recovery_points` uses those instead. Nothing plans the support boat's trips.
-- **May the robot leave the outline?** Yes, to turn and to travel. Shores and shallows have to be
-  given as areas to avoid.
-- **What uses energy?** The spec gives no model. The robot holds one speed through the water at one
-  power, and steers into the current to stay on its track. Depth isn't modeled, so the reserve has
-  to cover going down and coming up.
-- **Is the turning radius through the water or over the ground?** Through the water, which is the
-  safer reading: turns are drawn wider in a current, so that the robot can hold them.
 - **Should a survey that's plainly mistyped be refused?** The spec sets no size, so none is. A corner
   that's 6,000 km off gets a plan with 100,000 uncovered passes and exit code 0. An area to avoid
   that's given in degrees, or with east and north swapped, lands far away and keeps the robot out of
   nothing, with no warning but its absence from the map.
-- **How detailed may a shore be?** Any number of corners is accepted, but the time grows with its
-  square (README.md). A chart with tens of thousands has to be simplified first.
 
 ## Rules that must always hold
 1. The robot never enters a forbidden area, on a pass, in a turn or on its way out or home.
@@ -27,6 +15,14 @@
 6. Ground that the sonar didn't see is never shown as seen.
 
 ## Other rules that a user would notice
+- Each launch point is also a recovery point, so a dive may end at another one than it began at. A
+  survey that lists `recovery_points` uses those instead. Nothing plans the support boat's trips.
+- The robot may leave the outline, to turn and to travel. Shores and shallows have to be given as
+  areas to avoid.
+- The robot holds one speed through the water at one power, and steers into the current to stay on
+  its track. Depth isn't modeled, so the reserve has to cover going down and coming up.
+- A shore may have any number of corners. The time grows with their square (README.md), and the
+  operator simplifies a shore that's too slow.
 - The headings tried are every 15 degrees, the current's, and those of the four longest edges.
 - Of the headings that see at least 99.5% as much ground as the best, the one with the fewest dives
   is chosen, and then the one with the least energy.
@@ -42,7 +38,8 @@
 - Those cuts fall at even steps. A step is about a sixteenth of the pass, or of the battery's range
   down the current and back if that's shorter, and about half a swath at the least. So an uncovered
   piece may have up to a step at each end that could have been flown.
-- Turns over the ground have a radius of `turn_radius_m * (1 + current / speed)^2`.
+- The turning radius is through the water, so turns are drawn wider in a current. Over the ground
+  they have a radius of `turn_radius_m * (1 + current / speed)^2`.
 - The robot may be launched and recovered on any course, and each dive starts with a full battery.
 - Energy is rounded up, and a turn is charged a little more than it takes.
 - The sonar sees only during passes, and not past a forbidden area. Forbidden ground doesn't count
