@@ -19,9 +19,19 @@ test "the part of a pass that's out of range is cut off" {
   expect pieces(survey, 1600.0) == [(800.0, none), (800.0, :out_of_range)]
 }
 
-test "a pass that a mistyped corner has made 6,000 km long is cut up promptly" {
-  survey = Survey { ..bay(), battery: Battery { capacity: 25, reserve: 20 } }
-  expect pieces(survey, 6e6) == [(875.0, none), (6e6 - 875.0, :out_of_range)]
+test "a pass that's 3,000 times the battery's range is cut up promptly" {
+  // A dive can go 32 m, and the pass starts 1.6 m from the quay.
+  quay = [site("quay", 25.0, -1.6)]
+  survey = Survey {
+    ..bay(),
+    launch_points: quay,
+    recovery_points: quay,
+    sonar_width: 0.8,
+    battery: Battery { capacity: 0.4, reserve: 20 },
+    vehicle: Vehicle { ..bay().vehicle, still_water_radius: 0.16 },
+  }
+
+  expect pieces(survey, 96_000.0) == [(14.0, none), (96_000.0 - 14.0, :out_of_range)]
 }
 
 test "the current shortens the range" {

@@ -5,19 +5,22 @@ import os
 import re
 import subprocess
 
-from model import for_each_survey, random_survey
+from model import LIMIT, for_each_survey, positions, random_survey, unit
 
 
 def extreme_survey(rng):
-    """A random survey that's shrunk to a meter or grown to 9,000 km, for a very slow or fast robot."""
+    """A random survey that's shrunk to a meter or grown to the limit, for a very slow or fast robot."""
     survey = random_survey(rng)
     scale = rng.choice([0.001, 0.003, 0.01, 0.1, 1, 30, 800, 8000])
     old, new = complex(*survey["outline"][0]), rng.choice([0, complex(9e6, -9e6)])
-    moved = lambda at: [part for p in [(complex(*at) - old) * scale + new] for part in (p.real, p.imag)]
-    length = lambda meters: min(max(meters * scale, 0.1), 1e5)
+
+    # The ground stops growing at the limit, and the robot doesn't.
+    spread = min(scale, (LIMIT - 0.001) / max(abs(complex(*at) - old) for _, at in positions(survey)))
+    moved = lambda at: [part for p in [(complex(*at) - old) * spread + new] for part in (p.real, p.imag)]
+    length = lambda meters: min(max(meters, 0.1), 1e5)
     for shape in [survey] + survey["avoid"]:
         if "center" in shape:
-            shape.update(center=moved(shape["center"]), radius_m=length(shape["radius_m"]))
+            shape.update(center=moved(shape["center"]), radius_m=length(shape["radius_m"] * spread))
         else:
             shape["outline"] = [moved(at) for at in shape["outline"]]
     for site in survey["launch_points"] + survey.get("recovery_points", []):
@@ -25,11 +28,24 @@ def extreme_survey(rng):
 
     speed, power = rng.choice([0.02, 1.5, 100]), rng.choice([0.1, 120, 1e6])
     watt_hours = rng.choice([3e3, 1e4, 1e7]) * scale / speed * power / 3600
-    survey["clearance_m"] = min(survey["clearance_m"] * scale, 1e5)
-    survey["sonar"]["width_m"] = length(survey["sonar"]["width_m"])
+    survey["clearance_m"] *= spread
+    survey["sonar"]["width_m"] = length(survey["sonar"]["width_m"] * spread)
     survey["current"]["speed_mps"] = rng.choice([0, speed / 3, speed - 0.01])
     survey["robot"].update(speed_mps=speed, power_w=power, battery_wh=round(min(max(watt_hours, 0.01), 1e9), 2),
-                           turn_radius_m=length(rng.choice([0.1, 2, 10, 30, 900])))
+                           turn_radius_m=length(rng.choice([0.1, 2, 10, 30, 900]) * scale))
+    return survey
+
+
+def widest_survey(rng):
+    """One area is as far off as it may be, and it or its clearance reaches almost to the nearest site."""
+    survey = extreme_survey(rng)
+    center = complex(*survey["outline"][0]) + (LIMIT - 0.001) * unit(rng.uniform(0, 360))
+    sites = survey["launch_points"] + survey.get("recovery_points", [])
+    reach = min(1e5, *(abs(complex(*site["at"]) - center) for site in sites)) - 1
+    radius = rng.choice([0.1, reach])
+    survey["avoid"] = [{"name": "zone", "center": [center.real, center.imag], "radius_m": radius}]
+    survey["clearance_m"] = reach - radius
+    survey["sonar"]["width_m"] = rng.choice([survey["sonar"]["width_m"], 1e5])
     return survey
 
 
@@ -45,5 +61,6 @@ def check(survey, rng):
 
 
 if __name__ == "__main__":
-    codes = for_each_survey(check, 150, extreme_survey)
-    assert codes.count(0) > len(codes) / 2, "most of these surveys should have a dive"
+    for count, draw in [(150, extreme_survey), (50, widest_survey)]:
+        codes = for_each_survey(check, count, draw)
+        assert codes.count(0) > len(codes) / 2, "most of these surveys should have a dive"

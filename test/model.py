@@ -13,6 +13,7 @@ import subprocess
 import sys
 
 PRINTED = 0.03  # how far, in meters, rounding the printed numbers may move a point
+LIMIT = 100_000  # how far, in meters, a position may be from the outline's first corner
 NUMBER = r"(-?[\d.]+)"
 
 
@@ -161,6 +162,16 @@ def random_survey(rng):
         clear = (at for at in spots if Robot(survey).room_at(complex(*at)) > 0.2)
         survey[kind] = [{"name": f"site{index}", "at": next(clear)} for index in range(rng.randint(1, 3))]
     return survey
+
+
+def positions(survey):
+    """Returns each position, after its owner, in the order in which they're held to the limit."""
+    found = [("the outline", at) for at in survey["outline"]]
+    for zone in survey["avoid"]:
+        found += [(f'the area "{zone["name"]}"', at) for at in zone.get("outline") or [zone["center"]]]
+    for kind in ("launch", "recovery"):
+        found += [(f'the {kind} point "{site["name"]}"', site["at"]) for site in survey.get(f"{kind}_points", [])]
+    return found
 
 
 def for_each_survey(check, count, draw=random_survey):

@@ -11,11 +11,13 @@ CPU_SECONDS = 30  # These take a second or two. Work that is quadratic in a pass
 
 
 def slipped_survey(rng):
-    """A corner is hundreds of kilometers off, or the battery is in kWh."""
+    """A corner is tens of kilometers off, for a small robot, or the battery is in kWh."""
     survey = random_survey(rng)
     if rng.random() < 0.5:
-        max(survey["outline"], key=lambda corner: corner[1])[1] += rng.uniform(5e5, 2e6)
+        max(survey["outline"], key=lambda corner: corner[1])[1] += rng.uniform(24_000, 96_000)
         survey["outline"] = sorted(survey["outline"], key=lambda corner: corner[1])[-3:]
+        survey["robot"]["battery_wh"] /= 20
+        survey["sonar"]["width_m"] /= 20
     else:
         survey["robot"]["battery_wh"] /= 1000
         survey["sonar"]["width_m"] /= 50
