@@ -96,3 +96,75 @@ test "the current is printed as given, and a dive's minutes and energy allow for
     expect printed.contains("\nDive 1: from south to north\nPasses: 1\n480 m in {cost}\n")
   })
 }
+
+// A box that takes one pass, with more fields after its outline and its quay.
+fn box(east: Int, north: Int, more: Str) -> Text {
+  (far_east, far_north) = (east + 50, north + 100)
+  """
+    \{
+      "outline": [[{east}, {north}], [{far_east}, {north}],
+                  [{far_east}, {far_north}], [{east}, {far_north}]],
+      "launch_points": [\{"name": "quay", "at": [{east + 25}, {north - 100}]}],
+      "sonar": \{"width_m": 50},
+      "robot": \{"speed_mps": 2, "turn_radius_m": 10, "power_w": 72,
+                "battery_wh": 20, "reserve_percent": 20},
+      {more}
+    }
+    """
+}
+
+fn expect_too_far(survey: Str, owner: Str, position: Str, first_corner: Str) {
+  message = "seabed: {owner} has a position, {position}, "
+    + "more than 100 km from the outline's first corner, {first_corner}\n"
+  expect run_command("- --heading 0", input: survey)
+    == CommandResult { exit_code: 2, stderr: message }
+}
+
+test "a position that's plainly mistyped is refused, and its owner is named" with scenarios {
+  swapped = `"avoid": [{"name": "wreck", "center": [6712050, 412025], "radius_m": 10}]`
+  digit_dropped = `
+    "avoid": [
+      {"name": "buoy", "center": [412300, 6712000], "radius_m": 5},
+      {"name": "cage",
+       "outline": [[412100, 6712000], [412140, 6712000], [412140, 6712040], [41210, 6712040]]}
+    ]
+    `
+  open_water = box(412_000, 6_712_000, `"avoid": []`)
+  (survey, owner, position) = each(
+    (box(412_000, 6_712_000, swapped), `the area "wreck"`, "(6712050.00, 412025.00)"),
+    (box(412_000, 6_712_000, digit_dropped), `the area "cage"`, "(41210.00, 6712040.00)"),
+    (
+      open_water.replace("[412050, 6712100], [412000, 6712100]", "[412025, 671210]"),
+      "the outline",
+      "(412025.00, 671210.00)",
+    ),
+    (
+      open_water.replace("6711900]}", `6711900]}, {"name": "jetty", "at": [7.39, 60.53]}`),
+      `the launch point "jetty"`,
+      "(7.39, 60.53)",
+    ),
+  )
+
+  with_tool(() => expect_too_far(survey, owner, position, "(412000.00, 6712000.00)"))
+}
+
+test "a position may be exactly 100 km off, whatever its radius, and no more" with scenarios {
+  reef = `"avoid": [{"name": "reef", "center": [60000, -80000], "radius_m": 500}]`
+  slipway = `
+    "recovery_points": [
+      {"name": "boat", "at": [25, 200]}, {"name": "slipway", "at": [-60000, 80000.01]}
+    ]
+    `
+  with_tool(() => {
+    without_reef = run_command("- --heading 0", input: box(0, 0, `"avoid": []`))
+    expect without_reef.stdout.contains("\nDives    1, using 4.33 Wh in all\n")
+    expect run_command("- --heading 0", input: box(0, 0, reef))
+      == CommandResult { stdout: without_reef.stdout }
+    expect_too_far(
+      box(0, 0, slipway),
+      `the recovery point "slipway"`,
+      "(-60000.00, 80000.01)",
+      "(0.00, 0.00)",
+    )
+  })
+}
