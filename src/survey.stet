@@ -62,6 +62,37 @@ data SurveyFile is Json {
   robot: RobotEntry,
 }
 
+// Distances are compared in whole ticks, or a float's rounding would decide those that are right at
+// the limit. Any Coordinate keeps eight decimal places as they were written.
+const ticks_per_meter = 100_000_000
+
+fn ticks(coordinate: Coordinate) -> Int {
+  claim never panics
+  claim (F64(result) - coordinate * 1e8).abs() <= 2.0
+
+  (coordinate * F64(ticks_per_meter)).round().to_int() else panic("a coordinate has a range")
+}
+
+spec fn is_within_100_km(at: Position, first: Position) -> Bool {
+  (east, north) = (ticks(at.0) - ticks(first.0), ticks(at.1) - ticks(first.1))
+  east * east + north * north <= 10_000_000_000_000 * 10_000_000_000_000
+}
+
+// Every position that the operator wrote is within 100 km of the outline's first corner.
+spec fn SurveyFile.is_within_limit(self) -> Bool {
+  first = @outline.first() else return true
+  (every at in @outline { is_within_100_km(at, first) })
+    and (every zone in @avoid {
+      (if zone.outline is some(outline) {
+        every at in outline { is_within_100_km(at, first) }
+      }) and (if zone.center is some(at) { is_within_100_km(at, first) })
+    })
+    and (every site in @launch_points { is_within_100_km(site.at, first) })
+    and if @recovery_points is some(sites) {
+      every site in sites { is_within_100_km(site.at, first) }
+    }
+}
+
 // The corners come back counterclockwise, with no repeats.
 fn read_polygon(what: Str, positions: [Position]) -> Polygon {
   var corners = List<Point>()
@@ -133,11 +164,16 @@ fn read_vehicle(robot: RobotEntry, current: CurrentEntry) -> Vehicle {
   }
 }
 
-pub fn parse(source: [u8]) -> Survey {
-  file = json.decode_strict<SurveyFile>(source, accepts_non_finite: false) catch e {
+fn decode(source: [u8]) -> SurveyFile {
+  json.decode_strict<SurveyFile>(source, accepts_non_finite: false) catch e {
     fail Invalid { message: "{e}" }
   }
+}
 
+pub fn parse(source: [u8]) -> Survey {
+  claim if succeeds { decode(source).is_within_limit() }
+
+  file = decode(source)
   chart = Chart(file.avoid.map(entry => read_zone(entry)), file.clearance_m)
   launch_points = read_sites("launch point", file.launch_points, chart)
   recovery_points = match file.recovery_points {
