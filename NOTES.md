@@ -1,10 +1,7 @@
 # Notes
 
 ## Open questions about the spec
-- **Should a survey that's plainly mistyped be refused?** The spec sets no size, so none is. A corner
-  that's 6,000 km off gets a plan with 100,000 uncovered passes and exit code 0. An area to avoid
-  that's given in degrees, or with east and north swapped, lands far away and keeps the robot out of
-  nothing, with no warning but its absence from the map.
+None.
 
 ## Rules that must always hold
 1. The robot never enters a forbidden area, on a pass, in a turn or on its way out or home.
@@ -13,6 +10,8 @@
 4. Each numbered pass is in exactly one dive, or is listed as uncovered.
 5. The robot can fly the track: it has no gaps, no corners and no turn that's too tight.
 6. Ground that the sonar didn't see is never shown as seen.
+7. No plan is printed for a survey with a position more than 100 km from its outline's first corner,
+   and no survey within that limit is refused for it.
 
 ## Other rules that a user would notice
 - Each launch point is also a recovery point, so a dive may end at another one than it began at. A
@@ -49,6 +48,10 @@
 - On the map, a character with any unseen ground in it is marked so, over every other mark. So may
   one that's within a third of a character's width of unseen ground.
 - The map leaves out launch and recovery points that are far from the outline.
+- The 100 km limit is measured exactly, on positions that are rounded to eight decimal places.
+- If several positions are too far, the first is named, taking the outline, the areas, the launch
+  points and the recovery points in that order. A survey with another fault too may be refused for
+  either.
 - A survey is refused for an unknown field, an outline that crosses itself or has no area, two sites
   of one kind with the same name, or a robot that's not 0.01 m/s faster than the current.
 - Numbers have wide ranges that keep the arithmetic accurate, such as 0.1 m to 100 km for a length.

@@ -93,6 +93,52 @@ spec fn SurveyFile.is_within_limit(self) -> Bool {
     }
 }
 
+// A position that's farther than this from the outline's first corner is taken for a slip.
+const limit_km = 100
+
+// Rounding first keeps a tiny negative number from showing as -0.00.
+fn describe(at: Position) -> Text {
+  "({at.0.round_to(2).to_fixed(2)}, {at.1.round_to(2).to_fixed(2)})"
+}
+
+fn check_distance(what: Str, at: Position, first: Position) {
+  claim succeeds == is_within_100_km(at, first)
+
+  (east, north) = (i128(ticks(at.0) - ticks(first.0)), i128(ticks(at.1) - ticks(first.1)))
+  limit = i128(limit_km * 1000 * ticks_per_meter)
+  if east * east + north * north > limit * limit {
+    fail Invalid {
+      message: "{what} has a position, {describe(at)}, more than {limit_km} km from "
+        + "the outline's first corner, {describe(first)}",
+    }
+  }
+}
+
+fn check_distances(file: SurveyFile) {
+  claim succeeds == file.is_within_limit()
+
+  first = file.outline.first() else return
+  for at in file.outline { check_distance("the outline", at, first) }
+  for zone in file.avoid {
+    what = "the area \"{zone.name}\""
+    if zone.outline is some(outline) {
+      for at in outline { check_distance(what, at, first) }
+    }
+
+    if zone.center is some(at) { check_distance(what, at, first) }
+  }
+
+  for site in file.launch_points {
+    check_distance("the launch point \"{site.name}\"", site.at, first)
+  }
+
+  if file.recovery_points is some(sites) {
+    for site in sites {
+      check_distance("the recovery point \"{site.name}\"", site.at, first)
+    }
+  }
+}
+
 // The corners come back counterclockwise, with no repeats.
 fn read_polygon(what: Str, positions: [Position]) -> Polygon {
   var corners = List<Point>()
@@ -174,6 +220,7 @@ pub fn parse(source: [u8]) -> Survey {
   claim if succeeds { decode(source).is_within_limit() }
 
   file = decode(source)
+  check_distances(file)
   chart = Chart(file.avoid.map(entry => read_zone(entry)), file.clearance_m)
   launch_points = read_sites("launch point", file.launch_points, chart)
   recovery_points = match file.recovery_points {
