@@ -168,3 +168,54 @@ test "a position may be exactly 100 km off, whatever its radius, and no more" wi
     )
   })
 }
+
+fn expect_waypoints(survey: Str, rows: Str) {
+  run = run_command("- --heading 0", input: survey)
+  expect run.exit_code == 0 and run.stdout.contains("\n{rows}\n\nUncovered passes: none\n")
+}
+
+test "the way out goes around the second of two areas" with scenarios {
+  areas = `
+    "avoid": [
+      {"name": "buoy", "center": [300, 0], "radius_m": 5},
+      {"name": "mooring", "center": [25, -50], "radius_m": 10}
+    ]
+    `
+  rows = `
+     #   East    North  Course   Leg m  Used Wh  Reached by
+     0  25.00  -100.00    12.8    0.00     0.00  launch
+     1  35.86   -52.22    12.8   49.00     0.50  straight
+     2  36.11   -50.00     0.0    2.24     0.52  left turn around (26.11, -50.00)
+     3  35.85   -47.73   346.9    2.29     0.54  left turn around (26.11, -50.00)
+     4  25.26    -2.27   346.9   46.68     1.01  straight
+     5  25.00     0.00     0.0    2.29     1.03  right turn around (35.00, 0.00)
+     6  25.00   100.00     0.0  100.00     2.03  pass 1
+     7  44.98    99.41   183.4   32.01     2.35  right turn around (35.00, 100.00)
+     8  36.13   -49.41   183.4  149.08     3.84  straight
+     9  36.11   -50.00   180.0    0.59     3.85  left turn around (46.11, -50.00)
+    10  35.86   -52.22   192.8    2.24     3.87  right turn around (26.11, -50.00)
+    11  25.00  -100.00   192.8   49.00     4.36  straight
+    `
+  with_tool(() => expect_waypoints(box(0, 0, areas), rows))
+}
+
+test "the way out keeps the clearance from an outlined area" with scenarios {
+  areas = `
+    "clearance_m": 5,
+    "avoid": [{"name": "cage", "outline": [[28, -60], [48, -60], [48, -40], [28, -40]]}]
+    `
+  rows = `
+    #   East    North  Course   Leg m  Used Wh  Reached by
+    0  25.00  -100.00   356.2    0.00     0.00  launch
+    1  22.41   -60.66   356.2   39.43     0.40  straight
+    2  22.39   -60.00     0.0    0.66     0.41  right turn around (32.39, -60.00)
+    3  22.39   -40.00     0.0   20.00     0.61  straight
+    4  22.41   -39.34     3.8    0.66     0.61  right turn around (32.39, -40.00)
+    5  24.98    -0.66     3.8   38.76     1.00  straight
+    6  25.00     0.00     0.0    0.66     1.01  left turn around (15.00, 0.00)
+    7  25.00   100.00     0.0  100.00     2.01  pass 1
+    8   5.05    99.00   174.3   32.42     2.33  left turn around (15.00, 100.00)
+    9  25.00  -100.00   174.3  200.00     4.33  straight
+    `
+  with_tool(() => expect_waypoints(box(0, 0, areas), rows))
+}
