@@ -12,6 +12,8 @@ None.
 6. Ground that the sonar didn't see is never shown as seen.
 7. No plan is printed for a survey with a position more than 100 km from its outline's first corner,
    and no survey within that limit is refused for it.
+8. No waypoints are printed that haven't been checked against every area in the survey, with its full
+   clearance.
 
 ## Other rules that a user would notice
 - Each launch point is also a recovery point, so a dive may end at another one than it began at. A

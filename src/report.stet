@@ -86,14 +86,11 @@ fn describe_way(way: Way) -> Text {
   }
 }
 
-fn waypoint_table(
-  route: [Waypoint],
-  areas: ProofOnly<[Area]>,
-  usable_joules: ProofOnly<Int>,
-) -> Text {
-  // No route is printed that enters a forbidden area, or that eats into the reserve.
-  proved require waypoints.stays_out(areas, route)
-  proved require route.size > 0 and route[route.size - 1].joules <= usable_joules
+fn waypoint_table(route: [Waypoint], areas: ProofOnly<[Area]>, survey: ProofOnly<Survey>) -> Text {
+  // No route is printed that comes within the clearance of any of the survey's areas, or that eats
+  // into the reserve.
+  proved require waypoints.covers(areas, survey.chart) and waypoints.stays_out(areas, route)
+  proved require route.size > 0 and route[route.size - 1].joules <= survey.battery.usable_joules()
 
   var rows: List<List<Text>> = [["#", "East", "North", "Course", "Leg m", "Used Wh", "Reached by"]]
   for number, waypoint in route {
@@ -132,7 +129,7 @@ fn dive_section(survey: Survey, number: Int, dive: Dive) -> Text {
   "Dive {number}: from {launch} to {recovery}\n"
     + "Passes: {flown}\n"
     + "{length} m in {minutes} min, using {watt_hours(dive.joules())} Wh and leaving {left}%\n"
-    + waypoint_table(route, proof_only(areas), proof_only(survey.battery.usable_joules()))
+    + waypoint_table(route, proof_only(areas), proof_only(survey))
 }
 
 fn uncovered_section(survey: Survey, plan: Plan) -> Text {

@@ -1,5 +1,5 @@
 // The waypoints of a dive, with the very numbers that are printed.
-import ./chart { Chart }
+import ./chart { Chart, Zone }
 import ./dives { Dive, Step }
 import ./exact { Area, Spot, Turn }
 import ./geometry { Point, bearing_of }
@@ -16,7 +16,12 @@ pub fn centimeters(meters: F64) -> Int {
   (meters * 100.0).round().to_int() else panic("the survey's ranges bound a distance")
 }
 
-pub fn spot_at(at: Point) -> Spot { Spot { x: centimeters(at.x), y: centimeters(at.y) } }
+pub fn spot_at(at: Point) -> Spot {
+  claim if at.x.abs() <= 1e9 { (F64(result.x) - at.x * 100.0).abs() <= 0.501 }
+  claim if at.y.abs() <= 1e9 { (F64(result.y) - at.y * 100.0).abs() <= 0.501 }
+
+  Spot { x: centimeters(at.x), y: centimeters(at.y) }
+}
 
 // A turn of at most this many centimeters is slight. It's flown as a line and has no center, since
 // rounding may join or swap its ends, and an arc between them would then be a whole circle.
@@ -77,8 +82,22 @@ pub fn of_dive(vehicle: Vehicle, dive: Dive) -> List<Waypoint> {
   found
 }
 
-// Each area is a centimeter larger than its zone's clearance, since rounding moves its corners.
+// The area has the zone's corners, to the nearest centimeter. It keeps off by the whole radius and
+// clearance, and a centimeter more, which is farther than rounding moves a corner.
+spec fn covers_zone(area: Area, zone: Zone, clearance: F64) -> Bool {
+  F64(area.keep_off) >= (zone.radius + clearance) * 100.0 + 0.999
+    and area.corners.size == zone.shape.corners.size
+    and every index, corner in zone.shape.corners { area.corners[index] == spot_at(corner) }
+}
+
+pub spec fn covers(areas: [Area], chart: Chart) -> Bool {
+  areas.size == chart.zones.size
+    and every index, zone in chart.zones { covers_zone(areas[index], zone, chart.clearance) }
+}
+
 pub fn forbidden_areas(chart: Chart) -> List<Area> {
+  claim covers(result, chart)
+
   chart.zones.map(zone => {
     keep_off = ((zone.radius + chart.clearance) * 100.0).ceil().to_int(0, 1_000_000_000)
       else panic("the survey's ranges bound a clearance")
