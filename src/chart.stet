@@ -52,6 +52,8 @@ fn Fence.is_cleared_by(self, leg: Leg) -> Bool {
 pub type Chart { pub readonly zones: List<Zone>, pub readonly clearance: F64, fences: List<Fence> }
 
 pub fn Chart.new(zones: [Zone], clearance: F64) -> Chart {
+  claim identical(result.zones, zones) and identical(result.clearance, clearance)
+
   var chart = Chart { zones, clearance, fences: [] }
   for zone in zones {
     chart.fences.push(Fence(zone.shape.edges(), chart.berth(zone)))

@@ -141,6 +141,10 @@ fn check_distances(file: SurveyFile) {
 
 // The corners come back counterclockwise, with no repeats.
 fn read_polygon(what: Str, positions: [Position]) -> Polygon {
+  claim if succeeds {
+    every at in positions { result.corners.has(point(at.0, at.1)) }
+  }
+
   var corners = List<Point>()
   for (x, y) in positions {
     if corners.last() != point(x, y) { corners.push(point(x, y)) }
@@ -160,7 +164,25 @@ fn read_polygon(what: Str, positions: [Position]) -> Polygon {
   if polygon.signed_area() > 0.0 { polygon } else { Polygon { corners: corners.reversed() } }
 }
 
+// The zone has every position that was written for it, and its whole radius.
+spec fn ZoneEntry.is_kept_in(self, zone: Zone) -> Bool {
+  corners = zone.shape.corners
+  (if @outline is some(outline) {
+    every at in outline { corners.has(point(at.0, at.1)) }
+  })
+    and (if @center is some(at) { corners.has(point(at.0, at.1)) })
+    and zone.radius == (@radius_m else 0.0)
+}
+
+spec fn SurveyFile.is_charted_in(self, chart: Chart) -> Bool {
+  chart.clearance == @clearance_m
+    and chart.zones.size == @avoid.size
+    and every index, entry in @avoid { entry.is_kept_in(chart.zones[index]) }
+}
+
 fn read_zone(entry: ZoneEntry) -> Zone {
+  claim if succeeds { entry.is_kept_in(result) }
+
   what = "the area \"{entry.name}\""
   match (entry.outline, entry.center, entry.radius_m) {
     (some(outline), none, none) => Zone { name: entry.name, shape: read_polygon(what, outline) }
@@ -218,6 +240,7 @@ fn decode(source: [u8]) -> SurveyFile {
 
 pub fn parse(source: [u8]) -> Survey {
   claim if succeeds { decode(source).is_within_limit() }
+  claim if succeeds { decode(source).is_charted_in(result.chart) }
 
   file = decode(source)
   check_distances(file)
