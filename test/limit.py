@@ -25,6 +25,11 @@ def near_the_limit(rng):
     return rng.choice([(x + nudge, y), (x, y + nudge)])
 
 
+def has_area(triangle):
+    a, b, c = (complex(*at) for at in triangle)
+    return abs(((b - a).conjugate() * (c - a)).imag) / 2 > 0.02
+
+
 def stretched_survey(rng):
     """Its outlines are triangles, which may run either way and can't cross themselves, so it has no other fault."""
     survey = random_survey(rng)
@@ -41,7 +46,8 @@ def stretched_survey(rng):
         at[:] = [float(start + offset) for start, offset in zip(as_written(first), near_the_limit(rng))]
 
     sites = survey["launch_points"] + survey.get("recovery_points", [])
-    is_sound = all(Robot(survey).room_at(complex(*site["at"])) > 0.2 for site in sites)
+    is_sound = (all(has_area(shape["outline"]) for shape in [survey] + survey["avoid"] if "outline" in shape)
+                and all(Robot(survey).room_at(complex(*site["at"])) > 0.2 for site in sites))
     return survey if is_sound else stretched_survey(rng)
 
 
