@@ -9,11 +9,14 @@ None.
 3. The robot comes home with at least the stated reserve, allowing for the current.
 4. Each numbered pass is in exactly one dive, or is listed as uncovered.
 5. The robot can fly the track: it has no gaps, no corners and no turn that's too tight.
-6. Ground that the sonar didn't see is never shown as seen.
+6. Ground is shown as seen only if a flown stretch or a dive's pass sees it.
 7. No plan is printed for a survey with a position more than 100 km from its outline's first corner,
    and no survey within that limit is refused for it.
 8. No waypoints are printed that haven't been checked against every area in the survey, with its full
    clearance.
+9. Resuming loses no ground. At any heading, the flown stretches and the new dives together see all
+   that the plan without `flown` would see, apart from rounding and pieces under 5 cm.
+10. A resumed plan keeps every rule of a fresh one.
 
 ## Other rules that a user would notice
 - Each launch point is also a recovery point, so a dive may end at another one than it began at. A
@@ -24,9 +27,10 @@ None.
   its track. Depth isn't modeled, so the reserve has to cover going down and coming up.
 - A shore may have any number of corners. The time grows with their square (README.md), and the
   operator simplifies a shore that's too slow.
-- The headings tried are every 15 degrees, the current's, and those of the four longest edges.
+- The headings tried are every 15 degrees, the current's, those of the four longest edges, and that
+  of the longest flown stretch (the first, if tied).
 - Of the headings that see at least 99.5% as much ground as the best, the one with the fewest dives
-  is chosen, and then the one with the least energy.
+  is chosen, and then the one with the least energy. Flown ground counts as seen.
 - Passes are numbered from left to right, looking along the heading, and may be flown either way.
   They're spread evenly, so they may overlap more than was asked.
 - Tracks stay 0.1 m farther from a forbidden area than the clearance. A launch or recovery point
@@ -52,9 +56,25 @@ None.
 - The map leaves out launch and recovery points that are far from the outline.
 - The 100 km limit is measured exactly, on positions that are rounded to eight decimal places.
 - If several positions are too far, the first is named, taking the outline, the areas, the launch
-  points and the recovery points in that order. A survey with another fault too may be refused for
-  either.
+  points, the recovery points and the flown stretches in that order. A survey with another fault too
+  may be refused for either.
 - A survey is refused for an unknown field, an outline that crosses itself or has no area, two sites
-  of one kind with the same name, or a robot that's not 0.01 m/s faster than the current.
+  of one kind with the same name, a flown stretch with equal ends, or a robot that's not 0.01 m/s
+  faster than the current.
 - Numbers have wide ranges that keep the arithmetic accurate, such as 0.1 m to 100 km for a length.
   The battery and the reserve have at most two decimal places.
+
+## Resuming, where `flown` isn't empty
+- A stretch sees as a pass of its width does, and 1 cm farther at each end and on each side. It sees
+  nothing while it's inside a forbidden area. One that runs along an area's edge sees the open side.
+- Of the passes that a fresh plan would number, only the pieces that would see ground that no stretch
+  has seen are kept. A piece under 5 cm is dropped, and then those of one pass that are less than the
+  sonar's width apart are joined. What's left is numbered from 1, in the same order.
+- If a piece can't be flown but its whole pass can, the whole pass is kept in place of all its pieces.
+- Pasting a pass removes all of it at that heading. A stretch is taken for a pasted one if both its
+  ends are within 1 cm of the pass's line, and it reaches as far to each side. It still only sees at
+  right angles to itself, so the corners of a very short pass's swath may then show as unseen.
+- The ground is measured as shapes, and not along lines, so its area may differ slightly from a fresh
+  plan's. Only slivers under 0.01 mm are ignored, and ground within 1 mm of a circular area.
+- A `.` on the map becomes `o` if the stretches have seen all the survey ground in it.
+- If the chosen heading had passes and none is left, the exit code is 0.
