@@ -10,6 +10,7 @@ import ./survey { Bearing }
 data Options {
   file: cli.FileOrDash,     // the survey, as JSON, or - for standard input
   headings: List<Bearing>,  // try only this compass heading
+  stretches: Bool,          // list each dive's passes, ready to paste into "flown"
 }
 
 Options is cli.Cli { file as "SURVEY", headings as "--heading DEGREES" }
@@ -29,7 +30,7 @@ fn main() -> u8 {
   }
 
   comparison = headings.compare(job, tried)
-  io.with_stdout(add => add(report.write(job, comparison))) catch e {
+  io.with_stdout(add => add(report.write(job, comparison, options.stretches))) catch e {
     return complain(3, "the plan is incomplete: {e}")
   }
 

@@ -219,3 +219,18 @@ test "the way out keeps the clearance from an outlined area" with scenarios {
     `
   with_tool(() => expect_waypoints(box(0, 0, areas), rows))
 }
+
+test "--stretches adds each dive's passes, in the order and direction flown" with scenarios {
+  with_tool(() => {
+    listed = run_command("bay.json --heading 0 --stretches").stdout
+    expect listed.lines().filter(line => not line.starts_with("Stretches: ")) == bay_plan.lines()
+    expect listed.contains(
+      "\nPasses: 1, 3, 2\nStretches: "
+        + `{"from": [25.00, 0.00], "to": [25.00, 400.00], "width_m": 50.00}, `
+        + `{"from": [75.00, 400.00], "to": [75.00, 217.61], "width_m": 50.00}, `
+        + `{"from": [75.00, 182.39], "to": [75.00, 0.00], "width_m": 50.00}`
+        + "\n"
+    )
+    expect listed.contains("\nPasses: 4, 5\nStretches: \{\"from\": [125.00, 0.00], ")
+  })
+}

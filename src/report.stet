@@ -6,6 +6,7 @@ import ./dives { Dive }
 import ./exact { Area, Spot }
 import ./geometry { Point, bearing_of }
 import ./headings { Comparison }
+import ./legs { Leg }
 import ./plan { Plan }
 import ./survey { Site, Survey }
 import ./text_map
@@ -112,7 +113,19 @@ fn site_name(sites: [Site], at: Point) -> Text {
   (audit.site_at(sites, at) else panic("the audit found the dive's sites")).name
 }
 
-fn dive_section(survey: Survey, number: Int, dive: Dive) -> Text {
+fn json_position(at: Spot) -> Text { "[{meters(at.x)}, {meters(at.y)}]" }
+
+// Writes a pass as an entry for a survey's `flown`.
+fn as_stretch(run: Leg, sonar_width: F64) -> Text {
+  (from, to) = (json_position(spot_at(run.start.at)), json_position(spot_at(run.end.at)))
+  "\{\"from\": {from}, \"to\": {to}, \"width_m\": {meters(centimeters(sonar_width))}}"
+}
+
+fn stretches_line(survey: Survey, dive: Dive) -> Text {
+  "Stretches: {dive.visits.map(visit => as_stretch(visit.run, survey.sonar_width)).join(", ")}\n"
+}
+
+fn dive_section(survey: Survey, number: Int, dive: Dive, lists_stretches: Bool) -> Text {
   proved require dive.is_priced(survey.vehicle) and dive.fits(survey.battery.usable_joules())
 
   route = waypoints.of_dive(survey.vehicle, dive)
@@ -128,6 +141,7 @@ fn dive_section(survey: Survey, number: Int, dive: Dive) -> Text {
   left = percent_left(survey.battery, dive.joules())
   "Dive {number}: from {launch} to {recovery}\n"
     + "Passes: {flown}\n"
+    + (if lists_stretches { stretches_line(survey, dive) } else { "" })
     + "{length} m in {minutes} min, using {watt_hours(dive.joules())} Wh and leaving {left}%\n"
     + waypoint_table(route, proof_only(areas), proof_only(survey))
 }
@@ -145,14 +159,17 @@ fn uncovered_section(survey: Survey, plan: Plan) -> Text {
   text
 }
 
-pub fn write(survey: Survey, comparison: Comparison) -> Text {
+pub fn write(survey: Survey, comparison: Comparison, lists_stretches: Bool = false) -> Text {
   proved require every each in comparison.plans { each.is_sound(survey) }
 
   plan = comparison.plans[comparison.chosen]
   var sections: List<Text> = [summary(survey, plan), heading_table(comparison)]
   flown = plan.schedule.dives
   sections.append(
-    parallel.filled_by(flown.size, index => dive_section(survey, index + 1, flown[index]))
+    parallel.filled_by(
+      flown.size,
+      index => dive_section(survey, index + 1, flown[index], lists_stretches),
+    )
   )
   sections.push(uncovered_section(survey, plan))
   sections.push(text_map.draw(survey, plan.coverage.gaps))
