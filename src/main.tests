@@ -169,6 +169,26 @@ test "a position may be exactly 100 km off, whatever its radius, and no more" wi
   })
 }
 
+test "a flown stretch is refused if an end is too far, or if it has no length" with scenarios {
+  swapped = `
+    "flown": [
+      {"from": [412020, 6712000], "to": [412020, 6712030], "width_m": 40},
+      {"from": [412020, 6712030], "to": [6712060, 412020], "width_m": 40}
+    ]
+    `
+  standing = `"flown": [{"from": [20, 60], "to": [20, 60], "width_m": 40}]`
+  with_tool(() => {
+    expect_too_far(
+      box(412_000, 6_712_000, swapped),
+      "flown stretch 2",
+      "(6712060.00, 412020.00)",
+      "(412000.00, 6712000.00)",
+    )
+    expect run_command("-", input: box(0, 0, standing))
+      == CommandResult { exit_code: 2, stderr: "seabed: flown stretch 1 has no length\n" }
+  })
+}
+
 fn expect_waypoints(survey: Str, rows: Str) {
   run = run_command("- --heading 0", input: survey)
   expect run.exit_code == 0 and run.stdout.contains("\n{rows}\n\nUncovered passes: none\n")

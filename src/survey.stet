@@ -1,10 +1,13 @@
 // Reads the operator's description of a survey, and refuses one that makes no sense.
 import json { Json }
 import ./chart { Chart, Zone }
-import ./geometry { Point, Polygon, direction_of, point }
+import ./geometry { Point, Polygon, Segment, direction_of, point }
 import ./vehicle { Battery, Capacity, Reserve, Vehicle }
 
 pub data Site { name: Text, at: Point }
+
+// A straight line that the sonar has already recorded. Its ends are different.
+pub data Stretch { line: Segment, width: F64 }
 
 // `spacing` is the distance between passes, which is the sonar's width less the overlap.
 pub data Survey {
@@ -16,6 +19,7 @@ pub data Survey {
   spacing: F64,
   vehicle: Vehicle,
   battery: Battery,
+  flown: List<Stretch> = [],
 }
 
 pub data Invalid { message: Text }
@@ -42,6 +46,7 @@ data SiteEntry { name: Name, at: Position }
 data ZoneEntry { name: Name, outline: List<Position>?, center: Position?, radius_m: Length? }
 data CurrentEntry { speed_mps: Speed, toward_deg: Bearing }
 data SonarEntry { width_m: Length, overlap_percent: Overlap = 0.0 }
+data StretchEntry { from: Position, to: Position, width_m: Length }
 
 data RobotEntry {
   speed_mps: Speed,
@@ -60,6 +65,7 @@ data SurveyFile is Json {
   current: CurrentEntry = CurrentEntry { speed_mps: 0.0, toward_deg: 0.0 },
   sonar: SonarEntry,
   robot: RobotEntry,
+  flown: List<StretchEntry> = [],
 }
 
 // Distances are compared in whole ticks, or a float's rounding would decide those that are right at
@@ -88,6 +94,9 @@ spec fn SurveyFile.is_within_limit(self) -> Bool {
       }) and (if zone.center is some(at) { is_within_100_km(at, first) })
     })
     and (every site in @launch_points { is_within_100_km(site.at, first) })
+    and (every stretch in @flown {
+      is_within_100_km(stretch.from, first) and is_within_100_km(stretch.to, first)
+    })
     and if @recovery_points is some(sites) {
       every site in sites { is_within_100_km(site.at, first) }
     }
@@ -136,6 +145,12 @@ fn check_distances(file: SurveyFile) {
     for site in sites {
       check_distance("the recovery point \"{site.name}\"", site.at, first)
     }
+  }
+
+  for index, stretch in file.flown {
+    what = "flown stretch {index + 1}"
+    check_distance(what, stretch.from, first)
+    check_distance(what, stretch.to, first)
   }
 }
 
@@ -215,6 +230,20 @@ fn read_sites(kind: Str, entries: [SiteEntry], chart: Chart) -> List<Site> {
   sites
 }
 
+fn read_stretches(entries: [StretchEntry]) -> List<Stretch> {
+  var stretches = List<Stretch>()
+  for index, entry in entries {
+    line = Segment { from: point(entry.from.0, entry.from.1), to: point(entry.to.0, entry.to.1) }
+    if line.from == line.to {
+      fail Invalid { message: "flown stretch {index + 1} has no length" }
+    }
+
+    stretches.push(Stretch { line, width: entry.width_m })
+  }
+
+  stretches
+}
+
 fn read_vehicle(robot: RobotEntry, current: CurrentEntry) -> Vehicle {
   tested claim if succeeds { result.is_in_range() }
 
@@ -260,5 +289,6 @@ pub fn parse(source: [u8]) -> Survey {
     spacing: file.sonar.width_m * (1.0 - file.sonar.overlap_percent / 100.0),
     vehicle: read_vehicle(file.robot, file.current),
     battery: Battery { capacity: file.robot.battery_wh, reserve: file.robot.reserve_percent },
+    flown: read_stretches(file.flown),
   }
 }

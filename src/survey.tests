@@ -51,3 +51,19 @@ test complaint {
 test "a misspelled list of areas isn't taken for an empty one" {
   expect complaint(`"avoid"`, `"aviod"`).contains("aviod")
 }
+
+fn flown_complaint(stretches: Str) -> Text {
+  complaint(`"current"`, "\"flown\": [{stretches}], \"current\"")
+}
+
+test flown_complaint {
+  ""                                => "accepted"
+  `{"from": [330, 0], "to": [330, 900], "width_m": 0.1}` => "accepted"
+  `{"from": [0, 0], "to": [0, 100060], "width_m": 1e5}` => "accepted"
+  `{"from": [0, 0], "to": [0, 1e-200], "width_m": 40}` => "accepted"
+  `{"from": [0, 5], "to": [-0.0, 5], "width_m": 40}` => "flown stretch 1 has no length"
+  `{"from": [0, 0], "to": [0, 5], "width_m": 0.09}` => `"flown[0].width_m": must be 0.1 to 100,000`
+  `{"from": [0, 0], "to": [0, 5]}`  => `"flown[0].width_m": is needed`
+  `{"from": [0, 0], "width_m": 40}` => `"flown[0].to": is needed`
+  `{"to": [0, 5], "width_m": 40}`   => `"flown[0].from": is needed`
+}

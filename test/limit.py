@@ -39,6 +39,8 @@ def stretched_survey(rng):
             shape["name"] = f"zone{index}"
         if "outline" in shape:
             shape["outline"] = rng.sample(shape["outline"], 3)
+    survey["flown"] = [{"from": list(a), "to": list(b), "width_m": 50}
+                       for a, b in (rng.sample(survey["outline"], 2) for _ in range(rng.randrange(3)))]
 
     first, *others = (at for _, at in positions(survey))
     first[:] = [round(part + rng.random(), rng.choice([0, 2, PLACES])) for part in first]
@@ -47,6 +49,7 @@ def stretched_survey(rng):
 
     sites = survey["launch_points"] + survey.get("recovery_points", [])
     is_sound = (all(has_area(shape["outline"]) for shape in [survey] + survey["avoid"] if "outline" in shape)
+                and all(stretch["from"] != stretch["to"] for stretch in survey["flown"])
                 and all(Robot(survey).room_at(complex(*site["at"])) > 0.2 for site in sites))
     return survey if is_sound else stretched_survey(rng)
 
@@ -73,4 +76,4 @@ def check(survey, _):
 
 if __name__ == "__main__":
     refused = for_each_survey(check, 400, stretched_survey)
-    assert set(refused) == {None, "outline", "area", "launch", "recovery"}, "each outcome should be drawn"
+    assert set(refused) == {None, "outline", "area", "launch", "recovery", "stretch"}, "each outcome should be drawn"

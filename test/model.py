@@ -171,6 +171,8 @@ def positions(survey):
         found += [(f'the area "{zone["name"]}"', at) for at in zone.get("outline") or [zone["center"]]]
     for kind in ("launch", "recovery"):
         found += [(f'the {kind} point "{site["name"]}"', site["at"]) for site in survey.get(f"{kind}_points", [])]
+    for number, stretch in enumerate(survey.get("flown", []), 1):
+        found += [(f"flown stretch {number}", stretch[end]) for end in ("from", "to")]
     return found
 
 
