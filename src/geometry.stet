@@ -21,6 +21,12 @@ pub data Segment { from: Point, to: Point }
 
 pub fn Segment.length(self) -> F64 { distance(@from, @to) }
 
+// Returns the unit vector along a segment whose ends are different, however slightly.
+pub fn Segment.direction(self) -> Point {
+  span = @to - @from
+  (span / span.max_abs_component()).normalize() else panic("its ends are different")
+}
+
 pub fn Segment.distance_to(self, target: Point) -> F64 {
   span = @to - @from
   progress = (target - @from).dot(span)
