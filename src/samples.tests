@@ -1,8 +1,8 @@
 // Shapes and surveys that the tests share.
 import ./chart { Chart, Zone }
-import ./geometry { Polygon, direction_of, point }
+import ./geometry { Polygon, Segment, direction_of, point }
 import ./legs { Pose }
-import ./survey { Site, Survey }
+import ./survey { Site, Stretch, Survey }
 import ./vehicle { Battery, Vehicle }
 
 pub fn polygon(corners: [(F64, F64)]) -> Polygon {
@@ -26,6 +26,10 @@ pub fn pose(x: F64, y: F64, bearing: F64) -> Pose {
 }
 
 pub fn site(name: Str, x: F64, y: F64) -> Site { Site { name, at: point(x, y) } }
+
+pub fn stretch(from_x: F64, from_y: F64, to_x: F64, to_y: F64, width: F64) -> Stretch {
+  Stretch { line: Segment { from: point(from_x, from_y), to: point(to_x, to_y) }, width }
+}
 
 // A bay of 200 m by 400 m in still water, where a meter takes 36 J, so a watt-hour lasts 100 m.
 pub fn bay(zones: [Zone] = []) -> Survey {
