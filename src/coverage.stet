@@ -10,13 +10,23 @@ import ./spans { Span }
 import ./survey { Survey }
 
 // A strip at right angles to the passes, which has `line` down its middle and `area` square meters
-// of unseen ground in it. All the unseen ground is in some gap.
-pub data Gap { line: Segment, thickness: F64, area: F64 }
+// of unseen ground in it.
+pub data Strip { line: Segment, thickness: F64, area: F64 }
 
-pub fn Gap.outline(self) -> Polygon {
+fn Strip.outline(self) -> Polygon {
   (from, to) = (@line.from, @line.to)
   aside = (to - from).perpendicular() * (@thickness / 2.0 / @line.length())
   Polygon { corners: [from - aside, to - aside, to + aside, from + aside] }
+}
+
+// All the unseen ground is in some gap. A resumed plan's gaps are patches, which are wholly unseen.
+pub type Gap = strip(Strip) | patch(Polygon)
+
+pub fn Gap.outline(self) -> Polygon {
+  match self {
+    :strip(strip) => strip.outline()
+    :patch(patch) => patch
+  }
 }
 
 // The areas are in square meters.
@@ -115,7 +125,7 @@ pub fn measure(survey: Survey, heading: F64, runs: [Leg]) -> Coverage {
           area = thickness * (span.overlap(ground)?.length() else 0.0)
           line = Segment { from: frame.world(span.low, y), to: frame.world(span.high, y) }
           coverage.unseen += area
-          coverage.gaps.push(Gap { line, thickness, area })
+          coverage.gaps.push(:strip(Strip { line, thickness, area }))
         }
       }
     }

@@ -20,7 +20,9 @@ test "with nothing in the way, the passes see all of a ragged outline" (
 test "a pass that isn't flown leaves its swath unseen" {
   coverage = measure(bay(), 0.0, layout.lay_out(bay(), 0.0)[1..])
   expect coverage.unseen.is_near(50.0 * 400.0, 0.1)
-  expect coverage.gaps.all(gap => gap.line.from.x == 0.0 and gap.line.to.x == 50.0)
+  expect coverage.gaps.all(
+    gap => gap is :strip(strip) and strip.line.from.x == 0.0 and strip.line.to.x == 50.0
+  )
 }
 
 test "a gap of a centimeter between two passes is found" {

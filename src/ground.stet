@@ -1,7 +1,7 @@
 // The survey's ground as patches. It's what's inside the outline and not forbidden.
 import ./chart { Zone }
 import ./geometry { Point, Polygon, Segment, distance }
-import ./patches { HalfPlane }
+import ./patches { HalfPlane, Region }
 import ./survey { Survey }
 
 // A circle is cut out along its tangents, which take up to this many meters of ground with it.
@@ -10,9 +10,7 @@ const circle_slack = 1e-3
 // Cuts a box along the edges, into patches that no edge runs through.
 fn cut_along(box: Polygon, edges: [Segment]) -> List<Polygon> {
   var in_box = copy edges
-  for side in box.edges() {
-    in_box = in_box.filter_map(edge => HalfPlane.left_of(side).clip_edge(edge))
-  }
+  for side in Region.of(box).sides { in_box = in_box.filter_map(edge => side.clip_edge(edge)) }
 
   var found = List<Polygon>(), waiting: List<(Polygon, List<Segment>)> = [(box, in_box)]
   while waiting.pop() is some((patch, crossing)) {

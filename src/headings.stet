@@ -3,6 +3,7 @@ import parallel
 import ./audit
 import ./geometry { bearing_of }
 import ./plan { Plan }
+import ./resume { Progress }
 import ./routes { Router }
 import ./survey { Survey }
 
@@ -51,7 +52,7 @@ fn winner(scores: [Score]) -> Int {
   best else panic("there's a heading")
 }
 
-pub data Comparison { plans: List<Plan>, chosen: Int }
+pub data Comparison { plans: List<Plan>, chosen: Int, progress: Progress? }
 
 pub fn compare(survey: Survey, headings: [F64]) -> Comparison {
   require not headings.is_empty()
@@ -63,10 +64,11 @@ pub fn compare(survey: Survey, headings: [F64]) -> Comparison {
   }
 
   router = Router(survey.chart, survey.vehicle)
-  plans = parallel.map(headings, heading => plan.for_heading(survey, router, heading))
+  progress = resume.progress(survey)
+  plans = parallel.map(headings, heading => plan.for_heading(survey, router, heading, progress))
   scores = plans.map(each => {
     Score { seen: each.coverage.seen(), dives: each.schedule.dives.size, joules: each.joules() }
   })
 
-  Comparison { plans, chosen: winner(scores) }
+  Comparison { plans, chosen: winner(scores), progress }
 }

@@ -72,6 +72,10 @@ pub fn box_around(points: [Point]) -> Polygon {
 // All that's inside every one of the sides, and not in any of the holes.
 pub data Region { sides: List<HalfPlane>, holes: List<Region> = [] }
 
+pub fn Region.of(patch: Polygon) -> Region {
+  Region { sides: patch.edges().map(edge => HalfPlane.left_of(edge)) }
+}
+
 // This is quick, and is only sure when it's false.
 fn Region.may_overlap(self, patch: Polygon) -> Bool { @sides.all(side => side.reaches(patch)) }
 

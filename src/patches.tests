@@ -2,7 +2,7 @@ import ./geometry { direction_of }
 import ./samples { rectangle }
 
 fn inside_of(shape: Polygon, holes: [Region] = []) -> Region {
-  Region { sides: shape.edges().map(edge => HalfPlane.left_of(edge)), holes }
+  Region { ..Region.of(shape), holes }
 }
 
 fn Region.has(self, at: Point) -> Bool {

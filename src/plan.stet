@@ -4,6 +4,7 @@ import ./coverage { Coverage }
 import ./dives { Planner, Schedule }
 import ./layout
 import ./passes { Pass }
+import ./resume { Progress }
 import ./routes { Router }
 import ./survey { Survey }
 
@@ -28,7 +29,12 @@ pub spec fn Plan.is_sound(self, survey: Survey) -> Bool {
     }
 }
 
-pub fn for_heading(survey: Survey, router: Router, heading: F64) -> Plan {
+pub fn for_heading(
+  survey: Survey,
+  router: Router,
+  heading: F64,
+  progress: Progress? = none,
+) -> Plan {
   proved require identical(router.vehicle, survey.vehicle)
   claim result.is_sound(survey)
   claim every dive in result.schedule.dives { audit.fault(survey, result.passes, dive) is none }
@@ -41,5 +47,10 @@ pub fn for_heading(survey: Survey, router: Router, heading: F64) -> Plan {
   }
 
   runs = schedule.dives.flat_map(dive => dive.visits.map(visit => visit.run))
-  Plan { heading, passes: found, schedule, coverage: coverage.measure(survey, heading, runs) }
+  measured = match progress {
+    some(so_far) => so_far.coverage(survey, runs)
+    none => coverage.measure(survey, heading, runs)
+  }
+
+  Plan { heading, passes: found, schedule, coverage: measured }
 }

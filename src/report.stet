@@ -8,6 +8,7 @@ import ./geometry { Point, bearing_of }
 import ./headings { Comparison }
 import ./legs { Leg }
 import ./plan { Plan }
+import ./resume { Progress }
 import ./survey { Site, Survey }
 import ./text_map
 import ./vehicle { Battery, Percent, WattHours }
@@ -40,18 +41,22 @@ fn describe_current(current: Point) -> Text {
   "{current.length().to_fixed(2)} m/s toward {bearing_of(current).to_fixed(1)} degrees"
 }
 
-fn summary(survey: Survey, plan: Plan) -> Text {
+fn summary(survey: Survey, plan: Plan, progress: Progress?) -> Text {
   (unseen, ground) = (square_meters(plan.coverage.unseen), square_meters(plan.coverage.ground))
-  rows: List<List<Text>> = [
+  var rows: List<List<Text>> = [
     ["Heading", "{plan.heading} degrees"],
     ["Passes", "{plan.passes.size}, with {plan.schedule.uncovered.size} uncovered"],
     ["Dives", "{plan.schedule.dives.size}, using {watt_hours(plan.joules())} Wh in all"],
     ["Battery", "{survey.battery.capacity} Wh, with a reserve of {survey.battery.reserve}%"],
     ["Current", describe_current(survey.vehicle.current)],
     ["Turns", "{meters(centimeters(survey.vehicle.turn_radius()))} m in radius over the ground"],
-    ["Unseen", "{unseen} of {ground} square meters"],
   ]
 
+  if progress is some(so_far) {
+    rows.push(["Flown", "{square_meters(so_far.seen)} square meters already seen"])
+  }
+
+  rows.push(["Unseen", "{unseen} of {ground} square meters"])
   unicode.format_table(rows, [])
 }
 
@@ -163,7 +168,7 @@ pub fn write(survey: Survey, comparison: Comparison, lists_stretches: Bool = fal
   proved require every each in comparison.plans { each.is_sound(survey) }
 
   plan = comparison.plans[comparison.chosen]
-  var sections: List<Text> = [summary(survey, plan), heading_table(comparison)]
+  var sections: List<Text> = [summary(survey, plan, comparison.progress), heading_table(comparison)]
   flown = plan.schedule.dives
   sections.append(
     parallel.filled_by(
@@ -172,6 +177,6 @@ pub fn write(survey: Survey, comparison: Comparison, lists_stretches: Bool = fal
     )
   )
   sections.push(uncovered_section(survey, plan))
-  sections.push(text_map.draw(survey, plan.coverage.gaps))
+  sections.push(text_map.draw(survey, plan.coverage.gaps, comparison.progress?.gaps()))
   sections.join("\n")
 }

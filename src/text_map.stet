@@ -1,6 +1,7 @@
 // Draws the survey in characters, north up, to show the ground that's left unseen.
 import ./coverage { Gap }
 import ./geometry { Point, Polygon, point }
+import ./patches { Patchwork, Region }
 import ./spans { Span }
 import ./survey { Survey }
 
@@ -29,6 +30,12 @@ fn Grid.cell_at(self, at: Point) -> Int? {
   column = whole((at.x - @west) / @cell_width)
   row = whole((@north - at.y) / @cell_width / 2.0)
   if 0 <= column < @columns and 0 <= row < @rows { row * @columns + column } else { none }
+}
+
+fn Grid.cell_outline(self, cell: Int) -> Polygon {
+  size = point(@cell_width, -2.0 * @cell_width)
+  corner = point(@west, @north) + size.times(point(F64(cell % @columns), F64(cell / @columns)))
+  patches.box_around([corner, corner + size])
 }
 
 // Returns the cells that are within `pad` of the polygon, along any of four lines through each row.
@@ -69,12 +76,17 @@ fn Grid.touched_by(self, gaps: [Gap]) -> List<Bool> {
 
 // Returns roughly how many square meters of each cell are unseen.
 fn Grid.unseen_areas(self, gaps: [Gap]) -> List<F64> {
-  var areas = List.filled(@columns * @rows, 0.0)
+  unseen = Patchwork(gaps.filter_map(gap => if gap is :patch(patch) { patch } else { none }))
+  var areas = List.filled_by(
+    @columns * @rows,
+    cell => patches.area(unseen.within(Region.of(@cell_outline(cell)))),
+  )
   for gap in gaps {
-    pieces = whole(16.0 * gap.line.length() / @cell_width) + 1
+    :strip(strip) = gap else continue
+    pieces = whole(16.0 * strip.line.length() / @cell_width) + 1
     for piece in 0..pieces {
-      at = gap.line.from.mix(gap.line.to, (F64(piece) + 0.5) / F64(pieces))
-      if @cell_at(at) is some(cell) { areas[cell] += gap.area / F64(pieces) }
+      at = strip.line.from.mix(strip.line.to, (F64(piece) + 0.5) / F64(pieces))
+      if @cell_at(at) is some(cell) { areas[cell] += strip.area / F64(pieces) }
     }
   }
 
@@ -90,13 +102,25 @@ fn points_shown(survey: Survey) -> List<Point> {
   survey.outline.corners + sites.filter(at => edges.any(edge => edge.distance_to(at) <= reach))
 }
 
-fn marks(survey: Survey, grid: Grid, gaps: [Gap]) -> List<Char> {
+fn marks(survey: Survey, grid: Grid, gaps: [Gap], unflown: List<Gap>? = none) -> List<Char> {
   // A cell is marked as unseen just when a gap reaches into it, whatever else is there.
   claim every cell, is_unseen in grid.touched_by(gaps) { is_unseen == (result[cell] is 'x' | 'X') }
+
+  // A cell is marked as already seen only in a resumed survey, and never if it has unflown ground.
+  claim if unflown is none { not result.has('o') }
+  claim if unflown is some(left) {
+    every cell, is_unflown in grid.touched_by(left) { not (is_unflown and result[cell] == 'o') }
+  }
 
   // Each kind of mark is drawn over those before it, so that nothing hides unseen ground.
   var cells = List.filled(grid.columns * grid.rows, Char(' '))
   for cell in grid.cells_near(survey.outline, 0.0) { cells[cell] = '.' }
+  if unflown is some(left) {
+    for cell, is_unflown in grid.touched_by(left) {
+      if cells[cell] == '.' and not is_unflown { cells[cell] = 'o' }
+    }
+  }
+
   for zone in survey.chart.zones {
     for cell in grid.cells_near(zone.shape, zone.radius) { cells[cell] = '#' }
   }
@@ -113,14 +137,15 @@ fn marks(survey: Survey, grid: Grid, gaps: [Gap]) -> List<Char> {
   cells
 }
 
-pub fn draw(survey: Survey, gaps: [Gap]) -> Text {
+// In a resumed survey, `unflown` has the ground that no flown stretch has seen.
+pub fn draw(survey: Survey, gaps: [Gap], unflown: List<Gap>? = none) -> Text {
   grid = Grid.around(points_shown(survey))
   (width, height) = (grid.cell_width.to_fixed(2), (2.0 * grid.cell_width).to_fixed(2))
   border = "+{"-".repeat(grid.columns)}+\n"
   var text = "Map, north up. A character is {width} m wide and {height} m tall, and the top left "
     + "corner is ({grid.west.to_fixed(2)}, {grid.north.to_fixed(2)}).\n"
     + border
-  for row in marks(survey, grid, gaps).chunks(grid.columns) {
+  for row in marks(survey, grid, gaps, unflown).chunks(grid.columns) {
     text.push('|')
     for mark in row { text.push_char(mark) }
     text.add("|\n")
@@ -128,5 +153,6 @@ pub fn draw(survey: Survey, gaps: [Gap]) -> Text {
 
   text
     + border
-    + ". seen   x partly unseen   X mostly unseen   # forbidden   L launch   R recovery\n"
+    + ". seen   x partly unseen   X mostly unseen   # forbidden   L launch   R recovery"
+    + if unflown is none { "\n" } else { "   o already seen\n" }
 }

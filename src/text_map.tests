@@ -1,7 +1,8 @@
 import ./chart { Zone }
 import ./coverage
 import ./layout
-import ./samples { bay, disk, polygon, rectangle, site }
+import ./resume
+import ./samples { bay, disk, polygon, rectangle, site, stretch }
 
 fn mark_at(survey: Survey, gaps: [Gap], x: F64, y: F64) -> Char? {
   grid = Grid.around(points_shown(survey))
@@ -74,4 +75,24 @@ test "a scrap of ground between three forbidden areas shows, though it's thinner
   south = polygon([(-10.0, -10.0), (210.0, -10.0), (210.0, 200.8), (-10.0, 200.15)])
   survey = bay([west, east, south].map(shape => Zone { name: "bank", shape }))
   expect_marked(survey, 0, point(70.0, 200.388), point(100.0, 200.49))
+}
+
+test "a cell is marked as already seen only if stretches have seen all its ground" {
+  // The stretches leave a crack of 2 mm at x = 50, and only the last pass isn't flown.
+  flown = [stretch(25.0, 0.0, 25.0, 400.0, 49.978), stretch(75.0, 0.0, 75.0, 400.0, 49.978)]
+  survey = Survey { ..bay([disk(75.0, 300.0, 18.0)]), flown }
+  progress = resume.progress(survey) else panic("something was flown")
+  gaps = progress.coverage(survey, layout.lay_out(bay(), 0.0)[..3]).gaps
+  grid = Grid.around(points_shown(survey))
+  drawn = marks(survey, grid, gaps, progress.gaps())
+  mark = each(
+    (25.0, 200.0, 'o'),
+    (50.0, 200.0, '.'),
+    (125.0, 200.0, '.'),
+    (175.0, 200.0, 'X'),
+    (55.0, 290.0, 'X'),
+    (75.0, 300.0, '#'),
+  )
+
+  expect grid.cell_at(point(mark.0, mark.1)).map(cell => drawn[cell]) == mark.2
 }
