@@ -34,7 +34,8 @@ fn main() -> u8 {
     return complain(3, "the plan is incomplete: {e}")
   }
 
-  if comparison.plans[comparison.chosen].schedule.dives.is_empty() {
+  plan = comparison.plans[comparison.chosen]
+  if plan.schedule.dives.is_empty() and not plan.is_finished {
     return complain(1, "no dive is possible")
   }
 

@@ -254,3 +254,52 @@ test "--stretches adds each dive's passes, in the order and direction flown" wit
     expect listed.contains("\nPasses: 4, 5\nStretches: \{\"from\": [125.00, 0.00], ")
   })
 }
+
+// Each survey here has its whole plan beside it.
+const resumed = embed "../test/resumed/"
+
+fn resumed_file(name: Str) -> Text {
+  (_, contents) = resumed.first_where(file => file.0 == name) else panic("there's no such file")
+  contents.utf8_lossy()
+}
+
+test "a resumed survey plans only what's left" with scenarios {
+  (name, options) = each(
+    ("part_of_a_pass", "--heading 0"),
+    ("one_of_two_passes", "--heading 0 --stretches"),
+    ("across_the_pass", "--heading 0 --stretches"),
+    ("behind_a_pier", "--heading 0"),
+  )
+
+  with_tool(() => {
+    expect run_command("- {options}", input: resumed_file("{name}.json"))
+      == CommandResult { stdout: resumed_file("{name}.txt") }
+  })
+}
+
+test "a resumed plan with no dive exits with 0 only if it had passes and none is left"
+    with scenarios {
+  with_tool(() => {
+    finished = run_command("- --heading 0", input: resumed_file("all_flown.json"))
+    expect finished.exit_code == 0 and finished.stdout.contains("\nPasses   0, with 0 uncovered\n")
+    expect run_command("- --heading 0", input: resumed_file("out_of_range.json")) == CommandResult {
+      exit_code: 1,
+      stdout: resumed_file("out_of_range.txt"),
+      stderr: "seabed: no dive is possible\n",
+    }
+
+    all_forbidden = `
+      "avoid": [{"name": "reef", "center": [25, 50], "radius_m": 90}],
+      "flown": [{"from": [25, 0], "to": [25, 100], "width_m": 50}]
+      `
+    no_passes = run_command("-", input: box(0, 0, all_forbidden))
+    expect no_passes.exit_code == 1 and no_passes.stdout.contains("\nFlown    0 square meters ")
+  })
+}
+
+test "an empty list of flown stretches changes nothing" with scenarios {
+  with_tool(() => {
+    expect run_command("- --heading 0", input: bay.replace(`"sonar"`, `"flown": [], "sonar"`))
+      == CommandResult { stdout: bay_plan }
+  })
+}

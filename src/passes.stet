@@ -1,7 +1,8 @@
 // Finds the ways out to each pass and home from it, and cuts up a pass that one battery can't fly.
 import ./geometry { Point, distance }
-import ./legs { Leg, Pose }
+import ./legs { Leg, Pose, negligible }
 import ./routes { Place, Route, Router }
+import ./spans { Span }
 import ./survey { Survey }
 import ./vehicle { Vehicle }
 
@@ -158,4 +159,34 @@ pub fn of_lines(survey: Survey, router: Router, lines: [Leg]) -> List<Pass> {
     if whole.obstacle(survey.battery.usable_joules()) is none { return [whole] }
     cut_up(survey, router, line)
   })
+}
+
+// Returns these pieces of a pass, or the whole pass if it can be flown and one of them can't.
+pub fn trimmed(survey: Survey, router: Router, whole: Pass, pieces: [Span]) -> List<Pass> {
+  proved require identical(router.vehicle, survey.vehicle)
+  claim if whole.is_priced(survey.vehicle) {
+    every pass in result { pass.is_priced(survey.vehicle) }
+  }
+
+  // Trimming never leaves any of a pass uncovered that a dive could have flown.
+  claim if whole.obstacle(survey.battery.usable_joules()) is none {
+    every pass in result { pass.obstacle(survey.battery.usable_joules()) is none }
+  }
+
+  claim result.is_empty() == pieces.is_empty()
+
+  line = whole.line
+  found = pieces.map(piece => {
+    start = if piece.low < negligible { line.start } else { line.pose_after(piece.low) }
+    end = if piece.high > line.length - negligible { line.end } else { line.pose_after(piece.high) }
+    if start == line.start and end == line.end { return whole }
+    pass_along(survey, router, start, end)
+  })
+
+  usable = survey.battery.usable_joules()
+  if whole.obstacle(usable) is none and found.any(pass => pass.obstacle(usable) is not none) {
+    return [whole]
+  }
+
+  found
 }

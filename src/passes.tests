@@ -93,3 +93,32 @@ test "a pass down a blind alley is flown only as far as the robot can get out" {
 
   expect pieces(bay(alley), 400.0) == [(175.0, none), (225.0, :no_route)]
 }
+
+// Returns the ends of what's kept of a pass due north from (25, 0) to (25, 400), and what stops it.
+fn kept(survey: Survey, ends: [(F64, F64)]) -> List<(F64, F64, Obstacle?)> {
+  router = Router(survey.chart, survey.vehicle)
+  whole = pass_along(survey, router, pose(25.0, 0.0, 0.0), pose(25.0, 400.0, 0.0))
+  trimmed(survey, router, whole, ends.map(((low, high)) => Span { low, high })).map(pass => {
+    (pass.line.start.at.y, pass.line.end.at.y, pass.obstacle(survey.battery.usable_joules()))
+  })
+}
+
+test "a pass is kept whole if it can be flown and one of its pieces can't" {
+  // The whole pass takes all of the battery, and each leg's energy is rounded up.
+  survey = Survey {
+    ..bay(),
+    launch_points: [site("south", 25.0, 0.0)],
+    recovery_points: [site("north", 25.0, 400.0)],
+    battery: Battery { capacity: 5, reserve: 20 },
+  }
+
+  expect kept(survey, []) == []
+  expect kept(survey, [(0.0, 50.0)]) == [(0.0, 50.0, none)]
+  expect kept(survey, [(0.0, 50.0), (200.01, 250.0)]) == [(0.0, 400.0, none)]
+}
+
+test "a piece of a pass that can't be flown is flown if it can be, or else listed" {
+  survey = Survey { ..bay(), battery: Battery { capacity: 5, reserve: 20 } }
+  expect kept(survey, [(0.0, 50.0), (200.0, 250.0)])
+    == [(0.0, 50.0, none), (200.0, 250.0, :out_of_range)]
+}

@@ -13,6 +13,7 @@ pub type Plan {
   pub readonly passes: List<Pass>,
   pub readonly schedule: Schedule,
   pub readonly coverage: Coverage,
+  pub readonly is_finished: Bool,  // The heading had passes, and flown stretches have left none.
 }
 
 pub fn Plan.joules(self) -> Int { @schedule.dives.sum(dive => dive.joules()) }
@@ -37,9 +38,16 @@ pub fn for_heading(
 ) -> Plan {
   proved require identical(router.vehicle, survey.vehicle)
   claim result.is_sound(survey)
+  claim if result.is_finished { progress is not none and result.passes.is_empty() }
   claim every dive in result.schedule.dives { audit.fault(survey, result.passes, dive) is none }
 
-  found = passes.of_lines(survey, router, layout.lay_out(survey, heading))
+  var found = passes.of_lines(survey, router, layout.lay_out(survey, heading))
+  had_passes = not found.is_empty()
+  if progress is some(so_far) {
+    found =
+      found.flat_map(pass => passes.trimmed(survey, router, pass, so_far.pieces(survey, pass.line)))
+  }
+
   usable_joules = survey.battery.usable_joules()
   schedule = Planner { passes: found, router, vehicle: survey.vehicle, usable_joules }.schedule()
   for dive in schedule.dives {
@@ -52,5 +60,11 @@ pub fn for_heading(
     none => coverage.measure(survey, heading, runs)
   }
 
-  Plan { heading, passes: found, schedule, coverage: measured }
+  Plan {
+    heading,
+    passes: found,
+    schedule,
+    coverage: measured,
+    is_finished: had_passes and found.is_empty(),
+  }
 }

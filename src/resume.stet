@@ -1,9 +1,11 @@
 // What's left of a survey after the stretches that have been flown.
 import ./coverage { Coverage, Gap }
+import ./geometry { Point }
 import ./ground
-import ./legs { Leg }
+import ./legs { Leg, negligible }
 import ./patches { Patchwork }
 import ./sight
+import ./spans { Span }
 import ./survey { Survey }
 
 // `seen` is the square meters of ground that the stretches have seen, and `unflown` is the rest.
@@ -35,4 +37,27 @@ pub fn Progress.coverage(self, survey: Survey, runs: [Leg]) -> Coverage {
     unseen: patches.area(unseen),
     gaps: unseen.map(patch => Gap.patch(patch)),
   }
+}
+
+// A piece that's shorter than this, in meters, isn't worth flying.
+const shortest_piece = 0.05
+
+// Pieces that are this close, in meters, are one.
+const crack = 1e-4
+
+// Returns how far along a pass the points lie.
+fn extent_along(line: Leg, points: [Point]) -> Span {
+  spans.hull(points.map(at => (at - line.start.at).dot(line.start.course)))
+}
+
+// Returns the pieces of a pass that are still to be flown, in meters from its start.
+pub fn Progress.pieces(self, survey: Survey, line: Leg) -> List<Span> {
+  in_sight = @unflown.within(sight.of_pass(survey.chart, line, survey.sonar_width))
+
+  // The slivers that were left out of the patches may leave cracks between them.
+  useful = spans.union(in_sight.map(patch => extent_along(line, patch.corners)), slack: crack)
+
+  // Rounding mustn't decide a length that's exactly at either limit.
+  long_enough = useful.filter(span => span.length() > shortest_piece - negligible)
+  spans.union(long_enough, slack: survey.sonar_width - negligible)
 }

@@ -1,0 +1,9 @@
+{
+  "outline": [[0, 0], [40, 0], [40, 100], [0, 100]],
+  "launch_points": [{"name": "quay", "at": [20, -100]}],
+  "recovery_points": [{"name": "boat", "at": [20, 200]}],
+  "sonar": {"width_m": 40},
+  "robot": {"speed_mps": 2, "turn_radius_m": 10, "power_w": 72, "battery_wh": 20, "reserve_percent": 20},
+  "avoid": [{"name": "pier", "outline": [[-30, 42.3], [-25, 42.3], [-25, 150], [-30, 150]]}],
+  "flown": [{"from": [-50, 0], "to": [-50, 100], "width_m": 200}]
+}
