@@ -5,7 +5,7 @@ import ./geometry { bearing_of }
 import ./plan { Plan }
 import ./resume { Progress }
 import ./routes { Router }
-import ./survey { Survey }
+import ./survey { Stretch, Survey }
 
 const degrees_apart = 15
 const edges_tried = 4
@@ -14,11 +14,21 @@ const edges_tried = 4
 // doesn't cost a dive.
 const enough_seen = 0.995
 
-// Returns even steps around a half circle, and the bearings of the current and the longest edges.
+// Stretches are tied if their lengths are this close, in meters, so that rounding doesn't decide.
+const tied_within = 1e-7
+
+fn longest_stretch(flown: [Stretch]) -> read Stretch? {
+  most = (try flown.max_by(stretch => stretch.line.length())).line.length()
+  flown.first_where(stretch => stretch.line.length() >= most - tied_within)
+}
+
+// Returns even steps around a half circle, and the bearings of the current, the longest edges and
+// the longest flown stretch.
 pub fn worth_trying(survey: Survey) -> List<F64> {
   longest = survey.outline.edges().sorted_by(edge => -edge.length())
   var directions = longest.first_items(edges_tried).map(edge => edge.to - edge.from)
   if survey.vehicle.current.length() > 0.0 { directions.push(survey.vehicle.current) }
+  if longest_stretch(survey.flown) is some(stretch) { directions.push(stretch.line.direction()) }
   var headings = directions.map(direction => bearing_of(direction).floor_mod(180.0).round_to(1))
   for degrees in 0..180 by degrees_apart { headings.push(F64(degrees)) }
   headings.sort_by(heading => heading)

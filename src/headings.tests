@@ -1,5 +1,5 @@
 import ./geometry { direction_of }
-import ./samples { bay, polygon }
+import ./samples { bay, polygon, stretch }
 import ./vehicle { Vehicle }
 
 fn score(seen: F64, dives: Int, joules: Int) -> Score { Score { seen, dives, joules } }
@@ -36,4 +36,16 @@ test "the headings tried are every 15 degrees, the current's and the four longes
   steps = List.filled_by(12, step => 15.0 * F64(step))
   expect worth_trying(still) == (steps + [2.6, 3.8, 80.5, 95.7]).sorted_by(heading => heading)
   expect worth_trying(drifting) == (worth_trying(still) + [37.0]).sorted_by(heading => heading)
+}
+
+test "the longest flown stretch's heading is tried too, and the first one's if they're tied" {
+  short = stretch(0.0, 0.0, 10.0, 1.0, 500.0)
+
+  // Both of these are 50.5 m long, though as floats the second is longer.
+  first = stretch(30.3, 40.4, 0.0, 0.0, 10.0)
+  second = stretch(0.0, 6_712_000.1, 40.4, 6_712_030.4, 10.0)
+  expect second.line.length() > first.line.length()
+  (flown, added) = each(([short, first, second], 36.9), ([second, short, first], 53.1))
+  expect worth_trying(Survey { ..bay(), flown })
+    == (worth_trying(bay()) + [added]).sorted_by(heading => heading)
 }

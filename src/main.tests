@@ -269,10 +269,11 @@ test "a resumed survey plans only what's left" with scenarios {
     ("one_of_two_passes", "--heading 0 --stretches"),
     ("across_the_pass", "--heading 0 --stretches"),
     ("behind_a_pier", "--heading 0"),
+    ("all_flown", ""),
   )
 
   with_tool(() => {
-    expect run_command("- {options}", input: resumed_file("{name}.json"))
+    expect run_command("- {options}".trim(), input: resumed_file("{name}.json"))
       == CommandResult { stdout: resumed_file("{name}.txt") }
   })
 }
