@@ -72,8 +72,9 @@ None.
   sonar's width apart are joined. What's left is numbered from 1, in the same order.
 - If a piece can't be flown but its whole pass can, the whole pass is kept in place of all its pieces.
 - Pasting a pass removes all of it at that heading. A stretch is taken for a pasted one if both its
-  ends are within 1 cm of the pass's line, and it reaches as far to each side. It still only sees at
-  right angles to itself, so the corners of a very short pass's swath may then show as unseen.
+  ends are within 1 cm of the pass's line, and it reaches as far to each side. A piece that lies
+  wholly between those ends is dropped. The stretch still only sees at right angles to itself, so the
+  corners of a short pass's swath may then show as unseen.
 - The ground is measured as shapes, and not along lines, so its area may differ slightly from a fresh
   plan's. Only slivers under 0.01 mm are ignored, and ground within 1 mm of a circular area.
 - A `.` on the map becomes `o` if the stretches have seen all the survey ground in it.

@@ -6,7 +6,7 @@ import ./legs { Leg, negligible }
 import ./patches { Patchwork }
 import ./sight
 import ./spans { Span }
-import ./survey { Survey }
+import ./survey { Stretch, Survey }
 
 // `seen` is the square meters of ground that the stretches have seen, and `unflown` is the rest.
 pub data Progress { ground: F64, seen: F64, unflown: Patchwork }
@@ -50,6 +50,18 @@ fn extent_along(line: Leg, points: [Point]) -> Span {
   spans.hull(points.map(at => (at - line.start.at).dot(line.start.course)))
 }
 
+// Returns the part of a pass that a stretch could have been pasted from, if there is one. Rounding
+// the ends of a short pass turns it, and then its swath no longer covers that of the pass.
+fn retraced(line: Leg, sonar_width: F64, stretch: Stretch) -> Span? {
+  off_line = [stretch.line.from, stretch.line.to].map(
+    at => line.start.course.cross(at - line.start.at).abs()
+  )
+  to_spare = sight.rounding + min(stretch.width - sonar_width, 0.0) / 2.0
+  if max(off_line[0], off_line[1]) > to_spare { return none }
+  ends = extent_along(line, [stretch.line.from, stretch.line.to])
+  Span { low: ends.low - sight.rounding, high: ends.high + sight.rounding }
+}
+
 // Returns the pieces of a pass that are still to be flown, in meters from its start.
 pub fn Progress.pieces(self, survey: Survey, line: Leg) -> List<Span> {
   in_sight = @unflown.within(sight.of_pass(survey.chart, line, survey.sonar_width))
@@ -57,7 +69,12 @@ pub fn Progress.pieces(self, survey: Survey, line: Leg) -> List<Span> {
   // The slivers that were left out of the patches may leave cracks between them.
   useful = spans.union(in_sight.map(patch => extent_along(line, patch.corners)), slack: crack)
 
+  // A piece that goes on past what was pasted is left whole, so that it meets the flown ground.
+  pasted =
+    spans.union(survey.flown.filter_map(stretch => retraced(line, survey.sonar_width, stretch)))
+  left = useful.filter(span => not pasted.any(done => done.has(span.low) and done.has(span.high)))
+
   // Rounding mustn't decide a length that's exactly at either limit.
-  long_enough = useful.filter(span => span.length() > shortest_piece - negligible)
+  long_enough = left.filter(span => span.length() > shortest_piece - negligible)
   spans.union(long_enough, slack: survey.sonar_width - negligible)
 }
