@@ -105,14 +105,20 @@ class Robot:
 
 
 class Plan:
-    """Runs the built program, and takes apart what it prints."""
+    """Runs the built program, and takes apart what it prints.
 
-    def __init__(self, survey, *options):
+    `had_passes` says that the survey is a resumed one, whose fresh plan has passes.
+    """
+
+    def __init__(self, survey, *options, had_passes=False):
         run = subprocess.run([os.environ["PROGRAM"], "-", *options], input=json.dumps(survey),
                              text=True, capture_output=True)
         assert run.stdout, run.stderr
-        summary, self.table, *self.dives, uncovered, self.map = run.stdout.split("\n\n")
-        assert run.returncode == (0 if self.dives else 1), run.stderr
+        listed = re.compile(r"^Stretches: (.*)\n", re.MULTILINE)
+        self.stretches = json.loads(f"[{', '.join(listed.findall(run.stdout))}]")
+        summary, self.table, *self.dives, uncovered, self.map = listed.sub("", run.stdout).split("\n\n")
+        is_finished = had_passes and "\nPasses   0," in summary
+        assert run.returncode == (0 if self.dives or is_finished else 1), run.stderr
         self.summary = dict(line.split(maxsplit=1) for line in summary.split("\n"))
         self.heading = float(self.summary["Heading"].removesuffix(" degrees"))
 
