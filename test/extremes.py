@@ -49,6 +49,19 @@ def widest_survey(rng):
     return survey
 
 
+def resumed_survey(rng):
+    """Stretches of any length and width have been flown, from the corners of the outline and of the areas."""
+    survey = rng.choice([extreme_survey, extreme_survey, widest_survey])(rng)
+    corners = [complex(*at) for _, at in positions(survey)]
+    survey["flown"] = []
+    for _ in range(rng.randint(1, 8)):
+        start, toward = rng.sample(corners, 2)
+        end = start + (toward - start) * rng.choice([1, 0.5, 1e-3, 1e-6 / abs(toward - start)])
+        width = rng.choice([0.1, survey["sonar"]["width_m"], 1e5])
+        survey["flown"].append({"from": [start.real, start.imag], "to": [end.real, end.imag], "width_m": width})
+    return survey
+
+
 def check(survey, rng):
     """Returns the exit code."""
     run = subprocess.run([os.environ["PROGRAM"], "-", "--heading", str(15 * rng.randrange(24))],
@@ -61,6 +74,6 @@ def check(survey, rng):
 
 
 if __name__ == "__main__":
-    for count, draw in [(150, extreme_survey), (50, widest_survey)]:
+    for count, draw in [(150, extreme_survey), (50, widest_survey), (100, resumed_survey)]:
         codes = for_each_survey(check, count, draw)
-        assert codes.count(0) > len(codes) / 2, "most of these surveys should have a dive"
+        assert codes.count(0) > len(codes) / 2, "most of these surveys should have a dive, or be finished"

@@ -1,11 +1,13 @@
 #!/usr/bin/env python3
-"""Plans a long fjord with a detailed shore, and checks that every pass gets a dive."""
+"""Plans a long fjord with a detailed shore, afresh and after 1,000 stretches, and checks that every pass gets a dive."""
 import json
 import math
 import os
+import random
 import re
 import subprocess
 import sys
+import time
 
 LENGTH = 8000  # meters
 SHORE_CORNERS = int(sys.argv[1]) if sys.argv[1:] else 300  # on each side
@@ -31,10 +33,33 @@ survey = {
     "robot": {"speed_mps": 1.5, "turn_radius_m": 8, "power_w": 140, "battery_wh": 900,
               "reserve_percent": 20},
 }
-run = subprocess.run([os.environ["PROGRAM"], "-"], input=json.dumps(survey), text=True,
-                     stdout=subprocess.PIPE, check=True)
-summary = run.stdout.split("\n\n")[0]
-print(summary)
-assert "with 0 uncovered" in summary
-unseen, ground = re.search(r"Unseen +([\d,]+) of ([\d,]+)", summary).groups()
-assert int(unseen.replace(",", "")) < 0.02 * int(ground.replace(",", ""))
+
+
+def plan(flown):
+    """Returns the watt-hours, and the plan's stretches."""
+    started = time.monotonic()
+    run = subprocess.run([os.environ["PROGRAM"], "-", "--stretches"], input=json.dumps({**survey, "flown": flown}),
+                         text=True, stdout=subprocess.PIPE, check=True)
+    summary = run.stdout.split("\n\n")[0]
+    print(f"{summary}\n{len(flown)} stretches, in {time.monotonic() - started:.1f} s\n")
+    assert "with 0 uncovered" in summary
+    unseen, ground = re.search(r"Unseen +([\d,]+) of ([\d,]+)", summary).groups()
+    assert int(unseen.replace(",", "")) < 0.02 * int(ground.replace(",", ""))
+    listed = ", ".join(re.findall(r"^Stretches: (.*)", run.stdout, re.MULTILINE))
+    return float(re.search(r"using ([\d.]+) Wh", summary)[1]), json.loads(f"[{listed}]")
+
+
+def tenths(stretch):
+    (x, y), (to_x, to_y) = stretch["from"], stretch["to"]
+    marks = [[round(x + (to_x - x) * step / 10, 2), round(y + (to_y - y) * step / 10, 2)] for step in range(11)]
+    return [{**stretch, "from": start, "to": end} for start, end in zip(marks, marks[1:])]
+
+
+fresh_energy, stretches = plan([])
+resumed_energy, _ = plan([part for stretch in stretches[:100] for part in tenths(stretch)])
+assert resumed_energy < 0.75 * fresh_energy
+
+# Narrow stretches that cross one another everywhere cut the ground into the most pieces.
+rng = random.Random(1)
+anywhere = lambda: [rng.uniform(0, LENGTH), rng.uniform(-1000, 1000)]
+plan([{"from": anywhere(), "to": anywhere(), "width_m": 1} for _ in range(1000)])
