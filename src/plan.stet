@@ -30,6 +30,21 @@ pub spec fn Plan.is_sound(self, survey: Survey) -> Bool {
     }
 }
 
+fn left_to_fly(
+  survey: Survey,
+  router: Router,
+  take fresh: List<Pass>,
+  progress: Progress?,
+) -> List<Pass> {
+  proved require identical(router.vehicle, survey.vehicle)
+  proved require every pass in fresh { pass.is_priced(survey.vehicle) }
+  claim every pass in result { pass.is_priced(survey.vehicle) }
+  claim if progress is none { identical(result, old fresh) }
+
+  so_far = progress else return fresh
+  fresh.flat_map(pass => passes.trimmed(survey, router, pass, so_far.pieces(survey, pass.line)))
+}
+
 pub fn for_heading(
   survey: Survey,
   router: Router,
@@ -41,13 +56,9 @@ pub fn for_heading(
   claim if result.is_finished { progress is not none and result.passes.is_empty() }
   claim every dive in result.schedule.dives { audit.fault(survey, result.passes, dive) is none }
 
-  var found = passes.of_lines(survey, router, layout.lay_out(survey, heading))
-  had_passes = not found.is_empty()
-  if progress is some(so_far) {
-    found =
-      found.flat_map(pass => passes.trimmed(survey, router, pass, so_far.pieces(survey, pass.line)))
-  }
-
+  fresh = passes.of_lines(survey, router, layout.lay_out(survey, heading))
+  had_passes = not fresh.is_empty()
+  found = left_to_fly(survey, router, fresh, progress)
   usable_joules = survey.battery.usable_joules()
   schedule = Planner { passes: found, router, vehicle: survey.vehicle, usable_joules }.schedule()
   for dive in schedule.dives {

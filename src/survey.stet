@@ -230,7 +230,20 @@ fn read_sites(kind: Str, entries: [SiteEntry], chart: Chart) -> List<Site> {
   sites
 }
 
+// Each stretch has the ends and the width that were written for it, and there are no others.
+spec fn are_read_as(entries: [StretchEntry], stretches: [Stretch]) -> Bool {
+  stretches.size == entries.size and every index, entry in entries {
+    stretch = stretches[index]
+    stretch.line.from == point(entry.from.0, entry.from.1)
+      and stretch.line.to == point(entry.to.0, entry.to.1)
+      and stretch.width == entry.width_m
+  }
+}
+
 fn read_stretches(entries: [StretchEntry]) -> List<Stretch> {
+  claim succeeds == every entry in entries { entry.from != entry.to }
+  claim if succeeds { are_read_as(entries, result) }
+
   var stretches = List<Stretch>()
   for index, entry in entries {
     line = Segment { from: point(entry.from.0, entry.from.1), to: point(entry.to.0, entry.to.1) }
@@ -270,6 +283,7 @@ fn decode(source: [u8]) -> SurveyFile {
 pub fn parse(source: [u8]) -> Survey {
   claim if succeeds { decode(source).is_within_limit() }
   claim if succeeds { decode(source).is_charted_in(result.chart) }
+  claim if succeeds { are_read_as(decode(source).flown, result.flown) }
 
   file = decode(source)
   check_distances(file)

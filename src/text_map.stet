@@ -102,6 +102,20 @@ fn points_shown(survey: Survey) -> List<Point> {
   survey.outline.corners + sites.filter(at => edges.any(edge => edge.distance_to(at) <= reach))
 }
 
+// Turns each `.` into an `o`, unless its cell has unflown ground.
+fn with_flown(cells: [Char], is_unflown: [Bool]) -> List<Char> {
+  claim result.size == cells.size
+  claim every cell, mark in result {
+    mark == if cells[cell] == '.' and not is_unflown[cell] { 'o' } else { cells[cell] }
+  }
+
+  List.filled_by(cells.size, cell => if cells[cell] == '.' and not is_unflown[cell] {
+    Char('o')
+  } else {
+    cells[cell]
+  })
+}
+
 fn marks(survey: Survey, grid: Grid, gaps: [Gap], unflown: List<Gap>? = none) -> List<Char> {
   // A cell is marked as unseen just when a gap reaches into it, whatever else is there.
   claim every cell, is_unseen in grid.touched_by(gaps) { is_unseen == (result[cell] is 'x' | 'X') }
@@ -115,18 +129,15 @@ fn marks(survey: Survey, grid: Grid, gaps: [Gap], unflown: List<Gap>? = none) ->
   // Each kind of mark is drawn over those before it, so that nothing hides unseen ground.
   var cells = List.filled(grid.columns * grid.rows, Char(' '))
   for cell in grid.cells_near(survey.outline, 0.0) { cells[cell] = '.' }
-  if unflown is some(left) {
-    for cell, is_unflown in grid.touched_by(left) {
-      if cells[cell] == '.' and not is_unflown { cells[cell] = 'o' }
-    }
-  }
-
   for zone in survey.chart.zones {
     for cell in grid.cells_near(zone.shape, zone.radius) { cells[cell] = '#' }
   }
 
   for site in survey.recovery_points { cells[grid.cell_at(site.at) else continue] = 'R' }
   for site in survey.launch_points { cells[grid.cell_at(site.at) else continue] = 'L' }
+  prove every mark in cells { mark is ' ' | '.' | '#' | 'R' | 'L' }
+  if unflown is some(left) { cells = with_flown(cells, grid.touched_by(left)) }
+  prove every mark in cells { mark != 'x' and mark != 'X' }
   areas = grid.unseen_areas(gaps)
   for cell, is_unseen in grid.touched_by(gaps) {
     if is_unseen {
