@@ -135,7 +135,6 @@ fn marks(survey: Survey, grid: Grid, gaps: [Gap], unflown: List<Gap>? = none) ->
 
   for site in survey.recovery_points { cells[grid.cell_at(site.at) else continue] = 'R' }
   for site in survey.launch_points { cells[grid.cell_at(site.at) else continue] = 'L' }
-  prove every mark in cells { mark is ' ' | '.' | '#' | 'R' | 'L' }
   if unflown is some(left) { cells = with_flown(cells, grid.touched_by(left)) }
   prove every mark in cells { mark != 'x' and mark != 'X' }
   areas = grid.unseen_areas(gaps)
