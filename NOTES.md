@@ -1,7 +1,10 @@
 # Notes
 
 ## Open questions about the spec
-None.
+1. Should a resumed plan prefer a heading that has a dive? Flown ground counts toward the 99.5%, so
+   when little is left, a heading whose last pieces are all uncovered wins with no dives. The program
+   then says "no dive is possible" and exits with 1, though the table may show a heading with a dive.
+   For now the rule is followed as it's written, and `--heading` gets the other plan.
 
 ## Rules that must always hold
 1. The robot never enters a forbidden area, on a pass, in a turn or on its way out or home.

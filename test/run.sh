@@ -15,6 +15,20 @@ expect_exit() {
 
 expect_exit 0 "$examples/fjord.json"
 
+# README.md walks through these.
+expect_exit 0 "$examples/fjord.json" --stretches
+pasted=$(sed -n 's/^Stretches: //p' out | head -n 2 | tr -d ' ,\n')
+[ "$pasted" = "$(grep '"from"' "$examples/fjord-resumed.json" | tr -d ' ,\n')" ]
+
+expect_exit 0 "$examples/fjord-resumed.json" --heading 105
+grep -q '^Passes   8, with 0 uncovered' out
+grep -q '^Dives    2, using 279.58 Wh' out
+grep -q '^Flown    545,949 square meters' out
+grep -q '^Unseen   22,139 of 909,287 ' out
+
+expect_exit 0 "$examples/fjord-resumed.json"
+grep -q ' 150.0 .* 396.92  *12,693  chosen' out
+
 expect_exit 2 missing
 grep -q 'no such file or folder' err
 
