@@ -1,18 +1,17 @@
 # Notes
 
 ## Open questions about the spec
-1. Should a resumed plan prefer a heading that has a dive? Flown ground counts toward the 99.5%, so
-   when little is left, a heading whose last pieces are all uncovered wins with no dives. The program
-   then says "no dive is possible" and exits with 1, though the table may show a heading with a dive.
-   For now the rule is followed as it's written, and `--heading` gets the other plan.
+None.
 
 ## Rules that must always hold
-1. The robot never enters a forbidden area, on a pass, in a turn or on its way out or home.
+1. The robot never enters a forbidden area, on a pass or its lead-in, in a turn or on its way out or
+   home.
 2. Every dive starts at a launch point and ends at a recovery point.
 3. The robot comes home with at least the stated reserve, allowing for the current.
 4. Each numbered pass is in exactly one dive, or is listed as uncovered.
 5. The robot can fly the track: it has no gaps, no corners and no turn that's too tight.
-6. Ground is shown as seen only if a flown stretch or a dive's pass sees it.
+6. Ground is shown as seen only if a flown stretch or a dive's pass sees it, and never because of a
+   lead-in.
 7. No plan is printed for a survey with a position more than 100 km from its outline's first corner,
    and no survey within that limit is refused for it.
 8. No waypoints are printed that haven't been checked against every area in the survey, with its full
@@ -20,6 +19,8 @@
 9. Resuming loses no ground. At any heading, the flown stretches and the new dives together see all
    that the plan without `flown` would see, apart from rounding and pieces under 5 cm.
 10. A resumed plan keeps every rule of a fresh one.
+11. No pass is flown without its full lead-in, and that goes for each piece of one too.
+12. A survey with a lead-in of 0, or none, gets the plan that it would if there were no such field.
 
 ## Other rules that a user would notice
 - Each launch point is also a recovery point, so a dive may end at another one than it began at. A
@@ -67,6 +68,15 @@
 - Numbers have wide ranges that keep the arithmetic accurate, such as 0.1 m to 100 km for a length.
   The battery and the reserve have at most two decimal places.
 
+## Lead-ins, where `lead_in_m` isn't 0
+- A lead-in keeps the same distance from forbidden areas as any other leg, and is never shortened or
+  bent to fit. It doesn't move the ends of the passes that are laid out.
+- So a pass that ends near an area may only be flown toward it. One that has no room for a lead-in at
+  either end is cut up, like any pass that no dive can fly, and its pieces are flown outward. A piece
+  that still has no room is listed as uncovered, because no safe way out to it was found.
+- A lead-in may run over another pass or piece, but no leg is both. If the next piece on a line starts
+  less than a lead-in ahead, the robot has to loop back for it.
+
 ## Resuming, where `flown` isn't empty
 - A stretch sees as a pass of its width does, and 1 cm farther at each end and on each side. It sees
   nothing while it's inside a forbidden area. One that runs along an area's edge sees the open side.
@@ -81,4 +91,6 @@
 - The ground is measured as shapes, and not along lines, so its area may differ slightly from a fresh
   plan's. Only slivers under 0.01 mm are ignored, and ground within 1 mm of a circular area.
 - A `.` on the map becomes `o` if the stretches have seen all the survey ground in it.
-- If the chosen heading had passes and none is left, the exit code is 0.
+- When little is left, a heading with no dive may be chosen over one that has a dive, since a scrap of
+  ground isn't worth one. A plan with no dive exits with 0 and no complaint if any heading that was
+  tried has a dive, or had passes and has none left. Otherwise it exits with 1.
