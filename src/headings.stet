@@ -64,6 +64,13 @@ fn winner(scores: [Score]) -> Int {
 
 pub data Comparison { plans: List<Plan>, chosen: Int, progress: Progress? }
 
+// Whether to tell the operator that no dive is possible. A resumed plan may have none just because
+// the ground that's left isn't worth one, so there every heading counts.
+pub fn Comparison.is_dead_end(self) -> Bool {
+  if @progress is none { return @plans[@chosen].schedule.dives.is_empty() }
+  @plans.all(each => each.schedule.dives.is_empty() and not each.is_finished)
+}
+
 pub fn compare(survey: Survey, headings: [F64]) -> Comparison {
   require not headings.is_empty()
 

@@ -34,10 +34,6 @@ fn main() -> u8 {
     return complain(3, "the plan is incomplete: {e}")
   }
 
-  plan = comparison.plans[comparison.chosen]
-  if plan.schedule.dives.is_empty() and not plan.is_finished {
-    return complain(1, "no dive is possible")
-  }
-
+  if comparison.is_dead_end() { return complain(1, "no dive is possible") }
   0
 }

@@ -278,7 +278,7 @@ test "a resumed survey plans only what's left" with scenarios {
   })
 }
 
-test "a resumed plan with no dive exits with 0 only if it had passes and none is left"
+test "at one heading, a resumed plan with no dive exits with 0 only if it had passes and none is left"
     with scenarios {
   with_tool(() => {
     finished = run_command("- --heading 0", input: resumed_file("all_flown.json"))
@@ -295,6 +295,24 @@ test "a resumed plan with no dive exits with 0 only if it had passes and none is
       `
     no_passes = run_command("-", input: box(0, 0, all_forbidden))
     expect no_passes.exit_code == 1 and no_passes.stdout.contains("\nFlown    0 square meters ")
+  })
+}
+
+test "a resumed plan with no dive doesn't complain if another heading has one, or is finished"
+    with scenarios {
+  scrap = resumed_file("a_scrap_left.json")
+  with_tool(() => {
+    expect run_command("- --heading 0 --heading 90", input: scrap)
+      == CommandResult { stdout: resumed_file("a_scrap_left.txt") }
+
+    // Going north, the 4 cm that are left are too short for a piece.
+    finished = run_command("- --heading 90 --heading 0", input: scrap.replace("99.7", "99.96"))
+    expect finished.stdout.starts_with("Heading  90 degrees\nPasses   1, with 1 uncovered\n")
+    expect finished.exit_code == 0 and finished.stderr == ""
+
+    // Only the headings that were tried count.
+    stuck = run_command("- --heading 90 --heading 270", input: scrap)
+    expect stuck.exit_code == 1 and stuck.stderr == "seabed: no dive is possible\n"
   })
 }
 

@@ -1,0 +1,8 @@
+{
+  "outline": [[0, 0], [40, 0], [40, 100], [0, 100]],
+  "launch_points": [{"name": "quay", "at": [20, -100]}],
+  "recovery_points": [{"name": "boat", "at": [20, 200]}],
+  "sonar": {"width_m": 40},
+  "robot": {"speed_mps": 2, "turn_radius_m": 10, "power_w": 72, "battery_wh": 3.05, "reserve_percent": 0},
+  "flown": [{"from": [20, 0], "to": [20, 99.7], "width_m": 40}]
+}
