@@ -101,7 +101,7 @@ pub fn fault(survey: Survey, passes: [Pass], dive: Dive) -> Fault? {
   if joules > survey.battery.usable_joules() { return :no_reserve }
   for visit in dive.visits {
     pass = passes.get(visit.pass) else return :wrong_pass
-    if not is_along(visit.run, pass.line) { return :wrong_pass }
+    if not is_along(visit.run.line, pass.line) { return :wrong_pass }
   }
 
   none

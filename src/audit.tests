@@ -46,7 +46,7 @@ test "a zone is noticed on a pass, in a turn, on the way home and all around" {
 
 test "a dive that's been tampered with is refused" {
   expect fault_in(bay(), dive => dive.visits[1].approach.legs.clear()) == :broken_track
-  expect fault_in(bay(), dive => dive.visits[1].run.length -= 1.0) == :broken_track
+  expect fault_in(bay(), dive => dive.visits[1].run.line.length -= 1.0) == :broken_track
   expect fault_in(bay(), dive => dive.homeward.joules -= 1) == :wrong_energy
   expect fault_in(bay(), dive => dive.visits[1].pass = 2) == :wrong_pass
 }

@@ -1,22 +1,24 @@
 // Joins passes into dives that each fit one battery.
 import ./legs { Leg, Pose }
-import ./passes { Pass, Sortie }
+import ./passes { Pass, Run, Sortie }
 import ./routes { Route, Router }
 import ./vehicle { Vehicle }
 
 // The robot gets to a pass, and flies it. `pass` is an index, which is one less than its number.
-pub data Visit { approach: Route, pass: Int, run: Leg, run_joules: Int }
+pub data Visit { approach: Route, pass: Int, run: Run }
 
 pub data Dive { visits: List<Visit>, homeward: Route }
 
 pub data Schedule { dives: List<Dive>, uncovered: List<Int> }
 
-pub fn Visit.joules(self) -> Int { @approach.joules + @run_joules }
+pub fn Visit.joules(self) -> Int { @approach.joules + @run.joules }
 
 pub fn Dive.joules(self) -> Int { @visits.sum(visit => visit.joules()) + @homeward.joules }
 
-// A leg of a dive, and the pass that it flies, if any.
-pub data Step { leg: Leg, pass: Int? = none }
+// What a leg of a dive is for. A pass has its index.
+pub type Purpose = transit | lead_in | pass(Int)
+
+pub data Step { leg: Leg, purpose: Purpose = :transit }
 
 // This is the one track, which is both audited and printed.
 pub fn Dive.steps(self) -> List<Step> {
@@ -33,7 +35,8 @@ pub fn Dive.steps(self) -> List<Step> {
     }
 
     add_transit(edit found, visit.approach)
-    found.push(Step { leg: visit.run, pass: visit.pass })
+    if visit.run.lead_in is some(leg) { found.push(Step { leg, purpose: :lead_in }) }
+    found.push(Step { leg: visit.run.line, purpose: :pass(visit.pass) })
   }
 
   add_transit(edit found, @homeward)
@@ -65,7 +68,7 @@ pub spec fn charged(vehicle: Vehicle, steps: [Step]) -> Int {
 
 // The exact energy of a dive's passes and the ways to them, as the claims count it.
 spec fn spent(visits: [Visit]) -> Int {
-  visits.sum(visit => visit.approach.joules + visit.run_joules)
+  visits.sum(visit => visit.approach.joules + visit.run.joules)
 }
 
 pub spec fn Dive.fits(self, usable_joules: Int) -> Bool {
@@ -73,7 +76,7 @@ pub spec fn Dive.fits(self, usable_joules: Int) -> Bool {
 }
 
 spec fn Visit.is_priced(self, vehicle: Vehicle) -> Bool {
-  @approach.is_priced(vehicle) and @run_joules == vehicle.joules(@run)
+  @approach.is_priced(vehicle) and @run.is_priced(vehicle)
 }
 
 // The energy that's booked for each part is that of its legs.
@@ -111,8 +114,8 @@ fn Planner.candidates(self, from: Pose, waiting: [Int], left: Int) -> List<Candi
   var found = List<Candidate>()
   for slot, pass in waiting {
     for index, sortie in @passes[pass].sorties {
-      least = @vehicle.least_joules(from.at, sortie.run.start.at)
-      if least + sortie.run_joules + sortie.homeward.joules <= left {
+      least = @vehicle.least_joules(from.at, sortie.run.start().at)
+      if least + sortie.run.joules + sortie.homeward.joules <= left {
         found.push(Candidate { slot, sortie: index, least })
       }
     }
@@ -129,7 +132,7 @@ fn Planner.extension(self, from: Pose, waiting: [Int], left: Int) -> Extension? 
   }
 
   claim if result is some(next) {
-    next.visit.approach.joules + next.visit.run_joules + next.homeward.joules <= left
+    next.visit.approach.joules + next.visit.run.joules + next.homeward.joules <= left
   }
 
   claim if @is_priced() and result is some(next) {
@@ -141,10 +144,10 @@ fn Planner.extension(self, from: Pose, waiting: [Int], left: Int) -> Extension? 
   while candidates.pop(is_nearer) is some(candidate) and candidate.least <= bound {
     pass = waiting[candidate.slot]
     sortie = @passes[pass].sorties[candidate.sortie]
-    limit = min(bound, left - sortie.run_joules - sortie.homeward.joules)
-    approach = @router.find([:pose(from)], [:pose(sortie.run.start)], limit) else continue
+    limit = min(bound, left - sortie.run.joules - sortie.homeward.joules)
+    approach = @router.find([:pose(from)], [:pose(sortie.run.start())], limit) else continue
     bound = approach.joules - 1
-    visit = Visit { approach, pass, run: sortie.run, run_joules: sortie.run_joules }
+    visit = Visit { approach, pass, run: sortie.run }
     best = Extension { slot: candidate.slot, visit, homeward: sortie.homeward }
   }
 
@@ -164,27 +167,21 @@ spec fn Draft.follows(self, first: Int, waited: [Int]) -> Bool {
 
 // Starts a dive with a sortie to one pass, and adds waiting passes for as long as any fits.
 fn Planner.draft(self, first: Int, sortie: Sortie, waiting: [Int]) -> Draft {
-  claim if sortie.outbound.joules + sortie.run_joules + sortie.homeward.joules <= @usable_joules {
+  claim if sortie.outbound.joules + sortie.run.joules + sortie.homeward.joules <= @usable_joules {
     result.dive.fits(@usable_joules)
   }
 
   claim result.follows(first, waiting)
   claim if @is_priced() and sortie.is_priced(@vehicle) { result.dive.is_priced(@vehicle) }
 
-  visit = Visit {
-    approach: sortie.outbound,
-    pass: first,
-    run: sortie.run,
-    run_joules: sortie.run_joules,
-  }
-
+  visit = Visit { approach: sortie.outbound, pass: first, run: sortie.run }
   var visits: List<Visit> = [visit], homeward = sortie.homeward, rest = copy waiting
-  var left = @usable_joules - visit.joules(), here = sortie.run.end
+  var left = @usable_joules - visit.joules(), here = sortie.run.line.end
   while @extension(here, rest, left) is some(next) {
     invariant left == @usable_joules - spent(visits)
 
     left -= next.visit.joules()
-    here = next.visit.run.end
+    here = next.visit.run.line.end
     visits.push(next.visit)
     homeward = next.homeward
     _ = rest.remove(next.slot)
@@ -194,11 +191,13 @@ fn Planner.draft(self, first: Int, sortie: Sortie, waiting: [Int]) -> Draft {
 }
 
 // A dive is better if it surveys more whole meters, or as many for less energy.
-fn Dive.merit(self) -> (F64, Int) { (@visits.sum(visit => visit.run.length).round(), -@joules()) }
+fn Dive.merit(self) -> (F64, Int) {
+  (@visits.sum(visit => visit.run.line.length).round(), -@joules())
+}
 
 pub spec fn Planner.is_out_of_reach(self, pass: Int) -> Bool {
   0 <= pass < @passes.size and every sortie in @passes[pass].sorties {
-    sortie.outbound.joules + sortie.run_joules + sortie.homeward.joules > @usable_joules
+    sortie.outbound.joules + sortie.run.joules + sortie.homeward.joules > @usable_joules
   }
 }
 

@@ -6,19 +6,37 @@ import ./spans { Span }
 import ./survey { Survey }
 import ./vehicle { Vehicle }
 
-// A whole dive for just one pass, in one of its two directions.
-pub data Sortie { outbound: Route, run: Leg, run_joules: Int, homeward: Route }
+// A pass as it's flown in one of its two directions. The sonar only sees along `line`, but `joules`
+// pays for the lead-in too.
+pub data Run { lead_in: Leg?, line: Leg, joules: Int }
 
-pub fn Sortie.joules(self) -> Int { @outbound.joules + @run_joules + @homeward.joules }
+fn Run.new(vehicle: Vehicle, lead_in: Leg?, line: Leg) -> Run {
+  Run {
+    lead_in,
+    line,
+    joules: (lead_in.map(leg => vehicle.joules(leg)) else 0) + vehicle.joules(line),
+  }
+}
 
-// There's a sortie for each direction that has a safe way out and home, whatever energy that takes.
+// Where the way to the run has to end.
+pub fn Run.start(self) -> Pose { @lead_in?.start else @line.start }
+
+// A whole dive for just one run.
+pub data Sortie { outbound: Route, run: Run, homeward: Route }
+
+pub fn Sortie.joules(self) -> Int { @outbound.joules + @run.joules + @homeward.joules }
+
+// There's a sortie for each direction that has a safe way out, lead-in and way home, whatever
+// energy those take.
 pub data Pass { line: Leg, sorties: List<Sortie> }
 
 // The energy that's booked for each part is that of its legs.
+pub spec fn Run.is_priced(self, vehicle: Vehicle) -> Bool {
+  @joules == vehicle.joules(@line) + if @lead_in is some(leg) { vehicle.joules(leg) } else { 0 }
+}
+
 pub spec fn Sortie.is_priced(self, vehicle: Vehicle) -> Bool {
-  @outbound.is_priced(vehicle)
-    and @run_joules == vehicle.joules(@run)
-    and @homeward.is_priced(vehicle)
+  @outbound.is_priced(vehicle) and @run.is_priced(vehicle) and @homeward.is_priced(vehicle)
 }
 
 pub spec fn Pass.is_priced(self, vehicle: Vehicle) -> Bool {
@@ -37,11 +55,18 @@ pub fn Pass.obstacle(self, usable_joules: Int) -> Obstacle? {
 }
 
 // One end of a pass. `inward` faces along the pass, and `homeward` sets off the other way.
-data End { inward: Pose, outbound: Route?, homeward: Route? }
+// `outbound` goes as far as the start of any lead-in, and is none if an area is in the lead-in's
+// way.
+data End { inward: Pose, lead_in: Leg?, outbound: Route?, homeward: Route? }
 
 spec fn End.is_priced(self, vehicle: Vehicle) -> Bool {
   (if @outbound is some(route) { route.is_priced(vehicle) })
     and if @homeward is some(route) { route.is_priced(vehicle) }
+}
+
+fn lead_in_to(end: Pose, length: F64) -> Leg? {
+  if length == 0.0 { return none }
+  Leg { start: Pose { ..end, at: end.at - end.course * length }, end, length }
 }
 
 fn End.new(survey: Survey, router: Router, inward: Pose) -> End {
@@ -49,9 +74,16 @@ fn End.new(survey: Survey, router: Router, inward: Pose) -> End {
 
   launches = survey.launch_points.map(site => Place.site(site.at))
   recoveries = survey.recovery_points.map(site => Place.site(site.at))
+  lead_in = lead_in_to(inward, survey.lead_in)
+  is_blocked = lead_in is some(leg) and not survey.chart.is_clear(leg)
   End {
     inward,
-    outbound: router.find(launches, [:pose(inward)]),
+    lead_in,
+    outbound: if is_blocked {
+      none
+    } else {
+      router.find(launches, [:pose(lead_in?.start else inward)])
+    },
     homeward: router.find([:pose(inward.reversed())], recoveries),
   }
 }
@@ -65,11 +97,9 @@ fn line_between(from: End, to: End) -> Leg {
 }
 
 fn sortie_between(survey: Survey, from: End, to: End) -> Sortie? {
-  run = line_between(from, to)
   Sortie {
     outbound: try from.outbound,
-    run,
-    run_joules: survey.vehicle.joules(run),
+    run: Run(survey.vehicle, from.lead_in, line_between(from, to)),
     homeward: try to.homeward,
   }
 }

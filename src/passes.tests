@@ -1,6 +1,7 @@
+import ./chart { Chart }
 import ./geometry { direction_of, point }
 import ./legs { straight }
-import ./samples { bay, block, pose, site }
+import ./samples { bay, block, disk, pose, site }
 import ./vehicle { Battery, Vehicle }
 
 // Returns the length of each piece of a line due north from (25, 0), and what stops it.
@@ -121,4 +122,40 @@ test "a piece of a pass that can't be flown is flown if it can be, or else liste
   survey = Survey { ..bay(), battery: Battery { capacity: 5, reserve: 20 } }
   expect kept(survey, [(0.0, 50.0), (200.0, 250.0)])
     == [(0.0, 50.0, none), (200.0, 250.0, :out_of_range)]
+}
+
+// Returns the y at which the lead-in and the pass start and the pass ends, for each way to fly each
+// piece of a line due north from (25, 0) to (25, 400).
+fn runs(survey: Survey) -> List<List<(F64, F64, F64)>> {
+  line = straight(pose(25.0, 0.0, 0.0), 400.0)
+  of_lines(survey, Router(survey.chart, survey.vehicle), [line]).map(pass => {
+    pass.sorties.map(
+      each => (each.run.start().at.y, each.run.line.start.at.y, each.run.line.end.at.y)
+    )
+  })
+}
+
+test "a pass isn't flown from an end whose lead-in would come too near an area" {
+  beside = Survey { ..bay([disk(30.0, -30.0, 4.0)]), lead_in: 60.0 }
+  expect runs(beside) == [[(-60.0, 0.0, 400.0), (460.0, 400.0, 0.0)]]
+  expect runs(Survey { ..beside, chart: Chart(beside.chart.zones, 1.0) }) == [[(460.0, 400.0, 0.0)]]
+
+  // The lead-in may cross the area, start inside it, or leave no room to turn onto it.
+  wall = block(-900.0, 450.0, 900.0, 500.0)
+  expect runs(Survey { ..bay([wall]), lead_in: each(150.0, 75.0, 45.0) })[0].map(run => run.2)
+    == [400.0]
+}
+
+test "a pass with no room for a lead-in at either end is cut, and its pieces are flown outward" {
+  walls = [block(-100.0, -40.0, 150.0, -20.0), block(-100.0, 420.0, 150.0, 440.0)]
+  expect runs(Survey { ..bay(walls), lead_in: 50.0 })
+    == [[(400.0, 350.0, 0.0)], [(300.0, 350.0, 400.0)]]
+  expect pieces(Survey { ..bay(walls), lead_in: 420.0 }, 400.0) == [(400.0, :no_route)]
+}
+
+test "a lead-in can put a pass out of range" {
+  // A dive can go 1,200 m, and needs about 1,030 m without the lead-in.
+  survey = Survey { ..bay(), battery: Battery { capacity: 15, reserve: 20 } }
+  expect pieces(survey, 400.0) == [(400.0, none)]
+  expect pieces(Survey { ..survey, lead_in: 1000.0 }, 400.0) == [(400.0, :out_of_range)]
 }

@@ -65,10 +65,11 @@ pub fn for_heading(
     if audit.fault(survey, found, dive) is some(fault) { panic("a planned dive {fault.message}") }
   }
 
-  runs = schedule.dives.flat_map(dive => dive.visits.map(visit => visit.run))
+  // A lead-in sees nothing.
+  lines = schedule.dives.flat_map(dive => dive.visits.map(visit => visit.run.line))
   measured = match progress {
-    some(so_far) => so_far.coverage(survey, runs)
-    none => coverage.measure(survey, heading, runs)
+    some(so_far) => so_far.coverage(survey, lines)
+    none => coverage.measure(survey, heading, lines)
   }
 
   Plan {

@@ -86,6 +86,7 @@ fn describe_way(way: Way) -> Text {
   match way {
     :launch => "launch"
     :straight => "straight"
+    :lead_in => "lead-in"
     :pass(index) => "pass {index + 1}"
     :turn(side, center) => "{side} turn around {position(center)}"
     :slight(side) => "slight {side}"
@@ -127,7 +128,7 @@ fn as_stretch(run: Leg, sonar_width: F64) -> Text {
 }
 
 fn stretches_line(survey: Survey, dive: Dive) -> Text {
-  "Stretches: {dive.visits.map(visit => as_stretch(visit.run, survey.sonar_width)).join(", ")}\n"
+  "Stretches: {dive.visits.map(visit => as_stretch(visit.run.line, survey.sonar_width)).join(", ")}\n"
 }
 
 fn dive_section(survey: Survey, number: Int, dive: Dive, lists_stretches: Bool) -> Text {

@@ -9,7 +9,8 @@ pub data Site { name: Text, at: Point }
 // A straight line that the sonar has already recorded. Its ends are different.
 pub data Stretch { line: Segment, width: F64 }
 
-// `spacing` is the distance between passes, which is the sonar's width less the overlap.
+// `spacing` is the distance between passes, which is the sonar's width less the overlap. `lead_in`
+// is the length of the straight leg before each pass, or 0 if there's none.
 pub data Survey {
   outline: Polygon,
   chart: Chart,
@@ -17,6 +18,7 @@ pub data Survey {
   recovery_points: List<Site>,
   sonar_width: F64,
   spacing: F64,
+  lead_in: F64 = 0.0,
   vehicle: Vehicle,
   battery: Battery,
   flown: List<Stretch> = [],

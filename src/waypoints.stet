@@ -7,7 +7,7 @@ import ./legs { Side }
 import ./vehicle { Vehicle }
 
 // How the robot gets to a waypoint. A pass has its index, and a turn has its center.
-pub type Way = launch | straight | pass(Int) | turn(Side, Spot) | slight(Side)
+pub type Way = launch | straight | lead_in | pass(Int) | turn(Side, Spot) | slight(Side)
 
 // `length` is the leg's, in centimeters, and `joules` is the energy used since the launch.
 pub data Waypoint { at: Spot, bearing: F64, length: Int, joules: Int, way: Way }
@@ -28,7 +28,8 @@ pub fn spot_at(at: Point) -> Spot {
 const longest_slight = 10
 
 fn way_of(step: Step) -> Way {
-  if step.pass is some(pass) { return :pass(pass) }
+  if step.purpose is :pass(pass) { return :pass(pass) }
+  if step.purpose is :lead_in { return :lead_in }
   circle = step.leg.circle else return :straight
   if centimeters(step.leg.length) <= longest_slight { return :slight(circle.side) }
   :turn(circle.side, spot_at(circle.center))
