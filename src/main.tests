@@ -255,11 +255,17 @@ test "--stretches adds each dive's passes, in the order and direction flown" wit
   })
 }
 
-// Each survey here has its whole plan beside it.
+// Each survey in these has its whole plan beside it.
 const resumed = embed "../test/resumed/"
+const led_in = embed "../test/lead_in/"
 
 fn resumed_file(name: Str) -> Text {
   (_, contents) = resumed.first_where(file => file.0 == name) else panic("there's no such file")
+  contents.utf8_lossy()
+}
+
+fn lead_in_file(name: Str) -> Text {
+  (_, contents) = led_in.first_where(file => file.0 == name) else panic("there's no such file")
   contents.utf8_lossy()
 }
 
@@ -320,5 +326,31 @@ test "an empty list of flown stretches changes nothing" with scenarios {
   with_tool(() => {
     expect run_command("- --heading 0", input: bay.replace(`"sonar"`, `"flown": [], "sonar"`))
       == CommandResult { stdout: bay_plan }
+  })
+}
+
+test "a lead-in has its own waypoint and a line in the summary, and isn't in the stretches"
+    with scenarios {
+  (name, options) = each(
+    ("on_the_way", "--heading 0"),
+    ("against_the_current", "--heading 0 --stretches"),
+    ("from_the_quay", "--heading 0"),
+    ("resumed_pieces", "--heading 0 --stretches"),
+    ("zero", "--heading 0"),
+  )
+
+  with_tool(() => {
+    expect run_command("- {options}", input: lead_in_file("{name}.json"))
+      == CommandResult { stdout: lead_in_file("{name}.txt") }
+  })
+}
+
+test "a lead-in that's out of range is refused with exit code 2" with scenarios {
+  survey = lead_in_file("on_the_way.json").replace(": 30", each(": 0.5", ": 1000.01"))
+  with_tool(() => {
+    expect run_command("-", input: survey) == CommandResult {
+      exit_code: 2,
+      stderr: "seabed: \"sonar.lead_in_m\": must be 0, or 1 to 1,000\n",
+    }
   })
 }

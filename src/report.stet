@@ -52,6 +52,10 @@ fn summary(survey: Survey, plan: Plan, progress: Progress?) -> Text {
     ["Turns", "{meters(centimeters(survey.vehicle.turn_radius()))} m in radius over the ground"],
   ]
 
+  if survey.lead_in > 0.0 {
+    rows.push(["Lead-in", "{meters(centimeters(survey.lead_in))} m before each pass"])
+  }
+
   if progress is some(so_far) {
     rows.push(["Flown", "{square_meters(so_far.seen)} square meters already seen"])
   }

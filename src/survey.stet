@@ -34,6 +34,7 @@ type Clearance = F64 where 0.0 <= it <= 1e5, "must be 0 to 100,000"
 type Speed = F64 where 0.0 <= it <= 100.0, "must be 0 to 100"
 type Power = F64 where 0.1 <= it <= 1e6, "must be 0.1 to 1,000,000"
 type Overlap = F64 where 0.0 <= it <= 99.0, "must be 0 to 99"
+type LeadIn = F64 where it == 0.0 or 1.0 <= it <= 1000.0, "must be 0, or 1 to 1,000"
 pub type Bearing = F64 where 0.0 <= it <= 360.0, "must be 0 to 360"
 const least_headway = 0.01
 
@@ -47,7 +48,7 @@ fn is_name(text: Str) -> Bool {
 data SiteEntry { name: Name, at: Position }
 data ZoneEntry { name: Name, outline: List<Position>?, center: Position?, radius_m: Length? }
 data CurrentEntry { speed_mps: Speed, toward_deg: Bearing }
-data SonarEntry { width_m: Length, overlap_percent: Overlap = 0.0 }
+data SonarEntry { width_m: Length, overlap_percent: Overlap = 0.0, lead_in_m: LeadIn = 0.0 }
 data StretchEntry { from: Position, to: Position, width_m: Length }
 
 data RobotEntry {
@@ -303,6 +304,7 @@ pub fn parse(source: [u8]) -> Survey {
     recovery_points,
     sonar_width: file.sonar.width_m,
     spacing: file.sonar.width_m * (1.0 - file.sonar.overlap_percent / 100.0),
+    lead_in: file.sonar.lead_in_m,
     vehicle: read_vehicle(file.robot, file.current),
     battery: Battery { capacity: file.robot.battery_wh, reserve: file.robot.reserve_percent },
     flown: read_stretches(file.flown),

@@ -67,3 +67,18 @@ test flown_complaint {
   `{"from": [0, 0], "width_m": 40}` => `"flown[0].to": is needed`
   `{"to": [0, 5], "width_m": 40}`   => `"flown[0].from": is needed`
 }
+
+fn lead_in_complaint(value: Str) -> Text {
+  complaint(`"width_m": 60`, "\"width_m\": 60, \"lead_in_m\": {value}")
+}
+
+test "a lead-in is 0, or from 1 to 1,000" {
+  expect lead_in_complaint(each("0", "-0.0", "1", "25.5", "1000")) == "accepted"
+  expect lead_in_complaint(each("-30", "1e-9", "0.999", "1000.01"))
+    == `"sonar.lead_in_m": must be 0, or 1 to 1,000`
+}
+
+test "a lead-in that isn't a number is refused by name" {
+  value = each("null", "true", `"30"`, `"NaN"`, "[30]", "1e999")
+  expect lead_in_complaint(value).starts_with(`"sonar.lead_in_m": `)
+}

@@ -1,0 +1,7 @@
+{
+  "outline": [[0, 0], [40, 0], [40, 100], [0, 100]],
+  "launch_points": [{"name": "quay", "at": [20, -100]}],
+  "recovery_points": [{"name": "boat", "at": [20, 200]}],
+  "sonar": {"width_m": 40, "lead_in_m": 30},
+  "robot": {"speed_mps": 2, "turn_radius_m": 10, "power_w": 70, "battery_wh": 20, "reserve_percent": 20}
+}
