@@ -69,21 +69,24 @@ fn lead_in_to(end: Pose, length: F64) -> Leg? {
   Leg { start: Pose { ..end, at: end.at - end.course * length }, end, length }
 }
 
+fn way_out(survey: Survey, router: Router, inward: Pose, lead_in: Leg?) -> Route? {
+  launches = survey.launch_points.map(site => Place.site(site.at))
+  leg = lead_in else return router.find(launches, [:pose(inward)])
+
+  // A pass stops where there's just room to turn, so beside an area its lead-in often has none.
+  if not survey.chart.is_clear(leg) or router.is_cut_off(leg.start, launches) { return none }
+  router.find(launches, [:pose(leg.start)])
+}
+
 fn End.new(survey: Survey, router: Router, inward: Pose) -> End {
   claim result.is_priced(router.vehicle)
 
-  launches = survey.launch_points.map(site => Place.site(site.at))
-  recoveries = survey.recovery_points.map(site => Place.site(site.at))
   lead_in = lead_in_to(inward, survey.lead_in)
-  is_blocked = lead_in is some(leg) and not survey.chart.is_clear(leg)
+  recoveries = survey.recovery_points.map(site => Place.site(site.at))
   End {
     inward,
     lead_in,
-    outbound: if is_blocked {
-      none
-    } else {
-      router.find(launches, [:pose(lead_in?.start else inward)])
-    },
+    outbound: way_out(survey, router, inward, lead_in),
     homeward: router.find([:pose(inward.reversed())], recoveries),
   }
 }

@@ -111,6 +111,14 @@ pub fn Router.find(self, starts: [Place], goals: [Place], limit: Int = Int.max_v
   best
 }
 
+// Whether no hop leads to the pose from any site or gate, as when its back is to a wall. A search
+// is slow to find that out, but each hop fails at once if it's flown backward.
+pub fn Router.is_cut_off(self, pose: Pose, sites: [Place]) -> Bool {
+  backward = Place.pose(pose.reversed())
+  sites.all(site => @hop(backward, site) is none)
+    and @gates.all(gate => @hop(backward, :pose(gate)) is none)
+}
+
 // How the search came to a gate.
 type Via = start(Int) | gate(Int)
 

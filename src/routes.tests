@@ -79,3 +79,23 @@ test "there's no route into a walled pool" {
 
   expect router(walls).find([:site(point(-50.0, 0.0))], [:pose(pose(100.0, 100.0, 0.0))]) is none
 }
+
+type Gap = Int where 3 <= it <= 30
+
+test "a pose beside a wall is only cut off if the search would find no way to it" (
+  gap: Gap,
+  arriving: Degrees,
+  is_across: Bool,
+) {
+  walled = router([block(-300.0, -20.0, 300.0, 0.0)])
+  sites = [Place.site(point(40.0, if is_across { -100.0 } else { 100.0 }))]
+  goal = pose(0.0, F64(gap), F64(arriving))
+  if walled.is_cut_off(goal, sites) { expect walled.find(sites, [:pose(goal)]) is none }
+}
+
+test "a pose with its back to a wall is cut off, unless a site is in between" {
+  walled = router([block(-300.0, -20.0, 300.0, 0.0)])
+  goal = pose(0.0, 8.0, 0.0)
+  expect walled.is_cut_off(goal, [:site(point(0.0, 100.0))])
+  expect not walled.is_cut_off(goal, [:site(point(0.0, each(4.0, 8.0)))])
+}
