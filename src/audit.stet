@@ -17,6 +17,7 @@ pub table Fault | message: Str {
   undercharged  | "takes more energy than it's charged"
   no_reserve    | "eats into the reserve"
   wrong_pass    | "doesn't fly a pass that it's been given"
+  wrong_lead_in | "doesn't fly the survey's lead-in before a pass"
 }
 
 // Positions that are this close, in meters, are the same. So are courses, in radians.
@@ -40,6 +41,12 @@ fn is_along(run: Leg, line: Leg) -> Bool {
     and [line, line.reversed()].any(
       way => is_same(run.start, way.start) and is_same(run.end, way.end)
     )
+}
+
+// The track has no corner, so a straight leg before a pass is on its line.
+fn is_lead_in(lead_in: Leg?, length: F64) -> Bool {
+  leg = lead_in else return length == 0.0
+  leg.circle is none and (distance(leg.start.at, leg.end.at) - length).abs() <= tolerance
 }
 
 // The track is unbroken, so if it starts outside a zone and keeps off its edges, it stays outside.
@@ -102,6 +109,7 @@ pub fn fault(survey: Survey, passes: [Pass], dive: Dive) -> Fault? {
   for visit in dive.visits {
     pass = passes.get(visit.pass) else return :wrong_pass
     if not is_along(visit.run.line, pass.line) { return :wrong_pass }
+    if not is_lead_in(visit.run.lead_in, survey.lead_in) { return :wrong_lead_in }
   }
 
   none

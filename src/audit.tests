@@ -51,6 +51,18 @@ test "a dive that's been tampered with is refused" {
   expect fault_in(bay(), dive => dive.visits[1].pass = 2) == :wrong_pass
 }
 
+test "a dive needs the survey's whole lead-in, and a zone is noticed on one" {
+  survey = Survey { ..bay(), lead_in: 30.0 }
+  made = plan.for_heading(survey, Router(survey.chart, survey.vehicle), 0.0)
+  dive = made.schedule.dives[0]
+  expect fault(survey, made.passes, dive) is none
+  expect fault(Survey { ..survey, lead_in: each(0.0, 30.01) }, made.passes, dive) == :wrong_lead_in
+  expect fault_under(survey) == :wrong_lead_in
+
+  buoyed = Survey { ..survey, chart: Chart([disk(75.0, 415.0, 1.0)], 0.0) }
+  expect fault(buoyed, made.passes, dive) == :trespass
+}
+
 type Degrees = Int where 0 <= it < 360
 type Tenths = Int where 0 <= it <= 19
 

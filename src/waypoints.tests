@@ -4,6 +4,7 @@ import ./legs { Circle, Leg }
 import ./plan
 import ./routes { Router }
 import ./samples { bay, block, disk }
+import ./survey { Survey }
 
 test "the waypoints are the launch and the end of each leg, in centimeters" {
   dive = plan.for_heading(bay(), Router(bay().chart, bay().vehicle), 0.0).schedule.dives[0]
@@ -31,6 +32,14 @@ test "a zone is noticed on a pass, in a turn, on the way home and all around" {
   beside = [disk(50.0, 200.0, 20.0), disk(35.0, 390.0, 1.0)]
   expect is_clear(forbidden_areas(Chart(beside, 4.9)), route)
   expect not is_clear(forbidden_areas(Chart(beside, 5.0)), route)
+}
+
+test "a zone is noticed on a lead-in" {
+  survey = Survey { ..bay(), lead_in: 30.0 }
+  dive = plan.for_heading(survey, Router(survey.chart, survey.vehicle), 0.0).schedule.dives[0]
+  route = of_dive(survey.vehicle, dive)
+  expect not is_clear(forbidden_areas(Chart([disk(75.0, 415.0, 1.0)], 0.0)), route)
+  expect is_clear(forbidden_areas(Chart([disk(77.0, 415.0, 1.0)], 0.0)), route)
 }
 
 type Degrees = Int where 0 <= it < 360
