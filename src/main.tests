@@ -354,3 +354,24 @@ test "a lead-in that's out of range is refused with exit code 2" with scenarios 
     }
   })
 }
+
+test "ground that only lead-ins cross is unseen, whether the survey is fresh or resumed"
+    with scenarios {
+  // Between the piers, each end can only be flown outward, after a lead-in across the middle.
+  piers = `
+    "avoid": [
+      {"name": "south", "outline": [[-50, -40], [100, -40], [100, -20], [-50, -20]]},
+      {"name": "north", "outline": [[-50, 120], [100, 120], [100, 140], [-50, 140]]}
+    ]
+    `
+  flown = each("", `, "flown": [{"from": [0, -10], "to": [50, -10], "width_m": 1}]`)
+  survey = box(0, 0, piers + flown).replace(`: 50}`, `: 50, "lead_in_m": 70}`)
+  with_tool(() => {
+    run = run_command("- --heading 0", input: survey)
+    expect run.exit_code == 0 and run.stdout.count("  lead-in\n") == 2
+    expect run.stdout.contains("\nUnseen   2,500 of 5,000 square meters\n")
+    expect run.stdout.contains(
+      "\npass 2, (25.00, 25.00) to (25.00, 75.00): no safe way out to it and home was found\n"
+    )
+  })
+}

@@ -11,11 +11,13 @@ def fly_dive(survey, robot, text):
     launch, recovery = re.fullmatch(r"Dive \d+: from (\w+) to (\w+)", lines[0]).groups()
     site = lambda sites, name: next(complex(*s["at"]) for s in sites if s["name"] == name)
     at, course, seconds, passes = site(survey["launch_points"], launch), None, 0, []
-    meters, rows = 0, lines[4:]
+    meters, rows, before = 0, lines[4:], None
     for index, line in enumerate(rows):
         number, east, north, bearing, length, used, how = line.split(maxsplit=6)
         to, new_course = complex(float(east), float(north)), unit(float(bearing))
         assert int(number) == index and (how == "launch") == (index == 0)
+        assert (before == "lead-in") == (how.startswith("pass ") and robot.lead_in > 0), f"{how} after {before}"
+        assert how != "lead-in" or length == f"{robot.lead_in:.2f}", "not the whole lead-in"
         if how == "launch":
             assert abs(to - at) < PRINTED, "not at the launch point"
         elif turn := re.fullmatch(rf"(left|right) turn around \({NUMBER}, {NUMBER}\)", how):
@@ -29,9 +31,9 @@ def fly_dive(survey, robot, text):
             assert abs(new_course - course) < 0.002, "a corner"
             assert abs(abs(to - at) - float(length)) < PRINTED, "not the leg's length"
             seconds += robot.fly_line(at, to, course)
-            if how != "straight":
+            if how not in ("straight", "lead-in"):
                 passes.append(how.removeprefix("pass "))
-        at, course, meters = to, new_course, meters + float(length)
+        at, course, meters, before = to, new_course, meters + float(length), how
         spent = seconds * robot.spec["power_w"] / 3600
         assert spent * 0.9995 <= float(used) <= spent * 1.03 + 0.02, f"{used} Wh, and not {spent}"
 
@@ -62,6 +64,8 @@ def check_summary(survey, plan, used):
     assert plan.summary["Current"] == (f"{speed:.2f} m/s toward {toward:.1f} degrees" if speed else "none")
     radius = robot["turn_radius_m"] * (1 + speed / robot["speed_mps"]) ** 2
     assert plan.summary["Turns"] == f"{radius:.2f} m in radius over the ground"
+    lead_in = Robot(survey).lead_in
+    assert plan.summary.get("Lead-in") == (f"{lead_in:.2f} m before each pass" if lead_in else None)
 
 
 def check(survey, _):

@@ -54,6 +54,7 @@ class Robot:
         self.current = survey["current"]["speed_mps"] * unit(survey["current"]["toward_deg"])
         self.zones = [distance_function(zone) for zone in survey["avoid"]]
         self.clearance = survey["clearance_m"]
+        self.lead_in = survey["sonar"].get("lead_in_m", 0)
 
     def speed_along(self, course):
         drift = self.current / course
@@ -168,6 +169,15 @@ def random_survey(rng):
         clear = (at for at in spots if Robot(survey).room_at(complex(*at)) > 0.2)
         survey[kind] = [{"name": f"site{index}", "at": next(clear)} for index in range(rng.randint(1, 3))]
     return survey
+
+
+def with_lead_in(draw):
+    """Returns a way to draw the same surveys, but with lead-ins."""
+    def draw_with_lead_in(rng):
+        survey = draw(rng)
+        survey["sonar"]["lead_in_m"] = rng.choice([1, 7.25, 30, 30, 120, 1000])
+        return survey
+    return draw_with_lead_in
 
 
 def positions(survey):

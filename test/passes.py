@@ -100,7 +100,10 @@ def plain_dive(survey, robot, start, end):
         return min((time for time in times if time is not None), default=math.inf)
 
     course = (end - start) / abs(end - start)
-    seconds = (quickest(start, -course, survey["launch_points"], -1) + abs(end - start) / robot.speed_along(course)
+    entry = start - course * robot.lead_in
+    if robot.lead_in and not has_room(robot, lambda flown: entry + course * flown, robot.lead_in):
+        return math.inf
+    seconds = (quickest(entry, -course, survey["launch_points"], -1) + abs(end - entry) / robot.speed_along(course)
                + quickest(end, course, survey.get("recovery_points", survey["launch_points"]), 1))
     return seconds * robot.spec["power_w"] / 3600
 
