@@ -28,10 +28,18 @@ pub fn Dive.steps(self) -> List<Step> {
     }
   }
 
+  claim every length: F64 {
+    if @has_lead_ins(length) { are_led_in(result, length) }
+  }
+
   var found = List<Step>()
   for index, visit in @visits {
     invariant every vehicle: Vehicle {
       if @is_priced(vehicle) { charged(vehicle, found) == spent(@visits[..index]) }
+    }
+
+    invariant every length: F64 {
+      if @has_lead_ins(length) { are_led_in(found, length) }
     }
 
     add_transit(edit found, visit.approach)
@@ -48,6 +56,10 @@ fn add_transit(edit steps: List<Step>, route: Route) {
     if route.is_priced(vehicle) {
       charged(vehicle, steps) == charged(vehicle, old steps) + route.joules
     }
+  }
+
+  claim every length: F64 {
+    if are_led_in(old steps, length) { are_led_in(steps, length) }
   }
 
   for index, leg in route.legs {
@@ -84,6 +96,21 @@ pub spec fn Dive.is_priced(self, vehicle: Vehicle) -> Bool {
   @homeward.is_priced(vehicle) and every visit in @visits { visit.is_priced(vehicle) }
 }
 
+pub spec fn Dive.has_lead_ins(self, length: F64) -> Bool {
+  every visit in @visits { visit.run.has_lead_in(length) }
+}
+
+// Unless the length is 0, the step just before each pass is its whole lead-in.
+pub spec fn are_led_in(steps: [Step], length: F64) -> Bool {
+  every index, step in steps {
+    if step.purpose is :pass(_) and length != 0.0 {
+      index > 0
+        and steps[index - 1].purpose is :lead_in
+        and passes.leads_into(steps[index - 1].leg, step.leg.start, length)
+    }
+  }
+}
+
 spec fn times_visited(visits: [Visit], pass: Int) -> Int {
   visits.count(visit => visit.pass == pass)
 }
@@ -100,6 +127,10 @@ pub data Planner { passes: [Pass], router: read Router, vehicle: Vehicle, usable
 
 pub spec fn Planner.is_priced(self) -> Bool {
   identical(@router.vehicle, @vehicle) and every pass in @passes { pass.is_priced(@vehicle) }
+}
+
+pub spec fn Planner.has_lead_ins(self, length: F64) -> Bool {
+  every pass in @passes { pass.has_lead_ins(length) }
 }
 
 // A way to go on with a dive: the pass at `slot` in the waiting list, flown as in its `sortie`th
@@ -139,6 +170,10 @@ fn Planner.extension(self, from: Pose, waiting: [Int], left: Int) -> Extension? 
     next.visit.is_priced(@vehicle) and next.homeward.is_priced(@vehicle)
   }
 
+  claim every length: F64 {
+    if @has_lead_ins(length) and result is some(next) { next.visit.run.has_lead_in(length) }
+  }
+
   var candidates = Heap.of(@candidates(from, waiting, left), is_nearer)
   var best: Extension? = none, bound = left
   while candidates.pop(is_nearer) is some(candidate) and candidate.least <= bound {
@@ -173,6 +208,9 @@ fn Planner.draft(self, first: Int, sortie: Sortie, waiting: [Int]) -> Draft {
 
   claim result.follows(first, waiting)
   claim if @is_priced() and sortie.is_priced(@vehicle) { result.dive.is_priced(@vehicle) }
+  claim every length: F64 {
+    if @has_lead_ins(length) and sortie.run.has_lead_in(length) { result.dive.has_lead_ins(length) }
+  }
 
   visit = Visit { approach: sortie.outbound, pass: first, run: sortie.run }
   var visits: List<Visit> = [visit], homeward = sortie.homeward, rest = copy waiting
@@ -209,6 +247,9 @@ fn Planner.best_draft(self, first: Int, waiting: [Int]) -> Draft? {
 
   claim if @is_priced() and result is some(draft) { draft.dive.is_priced(@vehicle) }
   claim if result is none { @is_out_of_reach(first) }
+  claim every length: F64 {
+    if @has_lead_ins(length) and result is some(draft) { draft.dive.has_lead_ins(length) }
+  }
 
   var best: Draft? = none
   for sortie in @passes[first].sorties {
@@ -227,6 +268,12 @@ pub fn Planner.schedule(self) -> Schedule {
   claim every dive in result.dives { dive.fits(@usable_joules) }
   claim if @is_priced() {
     every dive in result.dives { dive.is_priced(@vehicle) }
+  }
+
+  claim every length: F64 {
+    if @has_lead_ins(length) {
+      every dive in result.dives { dive.has_lead_ins(length) }
+    }
   }
 
   // Each pass is in exactly one dive or is listed as uncovered, and there are no others.

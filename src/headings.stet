@@ -67,6 +67,9 @@ pub data Comparison { plans: List<Plan>, chosen: Int, progress: Progress? }
 // Whether to tell the operator that no dive is possible. A resumed plan may have none just because
 // the ground that's left isn't worth one, so there every heading counts.
 pub fn Comparison.is_dead_end(self) -> Bool {
+  // It's never said of a plan that has a dive.
+  claim if result and 0 <= @chosen < @plans.size { @plans[@chosen].schedule.dives.is_empty() }
+
   if @progress is none { return @plans[@chosen].schedule.dives.is_empty() }
   @plans.all(each => each.schedule.dives.is_empty() and not each.is_finished)
 }

@@ -43,6 +43,24 @@ pub spec fn Pass.is_priced(self, vehicle: Vehicle) -> Bool {
   every sortie in @sorties { sortie.is_priced(vehicle) }
 }
 
+// The leg is straight and this long, and it ends at the pose, on the same course all the way.
+pub spec fn leads_into(leg: Leg, pose: Pose, length: F64) -> Bool {
+  leg.circle is none
+    and identical(leg.length, length)
+    and identical(leg.end, pose)
+    and identical(leg.start.course, pose.course)
+    and identical(leg.start.at, pose.at - pose.course * length)
+}
+
+pub spec fn Run.has_lead_in(self, length: F64) -> Bool {
+  leg = @lead_in else return length == 0.0
+  length != 0.0 and leads_into(leg, @line.start, length)
+}
+
+pub spec fn Pass.has_lead_ins(self, length: F64) -> Bool {
+  every sortie in @sorties { sortie.run.has_lead_in(length) }
+}
+
 pub table Obstacle | reason: Str {
   no_route         | "no safe way out to it and home was found"
   out_of_range     | "out of the battery's range"
@@ -64,6 +82,11 @@ spec fn End.is_priced(self, vehicle: Vehicle) -> Bool {
     and if @homeward is some(route) { route.is_priced(vehicle) }
 }
 
+spec fn End.has_lead_in(self, length: F64) -> Bool {
+  leg = @lead_in else return length == 0.0
+  length != 0.0 and leads_into(leg, @inward, length)
+}
+
 fn lead_in_to(end: Pose, length: F64) -> Leg? {
   if length == 0.0 { return none }
   Leg { start: Pose { ..end, at: end.at - end.course * length }, end, length }
@@ -79,7 +102,7 @@ fn way_out(survey: Survey, router: Router, inward: Pose, lead_in: Leg?) -> Route
 }
 
 fn End.new(survey: Survey, router: Router, inward: Pose) -> End {
-  claim result.is_priced(router.vehicle)
+  claim result.is_priced(router.vehicle) and result.has_lead_in(survey.lead_in)
 
   lead_in = lead_in_to(inward, survey.lead_in)
   recoveries = survey.recovery_points.map(site => Place.site(site.at))
@@ -112,6 +135,10 @@ fn pass_between(survey: Survey, first: End, last: End) -> Pass {
     result.is_priced(survey.vehicle)
   }
 
+  claim if first.has_lead_in(survey.lead_in) and last.has_lead_in(survey.lead_in) {
+    result.has_lead_ins(survey.lead_in)
+  }
+
   sorties = [sortie_between(survey, first, last), sortie_between(survey, last, first)]
   Pass { line: line_between(first, last), sorties: sorties.filter_map(sortie => sortie) }
 }
@@ -119,7 +146,7 @@ fn pass_between(survey: Survey, first: End, last: End) -> Pass {
 // Both poses face along the pass.
 fn pass_along(survey: Survey, router: Router, start: Pose, end: Pose) -> Pass {
   proved require identical(router.vehicle, survey.vehicle)
-  claim result.is_priced(survey.vehicle)
+  claim result.is_priced(survey.vehicle) and result.has_lead_ins(survey.lead_in)
 
   pass_between(survey, End(survey, router, start), End(survey, router, end.reversed()))
 }
@@ -148,6 +175,7 @@ fn step_count(survey: Survey, line: Leg) -> Int {
 fn cut_up(survey: Survey, router: Router, line: Leg) -> List<Pass> {
   proved require identical(router.vehicle, survey.vehicle)
   claim every pass in result { pass.is_priced(survey.vehicle) }
+  claim every pass in result { pass.has_lead_ins(survey.lead_in) }
 
   usable = survey.battery.usable_joules()
   steps = step_count(survey, line)
@@ -186,6 +214,7 @@ fn cut_up(survey: Survey, router: Router, line: Leg) -> List<Pass> {
 pub fn of_lines(survey: Survey, router: Router, lines: [Leg]) -> List<Pass> {
   proved require identical(router.vehicle, survey.vehicle)
   claim every pass in result { pass.is_priced(survey.vehicle) }
+  claim every pass in result { pass.has_lead_ins(survey.lead_in) }
 
   lines.flat_map(line => {
     whole = pass_along(survey, router, line.start, line.end)
@@ -199,6 +228,10 @@ pub fn trimmed(survey: Survey, router: Router, whole: Pass, pieces: [Span]) -> L
   proved require identical(router.vehicle, survey.vehicle)
   claim if whole.is_priced(survey.vehicle) {
     every pass in result { pass.is_priced(survey.vehicle) }
+  }
+
+  claim if whole.has_lead_ins(survey.lead_in) {
+    every pass in result { pass.has_lead_ins(survey.lead_in) }
   }
 
   // Trimming never leaves any of a pass uncovered that a dive could have flown.

@@ -18,11 +18,13 @@ pub type Plan {
 
 pub fn Plan.joules(self) -> Int { @schedule.dives.sum(dive => dive.joules()) }
 
-// Every dive's legs fit the battery, and each pass is in exactly one dive or is listed as
-// uncovered.
+// Every dive has its lead-ins and fits the battery, and each pass is in exactly one dive or is
+// listed as uncovered.
 pub spec fn Plan.is_sound(self, survey: Survey) -> Bool {
   (every dive in @schedule.dives {
-    dive.is_priced(survey.vehicle) and dive.fits(survey.battery.usable_joules())
+    dive.is_priced(survey.vehicle)
+      and dive.fits(survey.battery.usable_joules())
+      and dive.has_lead_ins(survey.lead_in)
   })
     and every pass: Int {
       dives.times_assigned(@schedule.dives, @schedule.uncovered, pass)
@@ -38,7 +40,9 @@ fn left_to_fly(
 ) -> List<Pass> {
   proved require identical(router.vehicle, survey.vehicle)
   proved require every pass in fresh { pass.is_priced(survey.vehicle) }
+  proved require every pass in fresh { pass.has_lead_ins(survey.lead_in) }
   claim every pass in result { pass.is_priced(survey.vehicle) }
+  claim every pass in result { pass.has_lead_ins(survey.lead_in) }
   claim if progress is none { identical(result, old fresh) }
 
   so_far = progress else return fresh

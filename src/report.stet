@@ -98,10 +98,11 @@ fn describe_way(way: Way) -> Text {
 }
 
 fn waypoint_table(route: [Waypoint], areas: ProofOnly<[Area]>, survey: ProofOnly<Survey>) -> Text {
-  // No route is printed that comes within the clearance of any of the survey's areas, or that eats
-  // into the reserve.
+  // No route is printed that comes within the clearance of any of the survey's areas, that eats
+  // into the reserve, or that has a pass without its whole lead-in.
   proved require waypoints.covers(areas, survey.chart) and waypoints.stays_out(areas, route)
   proved require route.size > 0 and route[route.size - 1].joules <= survey.battery.usable_joules()
+  proved require waypoints.has_lead_ins(route, survey.lead_in)
 
   var rows: List<List<Text>> = [["#", "East", "North", "Course", "Leg m", "Used Wh", "Reached by"]]
   for number, waypoint in route {
@@ -137,6 +138,7 @@ fn stretches_line(survey: Survey, dive: Dive) -> Text {
 
 fn dive_section(survey: Survey, number: Int, dive: Dive, lists_stretches: Bool) -> Text {
   proved require dive.is_priced(survey.vehicle) and dive.fits(survey.battery.usable_joules())
+  proved require dive.has_lead_ins(survey.lead_in)
 
   route = waypoints.of_dive(survey.vehicle, dive)
   areas = waypoints.forbidden_areas(survey.chart)

@@ -287,6 +287,8 @@ pub fn parse(source: [u8]) -> Survey {
   claim if succeeds { decode(source).is_within_limit() }
   claim if succeeds { decode(source).is_charted_in(result.chart) }
   claim if succeeds { are_read_as(decode(source).flown, result.flown) }
+  claim if succeeds { result.lead_in == decode(source).sonar.lead_in_m }
+  claim if succeeds { result.lead_in == 0.0 or 1.0 <= result.lead_in <= 1000.0 }
 
   file = decode(source)
   check_distances(file)

@@ -35,6 +35,17 @@ fn way_of(step: Step) -> Way {
   :turn(circle.side, spot_at(circle.center))
 }
 
+// Unless the length is 0, each pass starts from a waypoint that's reached by a lead-in that long.
+pub spec fn has_lead_ins(route: [Waypoint], length: F64) -> Bool {
+  every index, waypoint in route {
+    if waypoint.way is :pass(_) and length != 0.0 {
+      index > 0
+        and route[index - 1].way is :lead_in
+        and route[index - 1].length == centimeters(length)
+    }
+  }
+}
+
 // Returns the launch, and then the end of each leg of the track that's audited.
 pub fn of_dive(vehicle: Vehicle, dive: Dive) -> List<Waypoint> {
   claim result.size == dive.legs().size + 1
@@ -49,6 +60,10 @@ pub fn of_dive(vehicle: Vehicle, dive: Dive) -> List<Waypoint> {
     if dive.is_priced(vehicle) and dive.fits(usable_joules) {
       result[result.size - 1].joules <= usable_joules
     }
+  }
+
+  claim every length: F64 {
+    if dive.has_lead_ins(length) { has_lead_ins(result, length) }
   }
 
   steps = dive.steps()
@@ -66,6 +81,12 @@ pub fn of_dive(vehicle: Vehicle, dive: Dive) -> List<Waypoint> {
   for index, step in steps {
     invariant found.size == index + 1 and found[0].at == spot_at(start.at) and found[0].joules == 0
     invariant found[index].joules == dives.charged(vehicle, steps[..index])
+    invariant found[0].way is :launch
+    invariant every done in 0..index {
+      found[done + 1].way == way_of(steps[done])
+        and found[done + 1].length == centimeters(steps[done].leg.length)
+    }
+
     invariant every done in 0..index {
       found[done + 1].at == spot_at(steps[done].leg.end.at)
         and found[done + 1].joules == found[done].joules + vehicle.joules(steps[done].leg)
