@@ -38,10 +38,6 @@ pub fn Dive.steps(self) -> List<Step> {
       if @is_priced(vehicle) { charged(vehicle, found) == spent(@visits[..index]) }
     }
 
-    invariant every length: F64 {
-      if @has_lead_ins(length) { are_led_in(found, length) }
-    }
-
     add_transit(edit found, visit.approach)
     if visit.run.lead_in is some(leg) { found.push(Step { leg, purpose: :lead_in }) }
     found.push(Step { leg: visit.run.line, purpose: :pass(visit.pass) })

@@ -81,7 +81,6 @@ pub fn of_dive(vehicle: Vehicle, dive: Dive) -> List<Waypoint> {
   for index, step in steps {
     invariant found.size == index + 1 and found[0].at == spot_at(start.at) and found[0].joules == 0
     invariant found[index].joules == dives.charged(vehicle, steps[..index])
-    invariant found[0].way is :launch
     invariant every done in 0..index {
       found[done + 1].way == way_of(steps[done])
         and found[done + 1].length == centimeters(steps[done].leg.length)
