@@ -1,5 +1,5 @@
 #!/usr/bin/env python3
-"""Plans a long fjord with a detailed shore, afresh and after 1,000 stretches, and checks that every pass gets a dive."""
+"""Plans a long fjord with a detailed shore, afresh, after 1,000 stretches and with lead-ins, and checks that every pass gets a dive."""
 import json
 import math
 import os
@@ -35,14 +35,16 @@ survey = {
 }
 
 
-def plan(flown):
+def plan(flown, lead_in=0):
     """Returns the watt-hours, and the plan's stretches."""
     started = time.monotonic()
-    run = subprocess.run([os.environ["PROGRAM"], "-", "--stretches"], input=json.dumps({**survey, "flown": flown}),
+    job = {**survey, "flown": flown, "sonar": {**survey["sonar"], "lead_in_m": lead_in}}
+    run = subprocess.run([os.environ["PROGRAM"], "-", "--stretches"], input=json.dumps(job),
                          text=True, stdout=subprocess.PIPE, check=True)
     summary = run.stdout.split("\n\n")[0]
     print(f"{summary}\n{len(flown)} stretches, in {time.monotonic() - started:.1f} s\n")
     assert "with 0 uncovered" in summary
+    assert run.stdout.count("  lead-in\n") == (run.stdout.count("  pass ") if lead_in else 0)
     unseen, ground = re.search(r"Unseen +([\d,]+) of ([\d,]+)", summary).groups()
     assert int(unseen.replace(",", "")) < 0.02 * int(ground.replace(",", ""))
     listed = ", ".join(re.findall(r"^Stretches: (.*)", run.stdout, re.MULTILINE))
@@ -58,6 +60,10 @@ def tenths(stretch):
 fresh_energy, stretches = plan([])
 resumed_energy, _ = plan([part for stretch in stretches[:100] for part in tenths(stretch)])
 assert resumed_energy < 0.75 * fresh_energy
+
+# Beside the shores, a short lead-in is clear but can't be turned onto, and a long one is blocked.
+for meters in 1, 30:
+    plan([], meters)
 
 # Narrow stretches that cross one another everywhere cut the ground into the most pieces.
 rng = random.Random(1)
