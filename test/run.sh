@@ -29,6 +29,10 @@ grep -q '^Unseen   22,139 of 909,287 ' out
 expect_exit 0 "$examples/fjord-resumed.json"
 grep -q ' 150.0 .* 396.92  *12,693  chosen' out
 
+sed 's/"width_m": 60,/& "lead_in_m": 30,/' "$examples/fjord.json" > led_in.json
+expect_exit 0 led_in.json
+grep -q '^Dives    5, using 897.66 Wh' out
+
 expect_exit 2 missing
 grep -q 'no such file or folder' err
 
