@@ -375,3 +375,38 @@ test "ground that only lead-ins cross is unseen, whether the survey is fresh or 
     )
   })
 }
+
+// One pass, from (0, 180) to (500, 180), with a shore 10 km long to its north.
+const along_shore = `
+  {
+    "outline": [[0, 160], [500, 160], [500, 200], [0, 200]],
+    "avoid": [{"name": "shore", "outline": [[-5000, 200], [5000, 200], [5000, 700], [-5000, 700]]}],
+    "clearance_m": 5,
+    "launch_points": [{"name": "boat", "at": LAUNCH}],
+    "recovery_points": [{"name": "boat", "at": RECOVERY}],
+    "sonar": {"width_m": 40},
+    "robot": {"speed_mps": 1.5, "turn_radius_m": 15, "power_w": 120,
+              "battery_wh": BATTERY, "reserve_percent": 20}
+  }
+  `
+
+// Returns the watt-hours of the plan, which has to fly the whole pass in one dive.
+fn energy_along_shore(launch: Str, recovery: Str, battery: Str) -> F64 {
+  survey =
+    along_shore.replace("LAUNCH", launch).replace("RECOVERY", recovery).replace("BATTERY", battery)
+  printed = run_command("-", input: survey).stdout
+  (_, rest) = printed.cut_text("\nPasses   1, with 0 uncovered\nDives    1, using ")
+  (rest else panic("it isn't one pass in one dive")).cut(' ').0.to_float() else panic("no energy")
+}
+
+test "a pass beside the boat is flown with no detour, on either battery" with scenarios {
+  boat = each("[0, 160]", "[0, 165]", "[0, 150]", "[0, 179.99]", "[490, 170]", "[500, 194.8]")
+  battery = each("500", "200")
+  with_tool(() => { expect energy_along_shore(boat, boat, battery) < 30.0 })
+}
+
+test "a boat beside the end of a pass is reached with no detour" with scenarios {
+  with_tool(() => {
+    expect energy_along_shore("[-100, 180]", "[500, 165]", "500") < 20.0
+  })
+}
