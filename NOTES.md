@@ -50,6 +50,8 @@ None.
 - The turning radius is through the water, so turns are drawn wider in a current. Over the ground
   they have a radius of `turn_radius_m * (1 + current / speed)^2`.
 - The robot may be launched and recovered on any course, and each dive starts with a full battery.
+- Where an area leaves no room for a plain turn to or from a site that's close by, the robot loops: it
+  turns, goes straight for a little, and turns on. It loops between two passes if that saves a detour.
 - Energy is rounded up, and a turn is charged a little more than it takes.
 - The sonar sees only during passes, and not past a forbidden area. Forbidden ground doesn't count
   as unseen, but ground within the clearance does.

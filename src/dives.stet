@@ -176,9 +176,10 @@ fn Planner.extension(self, from: Pose, waiting: [Int], left: Int) -> Extension? 
     pass = waiting[candidate.slot]
     sortie = @passes[pass].sorties[candidate.sortie]
     limit = min(bound, left - sortie.run.joules - sortie.homeward.joules)
-    approach = @router.find([:pose(from)], [:pose(sortie.run.start())], limit) else continue
+    start = sortie.run.start()
+    approach = @router.find([:pose(from)], [:pose(start)], limit) else continue
     bound = approach.joules - 1
-    visit = Visit { approach, pass, run: sortie.run }
+    visit = Visit { approach: @router.shortened(approach, from, start), pass, run: sortie.run }
     best = Extension { slot: candidate.slot, visit, homeward: sortie.homeward }
   }
 

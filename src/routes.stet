@@ -73,13 +73,37 @@ fn tracks(from: Place, to: Place, radius: F64) -> List<Track> {
   }
 }
 
+fn loops(from: Place, to: Place, radius: F64) -> List<Track> {
+  match (from, to) {
+    (:pose(start), :pose(end)) => turns.loops_between(start, end, radius)
+    (:pose(start), :site(end)) => turns.loops_to_point(start, end, radius)
+    (:site(start), :pose(end)) => turns.loops_from_point(start, end, radius)
+    (:site(_), :site(_)) => panic("every route starts or ends at a pass")
+  }
+}
+
+fn Router.is_clear(self, track: Track) -> Bool { track.legs.all(leg => @chart.is_clear(leg)) }
+
 fn Router.hop(self, from: Place, to: Place) -> Hop? {
   claim if result is some(hop) { hop.route.is_priced(@vehicle) }
 
   for rank, track in tracks(from, to, @vehicle.turn_radius()) {
-    if track.legs.all(leg => @chart.is_clear(leg)) {
+    if @is_clear(track) {
       return Hop { route: Route(@vehicle, track.legs), is_shortest: rank == 0 }
     }
+  }
+
+  // Most hops between two poses are never flown, so their loops are left to `shortened`.
+  if from is :pose(_) and to is :pose(_) { return none }
+  Hop { route: try @by_loop(from, to), is_shortest: false }
+}
+
+// Returns the shortest loop that's clear, between places that are too close for a plain turn.
+fn Router.by_loop(self, from: Place, to: Place) -> Route? {
+  claim if result is some(route) { route.is_priced(@vehicle) }
+
+  for track in loops(from, to, @vehicle.turn_radius()) {
+    if @is_clear(track) { return Route(@vehicle, track.legs) }
   }
 
   none
@@ -109,6 +133,17 @@ pub fn Router.find(self, starts: [Place], goals: [Place], limit: Int = Int.max_v
   }
 
   best
+}
+
+// Returns a loop in place of a route that was found between two poses, if that's cheaper. Beside a
+// shore, the route may go to a distant gate just to turn.
+pub fn Router.shortened(self, take route: Route, from: Pose, to: Pose) -> Route {
+  claim result.joules <= old route.joules
+  claim if (old route).is_priced(@vehicle) { result.is_priced(@vehicle) }
+
+  if @hop(:pose(from), :pose(to)) is not none { return route }
+  looped = @by_loop(:pose(from), :pose(to)) else return route
+  if looped.joules < route.joules { looped } else { route }
 }
 
 // Whether no hop leads to the pose from any site or gate, as when its back is to a wall. A search

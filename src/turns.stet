@@ -1,5 +1,7 @@
 // The ways from one pose to another in open water, for a robot with a turning radius. These are
-// Dubins paths: an arc, then a line or an arc, and then an arc.
+// Dubins paths: an arc, then a line or an arc, and then an arc. Where a shore leaves no room for
+// any of those, there may be room for a loop.
+import math { tau }
 import ./geometry { Point, distance, point }
 import ./legs { Circle, Leg, Pose, Side, negligible, straight }
 
@@ -79,4 +81,55 @@ pub fn to_point(from: Pose, to: Point, radius: F64) -> List<Track> {
 // The robot may set off on any course.
 pub fn from_point(from: Point, to: Pose, radius: F64) -> List<Track> {
   to_point(to.reversed(), from, radius).map(track => track.reversed())
+}
+
+// A loop is tried in this many directions, since there may only be room for it in a few.
+const loop_courses = 16
+
+// No line leads from a circle to a point inside it, or to a circle that overlaps it and turns the
+// other way. So a loop goes straight partway through its first turn, which moves that circle over
+// until it only touches the last.
+fn loops(first: Circle, from: Point, last: Circle, to: Point) -> List<Track> {
+  (apart, touching) = (last.center - first.center, first.radius + last.radius)
+  overlap = touching * touching - apart.length() * apart.length()
+  if overlap < 0.0 { return [] }
+  List.filled_by(loop_courses, step => {
+    angle = tau * F64(step) / F64(loop_courses)
+    course = from.rotate(point(angle.cos(), angle.sin()))
+    ahead = apart.dot(course)
+    length = ahead + (ahead * ahead + overlap).sqrt()
+    moved = Circle { ..first, center: first.center + course * length }
+    off = (apart - course * length).perpendicular() * (first.side.sign / touching)
+    Track([
+      first.arc(from, course),
+      straight(first.pose_with(course), length),
+      moved.arc(course, off),
+      last.arc(off, to),
+    ])
+  })
+}
+
+// Like the next two, this returns the loops shortest first, and none if the ends are far apart.
+pub fn loops_between(from: Pose, to: Pose, radius: F64) -> List<Track> {
+  var tracks = Side.all.flat_map(side => {
+    last = to.turning_circle(side.opposite(), radius)
+    loops(from.turning_circle(side, radius), from.course, last, to.course)
+  })
+
+  tracks.sort_by(track => track.length())
+  tracks
+}
+
+pub fn loops_to_point(from: Pose, to: Point, radius: F64) -> List<Track> {
+  var tracks = Side.all.flat_map(side => {
+    last = Circle { center: to, radius: 0.0, side }
+    loops(from.turning_circle(side, radius), from.course, last, from.course)
+  })
+
+  tracks.sort_by(track => track.length())
+  tracks
+}
+
+pub fn loops_from_point(from: Point, to: Pose, radius: F64) -> List<Track> {
+  loops_to_point(to.reversed(), from, radius).map(track => track.reversed())
 }

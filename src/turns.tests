@@ -36,14 +36,17 @@ test "every track gets there smoothly, also at map coordinates" (
   from = pose(0.0, north, 45.0 * F64(leaving))
   to = pose(10.0 * F64(x), north + 10.0 * F64(y), 45.0 * F64(arriving))
   expect between(from, to, 10.0).size >= 2
-  for track in between(from, to, 10.0) {
+  for track in between(from, to, 10.0) + loops_between(from, to, 10.0) {
     end = fly(from, track)
     expect distance(end.at, to.at) < 1e-4 and distance(end.course, to.course) < 1e-4
   }
 
   expect to_point(from, to.at, 10.0).size >= 1
-  for track in to_point(from, to.at, 10.0) { expect distance(fly(from, track).at, to.at) < 1e-4 }
-  for track in from_point(from.at, to, 10.0) {
+  for track in to_point(from, to.at, 10.0) + loops_to_point(from, to.at, 10.0) {
+    expect distance(fly(from, track).at, to.at) < 1e-4
+  }
+
+  for track in from_point(from.at, to, 10.0) + loops_from_point(from.at, to, 10.0) {
     first = track.legs.first() else continue
     end = fly(Pose { at: from.at, course: first.start.course }, track)
     expect distance(end.at, to.at) < 1e-4 and distance(end.course, to.course) < 1e-4
