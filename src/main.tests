@@ -258,6 +258,7 @@ test "--stretches adds each dive's passes, in the order and direction flown" wit
 // Each survey in these has its whole plan beside it.
 const resumed = embed "../test/resumed/"
 const led_in = embed "../test/lead_in/"
+const maps = embed "../test/maps/"
 
 fn resumed_file(name: Str) -> Text {
   (_, contents) = resumed.first_where(file => file.0 == name) else panic("there's no such file")
@@ -266,6 +267,11 @@ fn resumed_file(name: Str) -> Text {
 
 fn lead_in_file(name: Str) -> Text {
   (_, contents) = led_in.first_where(file => file.0 == name) else panic("there's no such file")
+  contents.utf8_lossy()
+}
+
+fn map_file(name: Str) -> Text {
+  (_, contents) = maps.first_where(file => file.0 == name) else panic("there's no such file")
   contents.utf8_lossy()
 }
 
@@ -408,5 +414,20 @@ test "a pass beside the boat is flown with no detour, on either battery" with sc
 test "a boat beside the end of a pass is reached with no detour" with scenarios {
   with_tool(() => {
     expect energy_along_shore("[-100, 180]", "[500, 165]", "500") < 20.0
+  })
+}
+
+test "narrow and small shapes are on the map, even beside unseen ground" with scenarios {
+  name = each(
+    "cable",
+    "pipeline",
+    "pipeline_resumed",
+    "wreck",
+    "round_wreck_resumed",
+    "barely_on_the_map",
+  )
+  with_tool(() => {
+    expect run_command("- --heading 90", input: map_file("{name}.json"))
+      == CommandResult { stdout: map_file("{name}.txt") }
   })
 }

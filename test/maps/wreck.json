@@ -1,0 +1,8 @@
+{
+  "outline": [[0, 0], [800, 0], [800, 100], [0, 100]],
+  "launch_points": [{"name": "quay", "at": [-20, 50]}],
+  "recovery_points": [{"name": "boat", "at": [820, 50]}],
+  "sonar": {"width_m": 100},
+  "robot": {"speed_mps": 2, "turn_radius_m": 10, "power_w": 70, "battery_wh": 200, "reserve_percent": 20},
+  "avoid": [{"name": "wreck", "outline": [[306, 78], [314, 78], [314, 86], [306, 86]]}]
+}
