@@ -1,5 +1,6 @@
-import ./chart { Zone }
+import ./chart { Chart, Zone }
 import ./coverage
+import ./geometry { direction_of }
 import ./layout
 import ./resume
 import ./samples { bay, disk, polygon, rectangle, site, stretch }
@@ -95,4 +96,67 @@ test "a cell is marked as already seen only if stretches have seen all its groun
   )
 
   expect grid.cell_at(point(mark.0, mark.1)).map(cell => drawn[cell]) == mark.2
+}
+
+type Meters = Int where -30 <= it <= 430
+type Doublings = Int where 0 <= it <= 12
+
+// A round area, or a bar that may run any way, from 10 cm to 400 m in size.
+data Shape { x: Meters, y: Meters, size: Doublings, bar: (Degrees, Doublings)? }
+
+fn meters(size: Doublings) -> F64 { 0.1 * F64(1 << size) }
+
+// Returns the area, and points that are spread all through it and just inside its border.
+fn Shape.sampled(self) -> (Zone, List<Point>) {
+  center = point(F64(@x), F64(@y))
+  shares = List.filled_by(101, step => (F64(step) / 50.0 - 1.0) * 0.9999)
+  (bearing, width) = @bar else {
+    rays = List.filled_by(60, step => direction_of(3.0 * F64(step)) * meters(@size))
+    inside = rays.flat_map(ray => shares.map(share => center + ray * share))
+    return (disk(center.x, center.y, meters(@size)), inside)
+  }
+
+  along = direction_of(F64(bearing)) * meters(@size)
+  aside = direction_of(F64(bearing)).perpendicular() * meters(width)
+  corners =
+    [along + aside, aside - along, -along - aside, along - aside].map(offset => center + offset)
+  inside = shares.flat_map(ahead => shares.map(left => center + along * ahead + aside * left))
+  (Zone { name: "bar", shape: Polygon { corners } }, inside)
+}
+
+test "an area shows in each cell that it reaches into, and in no other" (
+  shape: Shape,
+  is_seen: Bool,
+) {
+  (zone, inside) = shape.sampled()
+  survey = Survey { ..bay(), chart: Chart([zone], 20.0) }
+  grid = Grid.around(points_shown(survey))
+  gaps = if is_seen { List<Gap>() } else { coverage.measure(survey, 0.0, []).gaps }
+  drawn = marks(survey, grid, gaps)
+  for at in inside {
+    expect drawn[grid.cell_at(at) else continue] is '#' | '%' | 'L'
+  }
+
+  for cell, mark in drawn {
+    if mark is not '#' | '%' { continue }
+    outline = grid.cell_outline(cell)
+    expect outline.contains(zone.shape.corners[0])
+      or zone.shape.contains(outline.corners[0])
+      or outline.edges()
+        .any(side => zone.shape.edges().any(edge => side.gap_to(edge) <= zone.radius + 1e-6))
+  }
+}
+
+test "the outline shows in each cell that it reaches into" (
+  bearing: Degrees,
+  length: Doublings,
+  width: Doublings,
+) {
+  (bar, inside) = Shape { x: 0, y: 0, size: length, bar: (bearing, width) }.sampled()
+  survey = Survey { ..bay(), outline: bar.shape }
+  grid = Grid.around(points_shown(survey))
+  drawn = marks(survey, grid, [])
+  for at in inside {
+    expect drawn[grid.cell_at(at) else panic("it's on the map")] is '.' | 'L'
+  }
 }
