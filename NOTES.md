@@ -21,6 +21,8 @@ None.
 10. A resumed plan keeps every rule of a fresh one.
 11. No pass is flown without its full lead-in, and that goes for each piece of one too.
 12. A survey with a lead-in of 0, or none, gets the plan that it would if there were no such field.
+13. Every area that reaches onto the map shows there, unless a site's letter covers it, and nothing
+    on the map hides unseen ground.
 
 ## Other rules that a user would notice
 - Each launch point is also a recovery point, so a dive may end at another one than it began at. A
@@ -59,6 +61,11 @@ None.
   1 mm are ignored.
 - On the map, a character with any unseen ground in it is marked so, over every other mark. So may
   one that's within a third of a character's width of unseen ground.
+- A character that any part of an area reaches into is `#`, or `%` if it's marked as unseen too. The
+  clearance doesn't count. `L` and `R` are drawn over `#`, but not over `%`, and the legend only has `%`
+  if the map does.
+- A character that any part of the outline reaches into is never blank. A shape that only touches a
+  character's border may count either way.
 - The map leaves out launch and recovery points that are far from the outline.
 - The 100 km limit is measured exactly, on positions that are rounded to eight decimal places.
 - If several positions are too far, the first is named, taking the outline, the areas, the launch

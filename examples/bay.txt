@@ -61,8 +61,8 @@ Map, north up. A character is 7.58 m wide and 15.15 m tall, and the top left cor
 | ........................... |
 | ........................... |
 | ......xxxxxxxx............. |
-| ......xXXxxXXx............. |
-| ......xXXXXXXx............. |
+| ......xX%%%%Xx............. |
+| ......xXX%%%Xx............. |
 | ........................... |
 | ........................... |
 | ........................... |
@@ -84,4 +84,4 @@ Map, north up. A character is 7.58 m wide and 15.15 m tall, and the top left cor
 |    L                        |
 |                             |
 +-----------------------------+
-. seen   x partly unseen   X mostly unseen   # forbidden   L launch   R recovery
+. seen   x partly unseen   X mostly unseen   # forbidden   L launch   R recovery   % forbidden and unseen

@@ -1,4 +1,5 @@
 // Draws the survey in characters, north up, to show the ground that's left unseen.
+import ./chart { Zone }
 import ./coverage { Gap }
 import ./geometry { Point, Polygon, point }
 import ./patches { Patchwork, Region }
@@ -38,15 +39,25 @@ fn Grid.cell_outline(self, cell: Int) -> Polygon {
   patches.box_around([corner, corner + size])
 }
 
-// Returns the cells that are within `pad` of the polygon, along any of four lines through each row.
-fn Grid.cells_near(self, polygon: Polygon, pad: F64) -> List<Int> {
-  var cells = polygon.corners.filter_map(corner => @cell_at(corner))
-  for line in 0..4 * @rows {
-    found = spans.near(polygon, pad, @north - (F64(line) + 0.5) * @cell_width / 2.0)
+// Returns the cells that the shape reaches into, however slightly. With a radius, it's a circle.
+fn Grid.cells_under(self, shape: Polygon, radius: F64 = 0.0) -> List<Int> {
+  claim every cell in result { 0 <= cell < @columns * @rows }
+
+  var cells = shape.corners.filter_map(corner => @cell_at(corner))
+  for row in 0..@rows {
+    north = @north - F64(row) * 2.0 * @cell_width
+    band = Span { low: north - 2.0 * @cell_width, high: north }
+    found = if radius == 0.0 {
+      spans.shadow(shape, band)
+    } else {
+      // Within a row, a circle is widest on the line that's nearest to its center.
+      spans.near(shape, radius, shape.corners[0].y.clamp(band.low, band.high))
+    }
+
     for column in 0..@columns {
       west = @west + F64(column) * @cell_width
       if found.any(span => span.low < west + @cell_width and west < span.high) {
-        cells.push(line / 4 * @columns + column)
+        cells.push(row * @columns + column)
       }
     }
   }
@@ -102,6 +113,30 @@ fn points_shown(survey: Survey) -> List<Point> {
   survey.outline.corners + sites.filter(at => edges.any(edge => edge.distance_to(at) <= reach))
 }
 
+fn Grid.forbidden_cells(self, zones: [Zone]) -> List<Int> {
+  claim every cell in result { 0 <= cell < @columns * @rows }
+  claim every zone in zones {
+    every cell in @cells_under(zone.shape, zone.radius) { result.has(cell) }
+  }
+
+  zones.flat_map(zone => @cells_under(zone.shape, zone.radius))
+}
+
+// Draws the outline, the areas over it, and the sites over them.
+fn landmarks(survey: Survey, grid: Grid) -> List<Char> {
+  claim result.size == grid.columns * grid.rows
+  claim every mark in result { mark is ' ' | '.' | '#' | 'L' | 'R' }
+  claim every cell in grid.cells_under(survey.outline) { result[cell] != ' ' }
+  claim every cell in grid.forbidden_cells(survey.chart.zones) { result[cell] is '#' | 'L' | 'R' }
+
+  var cells = List.filled(grid.columns * grid.rows, Char(' '))
+  for cell in grid.cells_under(survey.outline) { cells[cell] = '.' }
+  for cell in grid.forbidden_cells(survey.chart.zones) { cells[cell] = '#' }
+  for site in survey.recovery_points { cells[grid.cell_at(site.at) else continue] = 'R' }
+  for site in survey.launch_points { cells[grid.cell_at(site.at) else continue] = 'L' }
+  cells
+}
+
 // Turns each `.` into an `o`, unless its cell has unflown ground.
 fn with_flown(cells: [Char], is_unflown: [Bool]) -> List<Char> {
   claim result.size == cells.size
@@ -116,9 +151,39 @@ fn with_flown(cells: [Char], is_unflown: [Bool]) -> List<Char> {
   })
 }
 
+// Marks each cell that a gap reaches into. A forbidden one gets a `%`, so that neither is hidden.
+fn with_unseen(cells: [Char], grid: Grid, gaps: [Gap], forbidden: [Int]) -> List<Char> {
+  claim result.size == cells.size
+  claim every cell, mark in result {
+    if not grid.touched_by(gaps)[cell] {
+      mark == cells[cell]
+    } else if forbidden.has(cell) {
+      mark == '%'
+    } else {
+      mark is 'x' | 'X'
+    }
+  }
+
+  (is_unseen, areas) = (grid.touched_by(gaps), grid.unseen_areas(gaps))
+  List.filled_by(cells.size, cell => {
+    if not is_unseen[cell] { return cells[cell] }
+    if forbidden.has(cell) { return '%' }
+    if areas[cell] >= grid.cell_width * grid.cell_width { 'X' } else { 'x' }
+  })
+}
+
 fn marks(survey: Survey, grid: Grid, gaps: [Gap], unflown: List<Gap>? = none) -> List<Char> {
   // A cell is marked as unseen just when a gap reaches into it, whatever else is there.
-  claim every cell, is_unseen in grid.touched_by(gaps) { is_unseen == (result[cell] is 'x' | 'X') }
+  claim every cell, is_unseen in grid.touched_by(gaps) {
+    is_unseen == (result[cell] is 'x' | 'X' | '%')
+  }
+
+  // Only a site's letter hides an area, and the outline is never left blank.
+  claim every cell in grid.forbidden_cells(survey.chart.zones) {
+    result[cell] is '#' | '%' | 'L' | 'R'
+  }
+
+  claim every cell in grid.cells_under(survey.outline) { result[cell] != ' ' }
 
   // A cell is marked as already seen only in a resumed survey, and never if it has unflown ground.
   claim if unflown is none { not result.has('o') }
@@ -127,24 +192,11 @@ fn marks(survey: Survey, grid: Grid, gaps: [Gap], unflown: List<Gap>? = none) ->
   }
 
   // Each kind of mark is drawn over those before it, so that nothing hides unseen ground.
-  var cells = List.filled(grid.columns * grid.rows, Char(' '))
-  for cell in grid.cells_near(survey.outline, 0.0) { cells[cell] = '.' }
-  for zone in survey.chart.zones {
-    for cell in grid.cells_near(zone.shape, zone.radius) { cells[cell] = '#' }
-  }
-
-  for site in survey.recovery_points { cells[grid.cell_at(site.at) else continue] = 'R' }
-  for site in survey.launch_points { cells[grid.cell_at(site.at) else continue] = 'L' }
+  var cells = landmarks(survey, grid)
   if unflown is some(left) { cells = with_flown(cells, grid.touched_by(left)) }
-  prove every mark in cells { mark != 'x' and mark != 'X' }
-  areas = grid.unseen_areas(gaps)
-  for cell, is_unseen in grid.touched_by(gaps) {
-    if is_unseen {
-      cells[cell] = if areas[cell] >= grid.cell_width * grid.cell_width { 'X' } else { 'x' }
-    }
-  }
-
-  cells
+  prove every mark in cells { mark != 'x' and mark != 'X' and mark != '%' }
+  prove every cell in grid.forbidden_cells(survey.chart.zones) { cells[cell] is '#' | 'L' | 'R' }
+  with_unseen(cells, grid, gaps, grid.forbidden_cells(survey.chart.zones))
 }
 
 // In a resumed survey, `unflown` has the ground that no flown stretch has seen.
@@ -155,7 +207,8 @@ pub fn draw(survey: Survey, gaps: [Gap], unflown: List<Gap>? = none) -> Text {
   var text = "Map, north up. A character is {width} m wide and {height} m tall, and the top left "
     + "corner is ({grid.west.to_fixed(2)}, {grid.north.to_fixed(2)}).\n"
     + border
-  for row in marks(survey, grid, gaps, unflown).chunks(grid.columns) {
+  cells = marks(survey, grid, gaps, unflown)
+  for row in cells.chunks(grid.columns) {
     text.push('|')
     for mark in row { text.push_char(mark) }
     text.add("|\n")
@@ -164,5 +217,7 @@ pub fn draw(survey: Survey, gaps: [Gap], unflown: List<Gap>? = none) -> Text {
   text
     + border
     + ". seen   x partly unseen   X mostly unseen   # forbidden   L launch   R recovery"
-    + if unflown is none { "\n" } else { "   o already seen\n" }
+    + (if unflown is none { "" } else { "   o already seen" })
+    + (if cells.has('%') { "   % forbidden and unseen" } else { "" })
+    + "\n"
 }

@@ -46,15 +46,22 @@ test "a launch or recovery point doesn't hide the unseen ground under it" {
   expect mark_at(survey, gaps, 20.0, 100.0) == 'X' and mark_at(survey, gaps, 20.0, 300.0) == 'X'
 }
 
+test "a site is drawn over an area, but with unseen ground the area shows again" {
+  survey = Survey { ..bay([disk(19.5, 100.0, 0.2)]), launch_points: [site("buoy", 20.0, 100.0)] }
+  expect mark_at(survey, [], 19.5, 100.0) == 'L'
+  expect mark_at(survey, coverage.measure(survey, 0.0, []).gaps, 19.5, 100.0) == '%'
+}
+
 type Degrees = Int where 0 <= it < 360
 
-// With no passes all the ground is unseen, so each of these points on it has to be marked.
+// With no passes all the ground is unseen, so each of these points on it has to be marked. Where
+// there are areas, the ground between them is far narrower than a cell.
 fn expect_marked(survey: Survey, heading: Int, from: Point, to: Point) {
   grid = Grid.around(points_shown(survey))
   drawn = marks(survey, grid, coverage.measure(survey, F64(heading), []).gaps)
   for step in 0..=2000 {
     cell = grid.cell_at(from.mix(to, F64(step) / 2000.0)) else panic("it's on the map")
-    expect drawn[cell] is 'x' | 'X'
+    expect if survey.chart.zones.is_empty() { drawn[cell] is 'x' | 'X' } else { drawn[cell] == '%' }
   }
 }
 
@@ -91,7 +98,7 @@ test "a cell is marked as already seen only if stretches have seen all its groun
     (50.0, 200.0, '.'),
     (125.0, 200.0, '.'),
     (175.0, 200.0, 'X'),
-    (55.0, 290.0, 'X'),
+    (55.0, 290.0, '%'),
     (75.0, 300.0, '#'),
   )
 

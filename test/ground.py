@@ -79,7 +79,8 @@ def check_figures(plan, ground, unseen):
 
 
 def check_map(survey, plan, unseen):
-    caption, _, *rows, _, _, _ = plan.map.split("\n")
+    caption, _, *rows, _, legend, _ = plan.map.split("\n")
+    assert legend.endswith("   R recovery" + "   % forbidden and unseen" * any("%" in row for row in rows))
     width, height, west, north = map(float, re.findall(r"-?\d+\.\d+", caption))
     shares = collections.Counter()
     for start, end, thickness in unseen:
@@ -93,20 +94,23 @@ def check_map(survey, plan, unseen):
             shares[int(row), int(column)] += thickness * length / (width * height)
 
             # The caption's rounding adds up from the corner, and may put a point in the next cell.
-            if rows[int(row)][int(column) + 1] not in "xX":
+            if rows[int(row)][int(column) + 1] not in "xX%":
                 near = lambda index, size: {int(index + side * 0.005 * (index + 2) / size) for side in (-1, 1)}
                 marks = [rows[r][c + 1] for r in near(row, height) for c in near(column, width)]
-                assert "x" in marks or "X" in marks, f"{p} is unseen, but is drawn as {marks}"
+                assert set(marks) & set("xX%"), f"{p} is unseen, but is drawn as {marks}"
 
+    zones = Robot(survey).zones
     for row, marks in enumerate(rows):
         for column, mark in enumerate(marks[1:-1]):
             share = shares[row, column]  # The program's slices may each be 15% of a cell's height.
             assert {"X": share > 0.35, "x": share < 0.65}.get(mark, True), f"{share} of an {mark} is unseen"
             around = [shares[row + down, column + right] for down in (-1, 0, 1) for right in (-1, 0, 1)]
+            center = complex(west + (column + 0.5) * width, north - (row + 0.5) * height)
+            to_area = min((zone(center) for zone in zones), default=math.inf)
+            assert mark in "LR" or (to_area < height if mark in "#%" else to_area > 0.4 * width), f"{center} is {mark}"
             if mark == "x" and not any(around):
                 # The tip of a forbidden area can cast a shadow that's too thin for printed numbers to show.
-                center = complex(west + (column + 0.5) * width, north - (row + 0.5) * height)
-                assert any(zone(center) < height for zone in Robot(survey).zones), f"{center} is seen"
+                assert to_area < height, f"{center} is seen"
 
 
 def check(survey, _):

@@ -157,7 +157,7 @@ def check_nothing_lost(seabed, fresh, plan):
 
 def check_map(seabed, plan, y, spans, allowed):
     caption, _, *rows, _, legend, _ = plan.map.split("\n")
-    assert legend.endswith("   o already seen")
+    assert legend.endswith("   o already seen" + "   % forbidden and unseen" * any("%" in row for row in rows))
     width, height, west, north = map(float, re.findall(r"-?\d+\.\d+", caption))
 
     # The caption's rounding adds up from the corner, and may put a point in the next cell.
@@ -179,8 +179,8 @@ def check_ground(seabed, plan):
         ground += thickness * length(seabed.ground(y))
         unflown += thickness * length(spans)
         unseen += thickness * length(seabed.unseen(spans, looks, y))
-        check_map(seabed, plan, y, spans, ". xX#LR")
-        check_map(seabed, plan, y, seabed.unseen(spans, widest, y), "xX")
+        check_map(seabed, plan, y, spans, ".xX%#LR")
+        check_map(seabed, plan, y, seabed.unseen(spans, widest, y), "xX%")
 
     printed_unseen, _, printed_ground, *_ = plan.summary["Unseen"].split()
     printed_flown = plan.summary["Flown"].removesuffix(" square meters already seen")
