@@ -57,15 +57,16 @@ def tenths(stretch):
     return [{**stretch, "from": start, "to": end} for start, end in zip(marks, marks[1:])]
 
 
-fresh_energy, stretches = plan([])
-resumed_energy, _ = plan([part for stretch in stretches[:100] for part in tenths(stretch)])
-assert resumed_energy < 0.75 * fresh_energy
+if __name__ == "__main__":
+    fresh_energy, stretches = plan([])
+    resumed_energy, _ = plan([part for stretch in stretches[:100] for part in tenths(stretch)])
+    assert resumed_energy < 0.75 * fresh_energy
 
-# Beside the shores, a short lead-in is clear but can't be turned onto, and a long one is blocked.
-for meters in 1, 30:
-    plan([], meters)
+    # Beside the shores, a short lead-in is clear but can't be turned onto, and a long one is blocked.
+    for meters in 1, 30:
+        plan([], meters)
 
-# Narrow stretches that cross one another everywhere cut the ground into the most pieces.
-rng = random.Random(1)
-anywhere = lambda: [rng.uniform(0, LENGTH), rng.uniform(-1000, 1000)]
-plan([{"from": anywhere(), "to": anywhere(), "width_m": 1} for _ in range(1000)])
+    # Narrow stretches that cross one another everywhere cut the ground into the most pieces.
+    rng = random.Random(1)
+    anywhere = lambda: [rng.uniform(0, LENGTH), rng.uniform(-1000, 1000)]
+    plan([{"from": anywhere(), "to": anywhere(), "width_m": 1} for _ in range(1000)])
