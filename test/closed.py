@@ -7,6 +7,7 @@ import resource
 import subprocess
 
 from large import survey as fjord
+from model import for_each_survey
 
 
 def box(west, south, east, north):
@@ -42,5 +43,31 @@ def check_booms():
     assert plan_within(4, beyond, "--heading", "90") == ([], [7500] * 50)
 
 
+def closed_survey(rng):
+    """A barrier of any build crosses the fjord between 4,400 and 5,600 m east, with no gap that the clearance leaves open."""
+    slant = rng.uniform(-0.25, 0.25)
+    at = lambda north, offset=0: [5000 + slant * north + offset, north]
+    bar = lambda a, b: {"outline": [a, [a[0] + 2, a[1]], [b[0] + 2, b[1]], b]}
+    zigzag = [at(north, rng.uniform(-100, 100)) for north in range(-1200, 1201, 200)]
+    barrier = rng.choice([
+        [bar(at(-1400), at(1400))],
+        [bar(at(-1400), at(0)), bar(at(rng.uniform(0, 19)), at(1400))],
+        [bar(a, b) for a, b in zip(zigzag, zigzag[1:])],
+        [{"outline": zigzag + [[east + 2, north] for east, north in reversed(zigzag)]}],
+        [{"center": at(north), "radius_m": 16} for north in range(-1200, 1201, 50)],
+    ])
+    return {**fjord, "outline": box(4200, -500, 7500, 500)["outline"],
+            "avoid": fjord["avoid"] + [HEAD] + [{"name": "barrier", **part} for part in barrier],
+            "launch_points": fjord["launch_points"][:2],
+            "sonar": {"width_m": 30, "lead_in_m": rng.choice([0, 30])}}
+
+
+def check(survey, rng):
+    # These take under a second. Searching for a way to each piece takes ten or more.
+    flown, cut_off = plan_within(5, survey, "--heading", str(rng.randrange(360)))
+    assert max(flown) < 5600 and min(cut_off) > 4400
+
+
 if __name__ == "__main__":
     check_booms()
+    for_each_survey(check, 15, closed_survey)

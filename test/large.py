@@ -10,7 +10,7 @@ import sys
 import time
 
 LENGTH = 8000  # meters
-SHORE_CORNERS = int(sys.argv[1]) if sys.argv[1:] else 300  # on each side
+SHORE_CORNERS = int(sys.argv[1]) if __name__ == "__main__" and sys.argv[1:] else 300  # on each side
 
 
 def shore(sign):
