@@ -2,7 +2,7 @@
 import ./chart { Zone }
 import ./geometry { Point, Segment, distance }
 
-fn where_edges_cross(edge: Segment, other: Segment) -> Point? {
+pub fn where_edges_cross(edge: Segment, other: Segment) -> Point? {
   (span, other_span, apart) = (edge.to - edge.from, other.to - other.from, other.from - edge.from)
   slant = span.cross(other_span)
   if slant == 0.0 { return none }

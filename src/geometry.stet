@@ -35,6 +35,20 @@ pub fn Segment.distance_to(self, target: Point) -> F64 {
   span.cross(target - @from).abs() / span.length()
 }
 
+pub fn Segment.nearest_to(self, target: Point) -> Point {
+  span = @to - @from
+  progress = (target - @from).dot(span)
+  if progress <= 0.0 { return @from }
+  if progress >= span.length_squared() { return @to }
+  @from + span * (progress / span.length_squared())
+}
+
+// Returns the x where it crosses a horizontal line. An end that's on the line counts as below it.
+pub fn Segment.crossing(self, y: F64) -> F64? {
+  if (@from.y <= y) == (@to.y <= y) { return none }
+  @from.x + (@to.x - @from.x) * (y - @from.y) / (@to.y - @from.y)
+}
+
 // Whether the other segment's ends are on opposite sides of this one's line.
 fn Segment.separates(self, other: Segment) -> Bool {
   span = @to - @from
@@ -85,10 +99,7 @@ pub fn Polygon.signed_area(self) -> F64 {
 pub fn Polygon.crossings(self, y: F64) -> List<F64> {
   var found = List<F64>(), from = @corners[@corners.size - 1]
   for to in @corners {
-    if (from.y <= y) != (to.y <= y) {
-      found.push(from.x + (to.x - from.x) * (y - from.y) / (to.y - from.y))
-    }
-
+    if Segment { from, to }.crossing(y) is some(x) { found.push(x) }
     from = to
   }
 

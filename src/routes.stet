@@ -1,5 +1,6 @@
 // Finds a cheap way from one place to another that stays clear of the forbidden areas.
 import parallel
+import ./basins { Basins }
 import ./chart { Chart }
 import ./gates
 import ./geometry { Point }
@@ -39,6 +40,7 @@ data Link { to: Int, joules: Int }
 // `links[g]` has the hops from gate g to other gates.
 pub type Router {
   chart: Chart,
+  basins: Basins,
   pub readonly vehicle: Vehicle,
   gates: List<Pose>,
   links: List<List<Link>>,
@@ -47,7 +49,14 @@ pub type Router {
 pub fn Router.new(chart: Chart, vehicle: Vehicle) -> Router {
   claim identical(result.vehicle, vehicle)
 
-  unlinked = Router { chart, vehicle, gates: gates.around(chart, vehicle.turn_radius()), links: [] }
+  unlinked = Router {
+    chart,
+    basins: Basins(chart),
+    vehicle,
+    gates: gates.around(chart, vehicle.turn_radius()),
+    links: [],
+  }
+
   links = parallel.map(unlinked.gates, gate => unlinked.links_from(gate))
   Router { ..unlinked, links }
 }
@@ -109,6 +118,12 @@ fn Router.by_loop(self, from: Place, to: Place) -> Route? {
   none
 }
 
+// Whether the zones close the starts off from the goals. A search would try every gate to learn
+// that.
+fn Router.are_apart(self, starts: [Place], goals: [Place]) -> Bool {
+  @basins.separate(starts.map(start => start.at()), goals.map(goal => goal.at()))
+}
+
 // Returns the cheapest route that it finds from any of the starts to any of the goals, if that
 // takes at most `limit` joules. The starts have to be in open water.
 pub fn Router.find(self, starts: [Place], goals: [Place], limit: Int = Int.max_value()) -> Route? {
@@ -128,7 +143,7 @@ pub fn Router.find(self, starts: [Place], goals: [Place], limit: Int = Int.max_v
     }
   }
 
-  if least_obstructed is some(least) and least <= bound {
+  if least_obstructed is some(least) and least <= bound and not @are_apart(starts, goals) {
     return @detour(starts, goals, bound) else best
   }
 
@@ -146,9 +161,11 @@ pub fn Router.shortened(self, take route: Route, from: Pose, to: Pose) -> Route 
   if looped.joules < route.joules { looped } else { route }
 }
 
-// Whether no hop leads to the pose from any site or gate, as when its back is to a wall. A search
-// is slow to find that out, but each hop fails at once if it's flown backward.
+// Whether the pose is closed off from the sites, or no hop leads to it from any site or gate, as
+// when its back is to a wall. A search is slow to find that out, but each hop fails at once if it's
+// flown backward.
 pub fn Router.is_cut_off(self, pose: Pose, sites: [Place]) -> Bool {
+  if @are_apart(sites, [:pose(pose)]) { return true }
   backward = Place.pose(pose.reversed())
   sites.all(site => @hop(backward, site) is none)
     and @gates.all(gate => @hop(backward, :pose(gate)) is none)
