@@ -431,3 +431,24 @@ test "narrow and small shapes are on the map, even beside unseen ground" with sc
       == CommandResult { stdout: map_file("{name}.txt") }
   })
 }
+
+// One pass across a channel of 90 m, with no room for its lead-in at either end.
+const channel = `
+  {
+    "outline": [[0, 0], [50, 0], [50, 90], [0, 90]],
+    "avoid": [{"name": "south", "outline": [[-500, -50], [500, -50], [500, 0], [-500, 0]]},
+              {"name": "north", "outline": [[-500, 90], [500, 90], [500, 140], [-500, 140]]}],
+    "launch_points": [{"name": "boat", "at": [-50, 45]}],
+    "sonar": {"width_m": WIDTH, "lead_in_m": 10},
+    "robot": {"speed_mps": 1.5, "turn_radius_m": 5, "power_w": 120,
+              "battery_wh": 500, "reserve_percent": 20}
+  }
+  `
+
+test "a pass across a channel is flown in halves with a wider sonar too" with scenarios {
+  with_tool(() => {
+    narrow = run_command("- --heading 0", input: channel.replace("WIDTH", "100"))
+    expect narrow.stdout.contains("\nPasses   2, with 0 uncovered\n")
+    expect run_command("- --heading 0", input: channel.replace("WIDTH", "200")) == narrow
+  })
+}
