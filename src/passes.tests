@@ -159,3 +159,17 @@ test "a lead-in can put a pass out of range" {
   expect pieces(survey, 400.0) == [(400.0, none)]
   expect pieces(Survey { ..survey, lead_in: 1000.0 }, 400.0) == [(400.0, :out_of_range)]
 }
+
+type Width = Int where 10 <= it <= 1200
+type LeadIn = Int where 20 <= it <= 205
+
+test "between two walls, a half that can be flown is flown, whatever the sonar's width" (
+  width: Width,
+  lead_in: LeadIn,
+) {
+  // A lead-in of 205 m only fits from within 5 m of the middle.
+  walls = [block(-100.0, -40.0, 150.0, -20.0), block(-100.0, 420.0, 150.0, 440.0)]
+  survey = Survey { ..bay(walls), sonar_width: F64(width), lead_in: each(F64(lead_in), 205.0) }
+  cut = pieces(survey, 400.0)
+  expect cut.all(piece => piece.1 is none) and cut.sum(piece => piece.0).is_near(400.0, 1e-6)
+}
