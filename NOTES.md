@@ -83,6 +83,7 @@ None.
 - So a pass that ends near an area may only be flown toward it. One that has no room for a lead-in at
   either end is cut up, like any pass that no dive can fly, and its pieces are flown outward. A piece
   that still has no room is listed as uncovered, because no safe way out to it was found.
+- However wide the sonar, such a pass may be cut at its middle too, if that lets more of it be flown.
 - A lead-in may run over another pass or piece, but no leg is both. If the next piece on a line starts
   less than a lead-in ahead, the robot has to loop back for it.
 

@@ -171,15 +171,15 @@ fn step_count(survey: Survey, line: Leg) -> Int {
   (line.length / step).ceil().to_int() else panic("the survey's ranges bound the steps")
 }
 
-// Cuts a line into the longest pieces that can be flown, and the pieces between them that can't.
-fn cut_up(survey: Survey, router: Router, line: Leg) -> List<Pass> {
+// Cuts a line at some of its marks, into the longest pieces that can be flown, and the pieces
+// between them that can't.
+fn cut_at(survey: Survey, router: Router, marks: [Pose]) -> List<Pass> {
   proved require identical(router.vehicle, survey.vehicle)
   claim every pass in result { pass.is_priced(survey.vehicle) }
   claim every pass in result { pass.has_lead_ins(survey.lead_in) }
 
   usable = survey.battery.usable_joules()
-  steps = step_count(survey, line)
-  marks = List.filled_by(steps + 1, mark => line.pose_after(line.length * F64(mark) / F64(steps)))
+  steps = marks.size - 1
 
   // A line may run far beyond the battery's range, so only the marks in reach are tried as ends.
   reached =
@@ -210,6 +210,33 @@ fn cut_up(survey: Survey, router: Router, line: Leg) -> List<Pass> {
   pieces
 }
 
+fn flown_length(pieces: [Pass], usable_joules: Int) -> F64 {
+  pieces.sum(piece => if piece.obstacle(usable_joules) is none { piece.line.length } else { 0.0 })
+}
+
+// Cuts up a line that the obstacle keeps any dive from flying whole.
+fn cut_up(survey: Survey, router: Router, line: Leg, obstacle: Obstacle) -> List<Pass> {
+  proved require identical(router.vehicle, survey.vehicle)
+  claim every pass in result { pass.is_priced(survey.vehicle) }
+  claim every pass in result { pass.has_lead_ins(survey.lead_in) }
+
+  steps = step_count(survey, line)
+  var marks =
+    List.filled_by(steps + 1, mark => line.pose_after(line.length * F64(mark) / F64(steps)))
+  pieces = cut_at(survey, router, marks)
+  if survey.lead_in == 0.0 or obstacle is not :no_route or steps % 2 == 0 { return pieces }
+
+  // There may only be room for lead-ins at the middle, where none of these steps ends.
+  marks.insert(steps / 2 + 1, line.pose_after(line.length / 2.0))
+  halved = cut_at(survey, router, marks)
+  usable = survey.battery.usable_joules()
+  if flown_length(halved, usable) > flown_length(pieces, usable) + negligible {
+    halved
+  } else {
+    pieces
+  }
+}
+
 // Returns the passes that the lines make, in the same order.
 pub fn of_lines(survey: Survey, router: Router, lines: [Leg]) -> List<Pass> {
   proved require identical(router.vehicle, survey.vehicle)
@@ -218,8 +245,8 @@ pub fn of_lines(survey: Survey, router: Router, lines: [Leg]) -> List<Pass> {
 
   lines.flat_map(line => {
     whole = pass_along(survey, router, line.start, line.end)
-    if whole.obstacle(survey.battery.usable_joules()) is none { return [whole] }
-    cut_up(survey, router, line)
+    obstacle = whole.obstacle(survey.battery.usable_joules()) else return [whole]
+    cut_up(survey, router, line, obstacle)
   })
 }
 
