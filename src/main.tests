@@ -452,3 +452,23 @@ test "a pass across a channel is flown in halves with a wider sonar too" with sc
     expect run_command("- --heading 0", input: channel.replace("WIDTH", "200")) == narrow
   })
 }
+
+test "a pass on a half centimeter starts at one place in its stretch and its waypoints"
+    with scenarios {
+  survey = `
+    {
+      "outline": [[10, 0], [50.01, 0], [50.01, 100], [10, 100]],
+      "launch_points": [{"name": "quay", "at": [60, -100]}],
+      "sonar": {"width_m": 50},
+      "robot": {"speed_mps": 1.5, "turn_radius_m": 10, "power_w": 120,
+                "battery_wh": 500, "reserve_percent": 20}
+    }
+    `
+  with_tool(() => {
+    printed = run_command("- --heading 0 --stretches", input: survey).stdout
+    lines = printed.lines()
+    last = lines.find_where(line => line.ends_with("  pass 1")) else panic("there's no pass")
+    ends = lines[last - 1..last + 1].map(line => line.words().list()[1..3].join(", "))
+    expect printed.contains("\nStretches: \{\"from\": [{ends[0]}], \"to\": [{ends[1]}], ")
+  })
+}
