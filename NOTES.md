@@ -23,6 +23,7 @@ None.
 12. A survey with a lead-in of 0, or none, gets the plan that it would if there were no such field.
 13. Every area that reaches onto the map shows there, unless a site's letter covers it, and nothing
     on the map hides unseen ground.
+14. A stretch's ends are exactly the numbers printed for its pass's waypoints.
 
 ## Other rules that a user would notice
 - Each launch point is also a recovery point, so a dive may end at another one than it began at. A

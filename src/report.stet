@@ -6,7 +6,6 @@ import ./dives { Dive }
 import ./exact { Area, Spot }
 import ./geometry { Point, bearing_of }
 import ./headings { Comparison }
-import ./legs { Leg }
 import ./plan { Plan }
 import ./resume { Progress }
 import ./survey { Site, Survey }
@@ -127,13 +126,21 @@ fn site_name(sites: [Site], at: Point) -> Text {
 fn json_position(at: Spot) -> Text { "[{meters(at.x)}, {meters(at.y)}]" }
 
 // Writes a pass as an entry for a survey's `flown`.
-fn as_stretch(run: Leg, sonar_width: F64) -> Text {
-  (from, to) = (json_position(spot_at(run.start.at)), json_position(spot_at(run.end.at)))
+fn as_stretch(start: Spot, end: Spot, sonar_width: F64) -> Text {
+  (from, to) = (json_position(start), json_position(end))
   "\{\"from\": {from}, \"to\": {to}, \"width_m\": {meters(centimeters(sonar_width))}}"
 }
 
-fn stretches_line(survey: Survey, dive: Dive) -> Text {
-  "Stretches: {dive.visits.map(visit => as_stretch(visit.run.line, survey.sonar_width)).join(", ")}\n"
+// The stretches are taken from the waypoints, so that the two have the same numbers.
+fn stretches_line(survey: Survey, route: [Waypoint]) -> Text {
+  var stretches = List<Text>()
+  for index, waypoint in route {
+    if waypoint.way is :pass(_) {
+      stretches.push(as_stretch(route[index - 1].at, waypoint.at, survey.sonar_width))
+    }
+  }
+
+  "Stretches: {stretches.join(", ")}\n"
 }
 
 fn dive_section(survey: Survey, number: Int, dive: Dive, lists_stretches: Bool) -> Text {
@@ -153,7 +160,7 @@ fn dive_section(survey: Survey, number: Int, dive: Dive, lists_stretches: Bool) 
   left = percent_left(survey.battery, dive.joules())
   "Dive {number}: from {launch} to {recovery}\n"
     + "Passes: {flown}\n"
-    + (if lists_stretches { stretches_line(survey, dive) } else { "" })
+    + (if lists_stretches { stretches_line(survey, route) } else { "" })
     + "{length} m in {minutes} min, using {watt_hours(dive.joules())} Wh and leaving {left}%\n"
     + waypoint_table(route, proof_only(areas), proof_only(survey))
 }

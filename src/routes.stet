@@ -91,15 +91,23 @@ fn loops(from: Place, to: Place, radius: F64) -> List<Track> {
   }
 }
 
-fn Router.is_clear(self, track: Track) -> Bool { track.legs.all(leg => @chart.is_clear(leg)) }
+// Returns the route along a track, unless a zone is in the way.
+fn Router.follow(self, track: Track, to: Place) -> Route? {
+  claim if result is some(route) { route.is_priced(@vehicle) }
+
+  if not track.legs.all(leg => @chart.is_clear(leg)) { return none }
+
+  // A track misses its end by a rounding error, which could be printed as another centimeter.
+  var legs = copy track.legs
+  if edit legs.last() is some(last) { last.end.at = to.at() }
+  Route(@vehicle, legs)
+}
 
 fn Router.hop(self, from: Place, to: Place) -> Hop? {
   claim if result is some(hop) { hop.route.is_priced(@vehicle) }
 
   for rank, track in tracks(from, to, @vehicle.turn_radius()) {
-    if @is_clear(track) {
-      return Hop { route: Route(@vehicle, track.legs), is_shortest: rank == 0 }
-    }
+    if @follow(track, to) is some(route) { return Hop { route, is_shortest: rank == 0 } }
   }
 
   // Most hops between two poses are never flown, so their loops are left to `shortened`.
@@ -112,7 +120,7 @@ fn Router.by_loop(self, from: Place, to: Place) -> Route? {
   claim if result is some(route) { route.is_priced(@vehicle) }
 
   for track in loops(from, to, @vehicle.turn_radius()) {
-    if @is_clear(track) { return Route(@vehicle, track.legs) }
+    if @follow(track, to) is some(route) { return route }
   }
 
   none
