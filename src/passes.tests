@@ -2,7 +2,7 @@ import ./chart { Chart }
 import ./geometry { direction_of, point }
 import ./legs { straight }
 import ./samples { bay, block, disk, pose, site }
-import ./vehicle { Battery, Vehicle }
+import ./vehicle { Battery, Capacity, Vehicle, WattHours }
 
 // Returns the length of each piece of a line due north from (25, 0), and what stops it.
 fn pieces(survey: Survey, length: F64) -> List<(F64, Obstacle?)> {
@@ -172,4 +172,45 @@ test "between two walls, a half that can be flown is flown, whatever the sonar's
   survey = Survey { ..bay(walls), sonar_width: F64(width), lead_in: each(F64(lead_in), 205.0) }
   cut = pieces(survey, 400.0)
   expect cut.all(piece => piece.1 is none) and cut.sum(piece => piece.0).is_near(400.0, 1e-6)
+}
+
+type Offset = Int where -100 <= it <= 100
+type Charge = Int where 3 <= it <= 15
+
+// Returns a survey with the boat beside a line of 200 m, which a wide turn makes costly to get
+// onto.
+fn beside_line(east: Offset, north: Offset, lead_in: F64, capacity: Capacity) -> Survey {
+  boat = [site("boat", 25.0 + F64(east), 100.0 + F64(north))]
+  Survey {
+    ..bay(),
+    launch_points: boat,
+    recovery_points: boat,
+    lead_in,
+    battery: Battery { capacity, reserve: 0 },
+    vehicle: Vehicle { ..bay().vehicle, still_water_radius: 60.0 },
+  }
+}
+
+test "no step is left uncovered that a dive could fly as part of a longer piece" (
+  east: Offset,
+  north: Offset,
+  charge: Charge,
+) {
+  survey = beside_line(east, north, each(0.0, 30.0), WattHours.units(100 * charge))
+  router = Router(survey.chart, survey.vehicle)
+  usable = survey.battery.usable_joules()
+  cut = of_lines(survey, router, [straight(pose(25.0, 0.0, 0.0), 200.0)])
+  uncovered = cut.filter(pass => pass.obstacle(usable) is not none).map(pass => pass.line)
+  marks = List.filled_by(9, step => pose(25.0, 25.0 * F64(step), 0.0))
+  for index, start in marks {
+    for end in marks[index + 1..] {
+      if pass_along(survey, router, start, end).obstacle(usable) is not none { continue }
+      expect uncovered.all(line => line.end.at.y <= start.at.y or end.at.y <= line.start.at.y)
+    }
+  }
+}
+
+test "a piece that's costly to turn onto is reached along its own line" {
+  cut = pieces(beside_line(84, 0, 30.0, 7), 200.0)
+  expect cut == [(25.0, none), (100.0, none), (50.0, none), (25.0, none)]
 }
