@@ -49,7 +49,8 @@ None.
   narrow to circle in.
 - Those cuts fall at even steps. A step is about a sixteenth of the pass, or of the battery's range
   down the current and back if that's shorter, and about half a swath at the least. So an uncovered
-  piece may have up to a step at each end that could have been flown.
+  piece may have up to a step at each end that could have been flown. The robot may come or go along a
+  pass's own line, over another piece, to fly one that would otherwise be uncovered.
 - The turning radius is through the water, so turns are drawn wider in a current. Over the ground
   they have a radius of `turn_radius_m * (1 + current / speed)^2`.
 - The robot may be launched and recovered on any course, and each dive starts with a full battery.

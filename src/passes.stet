@@ -114,13 +114,28 @@ fn End.new(survey: Survey, router: Router, inward: Pose) -> End {
   }
 }
 
-fn line_between(from: End, to: End) -> Leg {
-  Leg {
-    start: from.inward,
-    end: to.inward.reversed(),
-    length: distance(from.inward.at, to.inward.at),
+// The poses have to be on one line, and face along it.
+fn leg_between(start: Pose, end: Pose) -> Leg {
+  Leg { start, end, length: distance(start.at, end.at) }
+}
+
+// Returns the end at a pose that's farther in, whose ways out and home run along the line and join
+// this one's.
+fn End.moved_in(self, survey: Survey, inward: Pose) -> End {
+  claim result.is_priced(survey.vehicle) and result.has_lead_in(survey.lead_in)
+
+  lead_in = lead_in_to(inward, survey.lead_in)
+  onward = leg_between(@lead_in?.start else @inward, lead_in?.start else inward)
+  back = leg_between(@inward, inward).reversed()
+  End {
+    inward,
+    lead_in,
+    outbound: @outbound.map(route => Route(survey.vehicle, route.legs + [onward])),
+    homeward: @homeward.map(route => Route(survey.vehicle, [back] + route.legs)),
   }
 }
+
+fn line_between(from: End, to: End) -> Leg { leg_between(from.inward, to.inward.reversed()) }
 
 fn sortie_between(survey: Survey, from: End, to: End) -> Sortie? {
   Sortie {
@@ -171,6 +186,14 @@ fn step_count(survey: Survey, line: Leg) -> Int {
   (line.length / step).ceil().to_int() else panic("the survey's ranges bound the steps")
 }
 
+// Returns the farthest mark that a dive can fly a piece to.
+fn farthest_mark(survey: Survey, first: End, lasts: [(Int, End)]) -> Int? {
+  usable = survey.battery.usable_joules()
+  (mark, _) =
+    try lasts.last_where(((_, last)) => pass_between(survey, first, last).obstacle(usable) is none)
+  mark
+}
+
 // Cuts a line at some of its marks, into the longest pieces that can be flown, and the pieces
 // between them that can't.
 fn cut_at(survey: Survey, router: Router, marks: [Pose]) -> List<Pass> {
@@ -178,7 +201,6 @@ fn cut_at(survey: Survey, router: Router, marks: [Pose]) -> List<Pass> {
   claim every pass in result { pass.is_priced(survey.vehicle) }
   claim every pass in result { pass.has_lead_ins(survey.lead_in) }
 
-  usable = survey.battery.usable_joules()
   steps = marks.size - 1
 
   // A line may run far beyond the battery's range, so only the marks in reach are tried as ends.
@@ -190,16 +212,23 @@ fn cut_at(survey: Survey, router: Router, marks: [Pose]) -> List<Pass> {
   var pieces = List<Pass>(), done = 0
   for index, from in reached {
     if from < done { continue }
-    first = End(survey, router, marks[from])
-    (to, _) = lasts[index + 1..].last_where(
-      ((_, last)) => pass_between(survey, first, last).obstacle(usable) is none
-    ) else continue
+    var first = End(survey, router, marks[from])
+    var farthest = farthest_mark(survey, first, lasts[index + 1..])
 
+    // The router may miss the best way to a cut. So that no cut strands ground that a longer piece
+    // would cover, the robot may come along the line from an earlier mark.
+    for earlier in reverse reached[..index] {
+      if farthest is not none or from > done { break }
+      first = End(survey, router, marks[earlier]).moved_in(survey, marks[from])
+      farthest = farthest_mark(survey, first, lasts[index + 1..])
+    }
+
+    to = farthest else continue
     if done < from {
       pieces.push(pass_along(survey, router, marks[done], marks[from]))
     }
 
-    pieces.push(pass_along(survey, router, marks[from], marks[to]))
+    pieces.push(pass_between(survey, first, End(survey, router, marks[to].reversed())))
     done = to
   }
 

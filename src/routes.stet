@@ -20,7 +20,7 @@ fn Place.at(self) -> Point {
 
 pub data Route { legs: List<Leg>, joules: Int }
 
-fn Route.new(vehicle: Vehicle, take legs: List<Leg>) -> Route {
+pub fn Route.new(vehicle: Vehicle, take legs: List<Leg>) -> Route {
   claim result.is_priced(vehicle)
 
   joules = legs.sum(leg => vehicle.joules(leg))
