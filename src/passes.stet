@@ -254,11 +254,12 @@ fn cut_up(survey: Survey, router: Router, line: Leg, obstacle: Obstacle) -> List
     List.filled_by(steps + 1, mark => line.pose_after(line.length * F64(mark) / F64(steps)))
   pieces = cut_at(survey, router, marks)
   if survey.lead_in == 0.0 or obstacle is not :no_route or steps % 2 == 0 { return pieces }
+  usable = survey.battery.usable_joules()
+  if pieces.all(piece => piece.obstacle(usable) is none) { return pieces }
 
   // There may only be room for lead-ins at the middle, where none of these steps ends.
   marks.insert(steps / 2 + 1, line.pose_after(line.length / 2.0))
   halved = cut_at(survey, router, marks)
-  usable = survey.battery.usable_joules()
   if flown_length(halved, usable) > flown_length(pieces, usable) + negligible {
     halved
   } else {
