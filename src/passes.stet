@@ -218,6 +218,8 @@ fn cut_at(survey: Survey, router: Router, marks: [Pose]) -> List<Pass> {
     // The router may miss the best way to a cut. So that no cut strands ground that a longer piece
     // would cover, the robot may come along the line from an earlier mark.
     for earlier in reverse reached[..index] {
+      invariant first.is_priced(survey.vehicle) and first.has_lead_in(survey.lead_in)
+
       if farthest is not none or from > done { break }
       first = End(survey, router, marks[earlier]).moved_in(survey, marks[from])
       farthest = farthest_mark(survey, first, lasts[index + 1..])
