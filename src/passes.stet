@@ -211,7 +211,7 @@ fn cut_at(survey: Survey, router: Router, marks: [Pose]) -> List<Pass> {
   // The pieces so far cover the line as far as the mark `done`.
   var pieces = List<Pass>(), done = 0
   for index, from in reached {
-    if from < done { continue }
+    if from < done or index == reached.size - 1 { continue }
     var first = End(survey, router, marks[from])
     var farthest = farthest_mark(survey, first, lasts[index + 1..])
 
