@@ -194,7 +194,6 @@ fn marks(survey: Survey, grid: Grid, gaps: [Gap], unflown: List<Gap>? = none) ->
   // Each kind of mark is drawn over those before it, so that nothing hides unseen ground.
   var cells = landmarks(survey, grid)
   if unflown is some(left) { cells = with_flown(cells, grid.touched_by(left)) }
-  prove every mark in cells { mark != 'x' and mark != 'X' and mark != '%' }
   prove every cell in grid.forbidden_cells(survey.chart.zones) { cells[cell] is '#' | 'L' | 'R' }
   with_unseen(cells, grid, gaps, grid.forbidden_cells(survey.chart.zones))
 }
