@@ -1,7 +1,8 @@
 # Notes
 
 ## Open questions about the spec
-None.
+- Should a pass that's under half a swath long be cut in half when it's only out of the battery's range?
+  Today it's listed whole. It's only halved if the survey has a lead-in and no way to the pass is found.
 
 ## Rules that must always hold
 1. The robot never enters a forbidden area, on a pass or its lead-in, in a turn or on its way out or
