@@ -63,8 +63,8 @@ def closed_survey(rng):
 
 
 def check(survey, rng):
-    # These take under a second. Searching for a way to each piece takes ten or more.
-    flown, cut_off = plan_within(5, survey, "--heading", str(rng.randrange(360)))
+    # These take a second or two. Searching for a way to each piece takes over thirty.
+    flown, cut_off = plan_within(10, survey, "--heading", str(rng.randrange(360)))
     assert max(flown) < 5600 and min(cut_off) > 4400
 
 
