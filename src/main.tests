@@ -255,51 +255,56 @@ test "--stretches adds each dive's passes, in the order and direction flown" wit
   })
 }
 
-// Each survey in these has its whole plan beside it.
-const resumed = embed "../test/resumed/"
-const led_in = embed "../test/lead_in/"
-const maps = embed "../test/maps/"
+// Each survey in this folder has its whole plan beside it.
+const plans = embed "../test/plans/"
 
-fn resumed_file(name: Str) -> Text {
-  (_, contents) = resumed.first_where(file => file.0 == name) else panic("there's no such file")
+fn recorded(name: Str) -> Text {
+  (_, contents) = plans.first_where(file => file.0 == name) else panic("there's no such file")
   contents.utf8_lossy()
 }
 
-fn lead_in_file(name: Str) -> Text {
-  (_, contents) = led_in.first_where(file => file.0 == name) else panic("there's no such file")
-  contents.utf8_lossy()
-}
-
-fn map_file(name: Str) -> Text {
-  (_, contents) = maps.first_where(file => file.0 == name) else panic("there's no such file")
-  contents.utf8_lossy()
-}
-
-test "a resumed survey plans only what's left" with scenarios {
+test "each survey in test/plans gets the plan that's beside it" with scenarios {
   (name, options) = each(
-    ("part_of_a_pass", "--heading 0"),
-    ("one_of_two_passes", "--heading 0 --stretches"),
-    ("across_the_pass", "--heading 0 --stretches"),
-    ("behind_a_pier", "--heading 0"),
-    ("all_flown", ""),
+    // A lead-in has its own waypoint and a line in the summary, and isn't in the stretches.
+    ("lead_in_on_the_way", "--heading 0"),
+    ("lead_in_against_the_current", "--heading 0 --stretches"),
+    ("lead_in_from_the_quay", "--heading 0"),
+    ("lead_in_resumed_pieces", "--heading 0 --stretches"),
+    ("lead_in_zero", "--heading 0"),
+
+    // A resumed survey plans only what's left.
+    ("resumed_part_of_a_pass", "--heading 0"),
+    ("resumed_one_of_two_passes", "--heading 0 --stretches"),
+    ("resumed_across_the_pass", "--heading 0 --stretches"),
+    ("resumed_behind_a_pier", "--heading 0"),
+    ("resumed_all_flown", ""),
+
+    // Narrow and small shapes are on the map, even beside unseen ground.
+    ("map_cable", "--heading 90"),
+    ("map_pipeline", "--heading 90"),
+    ("map_pipeline_resumed", "--heading 90"),
+    ("map_wreck", "--heading 90"),
+    ("map_round_wreck_resumed", "--heading 90"),
+    ("map_barely_on_the_map", "--heading 90"),
   )
 
   with_tool(() => {
-    expect run_command("- {options}".trim(), input: resumed_file("{name}.json"))
-      == CommandResult { stdout: resumed_file("{name}.txt") }
+    expect run_command("- {options}".trim(), input: recorded("{name}.json"))
+      == CommandResult { stdout: recorded("{name}.txt") }
   })
 }
 
 test "at one heading, a resumed plan with no dive exits with 0 only if it had passes and none is left"
     with scenarios {
   with_tool(() => {
-    finished = run_command("- --heading 0", input: resumed_file("all_flown.json"))
+    finished = run_command("- --heading 0", input: recorded("resumed_all_flown.json"))
     expect finished.exit_code == 0 and finished.stdout.contains("\nPasses   0, with 0 uncovered\n")
-    expect run_command("- --heading 0", input: resumed_file("out_of_range.json")) == CommandResult {
-      exit_code: 1,
-      stdout: resumed_file("out_of_range.txt"),
-      stderr: "seabed: no dive is possible\n",
-    }
+    expect run_command("- --heading 0", input: recorded("resumed_out_of_range.json"))
+      == CommandResult {
+        exit_code: 1,
+        stdout: recorded("resumed_out_of_range.txt"),
+        stderr: "seabed: no dive is possible\n",
+      }
 
     all_forbidden = `
       "avoid": [{"name": "reef", "center": [25, 50], "radius_m": 90}],
@@ -312,10 +317,10 @@ test "at one heading, a resumed plan with no dive exits with 0 only if it had pa
 
 test "a resumed plan with no dive doesn't complain if another heading has one, or is finished"
     with scenarios {
-  scrap = resumed_file("a_scrap_left.json")
+  scrap = recorded("resumed_a_scrap_left.json")
   with_tool(() => {
     expect run_command("- --heading 0 --heading 90", input: scrap)
-      == CommandResult { stdout: resumed_file("a_scrap_left.txt") }
+      == CommandResult { stdout: recorded("resumed_a_scrap_left.txt") }
 
     // Going north, the 4 cm that are left are too short for a piece.
     finished = run_command("- --heading 90 --heading 0", input: scrap.replace("99.7", "99.96"))
@@ -335,24 +340,8 @@ test "an empty list of flown stretches changes nothing" with scenarios {
   })
 }
 
-test "a lead-in has its own waypoint and a line in the summary, and isn't in the stretches"
-    with scenarios {
-  (name, options) = each(
-    ("on_the_way", "--heading 0"),
-    ("against_the_current", "--heading 0 --stretches"),
-    ("from_the_quay", "--heading 0"),
-    ("resumed_pieces", "--heading 0 --stretches"),
-    ("zero", "--heading 0"),
-  )
-
-  with_tool(() => {
-    expect run_command("- {options}", input: lead_in_file("{name}.json"))
-      == CommandResult { stdout: lead_in_file("{name}.txt") }
-  })
-}
-
 test "a lead-in that's out of range is refused with exit code 2" with scenarios {
-  survey = lead_in_file("on_the_way.json").replace(": 30", each(": 0.5", ": 1000.01"))
+  survey = recorded("lead_in_on_the_way.json").replace(": 30", each(": 0.5", ": 1000.01"))
   with_tool(() => {
     expect run_command("-", input: survey) == CommandResult {
       exit_code: 2,
@@ -414,21 +403,6 @@ test "a pass beside the boat is flown with no detour, on either battery" with sc
 test "a boat beside the end of a pass is reached with no detour" with scenarios {
   with_tool(() => {
     expect energy_along_shore("[-100, 180]", "[500, 165]", "500") < 20.0
-  })
-}
-
-test "narrow and small shapes are on the map, even beside unseen ground" with scenarios {
-  name = each(
-    "cable",
-    "pipeline",
-    "pipeline_resumed",
-    "wreck",
-    "round_wreck_resumed",
-    "barely_on_the_map",
-  )
-  with_tool(() => {
-    expect run_command("- --heading 90", input: map_file("{name}.json"))
-      == CommandResult { stdout: map_file("{name}.txt") }
   })
 }
 
