@@ -265,6 +265,14 @@ fn recorded(name: Str) -> Text {
 
 test "each survey in test/plans gets the plan that's beside it" with scenarios {
   (name, options) = each(
+    // A dive allows for the current, and may use all of the battery but the reserve.
+    ("strip_across_the_current", "--heading 0"),
+    ("strip_on_the_whole_battery", "--heading 0"),
+
+    // The robot loops onto a pass that's beside the boat, and flies one between shores in halves.
+    ("loop_beside_a_shore", "--heading 90"),
+    ("cut_across_a_channel", "--heading 0 --stretches"),
+
     // A lead-in has its own waypoint and a line in the summary, and isn't in the stretches.
     ("lead_in_on_the_way", "--heading 0"),
     ("lead_in_against_the_current", "--heading 0 --stretches"),
@@ -291,6 +299,17 @@ test "each survey in test/plans gets the plan that's beside it" with scenarios {
   with_tool(() => {
     expect run_command("- {options}".trim(), input: recorded("{name}.json"))
       == CommandResult { stdout: recorded("{name}.txt") }
+  })
+}
+
+test "a pass under half a swath long that's only out of range stays whole" with scenarios {
+  with_tool(() => {
+    expect run_command("- --heading 0", input: recorded("cut_short_pass_out_of_range.json"))
+      == CommandResult {
+        exit_code: 1,
+        stdout: recorded("cut_short_pass_out_of_range.txt"),
+        stderr: "seabed: no dive is possible\n",
+      }
   })
 }
 

@@ -1,0 +1,8 @@
+{
+  "outline": [[0, 0], [40, 0], [40, 400], [0, 400]],
+  "launch_points": [{"name": "quay", "at": [20, -80]}],
+  "recovery_points": [{"name": "boat", "at": [20, 480]}],
+  "sonar": {"width_m": 40},
+  "robot": {"speed_mps": 2, "turn_radius_m": 10, "power_w": 72, "battery_wh": 20, "reserve_percent": 20},
+  "current": {"speed_mps": 1.2, "toward_deg": 90}
+}
