@@ -8,7 +8,7 @@ import ./vehicle { Battery, Vehicle }
 
 // Plans the bay's one dive, tampers with it, and audits it against another survey.
 fn fault_in(survey: Survey, tamper: fn(edit Dive)) -> Fault? {
-  made = plan.for_heading(bay(), Router(bay().chart, bay().vehicle), 0.0)
+  made = plan.for_heading(Router(bay()), 0.0)
   var dive = copy made.schedule.dives[0]
   tamper(edit dive)
   fault(survey, made.passes, dive)
@@ -53,7 +53,7 @@ test "a dive that's been tampered with is refused" {
 
 test "a dive needs the survey's whole lead-in, and a zone is noticed on one" {
   survey = Survey { ..bay(), lead_in: 30.0 }
-  made = plan.for_heading(survey, Router(survey.chart, survey.vehicle), 0.0)
+  made = plan.for_heading(Router(survey), 0.0)
   dive = made.schedule.dives[0]
   expect fault(survey, made.passes, dive) is none
   expect fault(Survey { ..survey, lead_in: each(0.0, 30.01) }, made.passes, dive) == :wrong_lead_in

@@ -119,10 +119,12 @@ pub spec fn times_assigned(dives: [Dive], uncovered: [Int], pass: Int) -> Int {
 }
 
 // What the dives are made from.
-pub data Planner { passes: [Pass], router: read Router, vehicle: Vehicle, usable_joules: Int }
+pub data Planner { passes: [Pass], router: read Router, usable_joules: Int }
+
+pub fn Planner.vehicle(self) -> Vehicle { @router.survey.vehicle }
 
 pub spec fn Planner.is_priced(self) -> Bool {
-  identical(@router.vehicle, @vehicle) and every pass in @passes { pass.is_priced(@vehicle) }
+  every pass in @passes { pass.is_priced(@vehicle()) }
 }
 
 pub spec fn Planner.has_lead_ins(self, length: F64) -> Bool {
@@ -141,7 +143,7 @@ fn Planner.candidates(self, from: Pose, waiting: [Int], left: Int) -> List<Candi
   var found = List<Candidate>()
   for slot, pass in waiting {
     for index, sortie in @passes[pass].sorties {
-      least = @vehicle.least_joules(from.at, sortie.run.start().at)
+      least = @vehicle().least_joules(from.at, sortie.run.start().at)
       if least + sortie.run.joules + sortie.homeward.joules <= left {
         found.push(Candidate { slot, sortie: index, least })
       }
@@ -163,7 +165,7 @@ fn Planner.extension(self, from: Pose, waiting: [Int], left: Int) -> Extension? 
   }
 
   claim if @is_priced() and result is some(next) {
-    next.visit.is_priced(@vehicle) and next.homeward.is_priced(@vehicle)
+    next.visit.is_priced(@vehicle()) and next.homeward.is_priced(@vehicle())
   }
 
   claim every length: F64 {
@@ -204,7 +206,7 @@ fn Planner.draft(self, first: Int, sortie: Sortie, waiting: [Int]) -> Draft {
   }
 
   claim result.follows(first, waiting)
-  claim if @is_priced() and sortie.is_priced(@vehicle) { result.dive.is_priced(@vehicle) }
+  claim if @is_priced() and sortie.is_priced(@vehicle()) { result.dive.is_priced(@vehicle()) }
   claim every length: F64 {
     if @has_lead_ins(length) and sortie.run.has_lead_in(length) { result.dive.has_lead_ins(length) }
   }
@@ -242,7 +244,7 @@ fn Planner.best_draft(self, first: Int, waiting: [Int]) -> Draft? {
     draft.dive.fits(@usable_joules) and draft.follows(first, waiting)
   }
 
-  claim if @is_priced() and result is some(draft) { draft.dive.is_priced(@vehicle) }
+  claim if @is_priced() and result is some(draft) { draft.dive.is_priced(@vehicle()) }
   claim if result is none { @is_out_of_reach(first) }
   claim every length: F64 {
     if @has_lead_ins(length) and result is some(draft) { draft.dive.has_lead_ins(length) }
@@ -264,7 +266,7 @@ pub fn Planner.schedule(self) -> Schedule {
   // Every dive gets home on the usable part of the battery.
   claim every dive in result.dives { dive.fits(@usable_joules) }
   claim if @is_priced() {
-    every dive in result.dives { dive.is_priced(@vehicle) }
+    every dive in result.dives { dive.is_priced(@vehicle()) }
   }
 
   claim every length: F64 {

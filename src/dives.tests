@@ -4,10 +4,10 @@ import ./survey { Survey }
 import ./vehicle { Battery, Capacity }
 
 fn schedule_for(survey: Survey) -> Schedule {
-  router = Router(survey.chart, survey.vehicle)
-  found = passes.of_lines(survey, router, layout.lay_out(survey, 0.0))
+  router = Router(survey)
+  found = passes.of_lines(router, layout.lay_out(survey, 0.0))
   usable_joules = survey.battery.usable_joules()
-  Planner { passes: found, router, vehicle: survey.vehicle, usable_joules }.schedule()
+  Planner { passes: found, router, usable_joules }.schedule()
 }
 
 fn with_battery(capacity: Capacity) -> Survey {

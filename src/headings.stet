@@ -83,9 +83,9 @@ pub fn compare(survey: Survey, headings: [F64]) -> Comparison {
     every dive in each.schedule.dives { audit.fault(survey, each.passes, dive) is none }
   }
 
-  router = Router(survey.chart, survey.vehicle)
+  router = Router(survey)
   progress = resume.progress(survey)
-  plans = parallel.map(headings, heading => plan.for_heading(survey, router, heading, progress))
+  plans = parallel.map(headings, heading => plan.for_heading(router, heading, progress))
   scores = plans.map(each => {
     Score { seen: each.coverage.seen(), dives: each.schedule.dives.size, joules: each.joules() }
   })

@@ -92,24 +92,24 @@ fn lead_in_to(end: Pose, length: F64) -> Leg? {
   Leg { start: Pose { ..end, at: end.at - end.course * length }, end, length }
 }
 
-fn way_out(survey: Survey, router: Router, inward: Pose, lead_in: Leg?) -> Route? {
-  launches = survey.launch_points.map(site => Place.site(site.at))
+fn way_out(router: Router, inward: Pose, lead_in: Leg?) -> Route? {
+  launches = router.survey.launch_points.map(site => Place.site(site.at))
   leg = lead_in else return router.find(launches, [:pose(inward)])
 
   // A pass stops where there's just room to turn, so beside an area its lead-in often has none.
-  if not survey.chart.is_clear(leg) or router.is_cut_off(leg.start, launches) { return none }
+  if not router.survey.chart.is_clear(leg) or router.is_cut_off(leg.start, launches) { return none }
   router.find(launches, [:pose(leg.start)])
 }
 
-fn End.new(survey: Survey, router: Router, inward: Pose) -> End {
-  claim result.is_priced(router.vehicle) and result.has_lead_in(survey.lead_in)
+fn End.new(router: Router, inward: Pose) -> End {
+  claim result.is_priced(router.survey.vehicle) and result.has_lead_in(router.survey.lead_in)
 
-  lead_in = lead_in_to(inward, survey.lead_in)
-  recoveries = survey.recovery_points.map(site => Place.site(site.at))
+  lead_in = lead_in_to(inward, router.survey.lead_in)
+  recoveries = router.survey.recovery_points.map(site => Place.site(site.at))
   End {
     inward,
     lead_in,
-    outbound: way_out(survey, router, inward, lead_in),
+    outbound: way_out(router, inward, lead_in),
     homeward: router.find([:pose(inward.reversed())], recoveries),
   }
 }
@@ -159,11 +159,10 @@ fn pass_between(survey: Survey, first: End, last: End) -> Pass {
 }
 
 // Both poses face along the pass.
-fn pass_along(survey: Survey, router: Router, start: Pose, end: Pose) -> Pass {
-  proved require identical(router.vehicle, survey.vehicle)
-  claim result.is_priced(survey.vehicle) and result.has_lead_ins(survey.lead_in)
+fn pass_along(router: Router, start: Pose, end: Pose) -> Pass {
+  claim result.is_priced(router.survey.vehicle) and result.has_lead_ins(router.survey.lead_in)
 
-  pass_between(survey, End(survey, router, start), End(survey, router, end.reversed()))
+  pass_between(router.survey, End(router, start), End(router, end.reversed()))
 }
 
 // Whether a dive could go to the point and home if nothing were in the way.
@@ -196,47 +195,43 @@ fn farthest_mark(survey: Survey, first: End, lasts: [(Int, End)]) -> Int? {
 
 // Cuts a line at some of its marks, into the longest pieces that can be flown, and the pieces
 // between them that can't.
-fn cut_at(survey: Survey, router: Router, marks: [Pose]) -> List<Pass> {
-  proved require identical(router.vehicle, survey.vehicle)
-  claim every pass in result { pass.is_priced(survey.vehicle) }
-  claim every pass in result { pass.has_lead_ins(survey.lead_in) }
+fn cut_at(router: Router, marks: [Pose]) -> List<Pass> {
+  claim every pass in result { pass.is_priced(router.survey.vehicle) }
+  claim every pass in result { pass.has_lead_ins(router.survey.lead_in) }
 
   steps = marks.size - 1
 
   // A line may run far beyond the battery's range, so only the marks in reach are tried as ends.
-  reached =
-    List.filled_by(steps + 1, mark => mark).filter(mark => is_in_reach(survey, marks[mark].at))
-  lasts = reached.map(mark => (mark, End(survey, router, marks[mark].reversed())))
+  reached = List
+    .filled_by(steps + 1, mark => mark)
+    .filter(mark => is_in_reach(router.survey, marks[mark].at))
+  lasts = reached.map(mark => (mark, End(router, marks[mark].reversed())))
 
   // The pieces so far cover the line as far as the mark `done`.
   var pieces = List<Pass>(), done = 0
   for index, from in reached {
     if from < done or index == reached.size - 1 { continue }
-    var first = End(survey, router, marks[from])
-    var farthest = farthest_mark(survey, first, lasts[index + 1..])
+    var first = End(router, marks[from])
+    var farthest = farthest_mark(router.survey, first, lasts[index + 1..])
 
     // The router may miss the best way to a cut. So that no cut strands ground that a longer piece
     // would cover, the robot may come along the line from an earlier mark.
     for earlier in reverse reached[..index] {
-      invariant first.is_priced(survey.vehicle) and first.has_lead_in(survey.lead_in)
+      invariant first.is_priced(router.survey.vehicle) and first.has_lead_in(router.survey.lead_in)
 
       if farthest is not none or from > done { break }
-      first = End(survey, router, marks[earlier]).moved_in(survey, marks[from])
-      farthest = farthest_mark(survey, first, lasts[index + 1..])
+      first = End(router, marks[earlier]).moved_in(router.survey, marks[from])
+      farthest = farthest_mark(router.survey, first, lasts[index + 1..])
     }
 
     to = farthest else continue
-    if done < from {
-      pieces.push(pass_along(survey, router, marks[done], marks[from]))
-    }
+    if done < from { pieces.push(pass_along(router, marks[done], marks[from])) }
 
-    pieces.push(pass_between(survey, first, End(survey, router, marks[to].reversed())))
+    pieces.push(pass_between(router.survey, first, End(router, marks[to].reversed())))
     done = to
   }
 
-  if done < steps {
-    pieces.push(pass_along(survey, router, marks[done], marks[steps]))
-  }
+  if done < steps { pieces.push(pass_along(router, marks[done], marks[steps])) }
 
   pieces
 }
@@ -246,22 +241,21 @@ fn flown_length(pieces: [Pass], usable_joules: Int) -> F64 {
 }
 
 // Cuts up a line that the obstacle keeps any dive from flying whole.
-fn cut_up(survey: Survey, router: Router, line: Leg, obstacle: Obstacle) -> List<Pass> {
-  proved require identical(router.vehicle, survey.vehicle)
-  claim every pass in result { pass.is_priced(survey.vehicle) }
-  claim every pass in result { pass.has_lead_ins(survey.lead_in) }
+fn cut_up(router: Router, line: Leg, obstacle: Obstacle) -> List<Pass> {
+  claim every pass in result { pass.is_priced(router.survey.vehicle) }
+  claim every pass in result { pass.has_lead_ins(router.survey.lead_in) }
 
-  steps = step_count(survey, line)
+  steps = step_count(router.survey, line)
   var marks =
     List.filled_by(steps + 1, mark => line.pose_after(line.length * F64(mark) / F64(steps)))
-  pieces = cut_at(survey, router, marks)
-  if survey.lead_in == 0.0 or obstacle is not :no_route or steps % 2 == 0 { return pieces }
-  usable = survey.battery.usable_joules()
+  pieces = cut_at(router, marks)
+  if router.survey.lead_in == 0.0 or obstacle is not :no_route or steps % 2 == 0 { return pieces }
+  usable = router.survey.battery.usable_joules()
   if pieces.all(piece => piece.obstacle(usable) is none) { return pieces }
 
   // There may only be room for lead-ins at the middle, where none of these steps ends.
   marks.insert(steps / 2 + 1, line.pose_after(line.length / 2.0))
-  halved = cut_at(survey, router, marks)
+  halved = cut_at(router, marks)
   if flown_length(halved, usable) > flown_length(pieces, usable) + negligible {
     halved
   } else {
@@ -270,32 +264,30 @@ fn cut_up(survey: Survey, router: Router, line: Leg, obstacle: Obstacle) -> List
 }
 
 // Returns the passes that the lines make, in the same order.
-pub fn of_lines(survey: Survey, router: Router, lines: [Leg]) -> List<Pass> {
-  proved require identical(router.vehicle, survey.vehicle)
-  claim every pass in result { pass.is_priced(survey.vehicle) }
-  claim every pass in result { pass.has_lead_ins(survey.lead_in) }
+pub fn of_lines(router: Router, lines: [Leg]) -> List<Pass> {
+  claim every pass in result { pass.is_priced(router.survey.vehicle) }
+  claim every pass in result { pass.has_lead_ins(router.survey.lead_in) }
 
   lines.flat_map(line => {
-    whole = pass_along(survey, router, line.start, line.end)
-    obstacle = whole.obstacle(survey.battery.usable_joules()) else return [whole]
-    cut_up(survey, router, line, obstacle)
+    whole = pass_along(router, line.start, line.end)
+    obstacle = whole.obstacle(router.survey.battery.usable_joules()) else return [whole]
+    cut_up(router, line, obstacle)
   })
 }
 
 // Returns these pieces of a pass, or the whole pass if it can be flown and one of them can't.
-pub fn trimmed(survey: Survey, router: Router, whole: Pass, pieces: [Span]) -> List<Pass> {
-  proved require identical(router.vehicle, survey.vehicle)
-  claim if whole.is_priced(survey.vehicle) {
-    every pass in result { pass.is_priced(survey.vehicle) }
+pub fn trimmed(router: Router, whole: Pass, pieces: [Span]) -> List<Pass> {
+  claim if whole.is_priced(router.survey.vehicle) {
+    every pass in result { pass.is_priced(router.survey.vehicle) }
   }
 
-  claim if whole.has_lead_ins(survey.lead_in) {
-    every pass in result { pass.has_lead_ins(survey.lead_in) }
+  claim if whole.has_lead_ins(router.survey.lead_in) {
+    every pass in result { pass.has_lead_ins(router.survey.lead_in) }
   }
 
   // Trimming never leaves any of a pass uncovered that a dive could have flown.
-  claim if whole.obstacle(survey.battery.usable_joules()) is none {
-    every pass in result { pass.obstacle(survey.battery.usable_joules()) is none }
+  claim if whole.obstacle(router.survey.battery.usable_joules()) is none {
+    every pass in result { pass.obstacle(router.survey.battery.usable_joules()) is none }
   }
 
   claim result.is_empty() == pieces.is_empty()
@@ -305,10 +297,10 @@ pub fn trimmed(survey: Survey, router: Router, whole: Pass, pieces: [Span]) -> L
     start = if piece.low < negligible { line.start } else { line.pose_after(piece.low) }
     end = if piece.high > line.length - negligible { line.end } else { line.pose_after(piece.high) }
     if start == line.start and end == line.end { return whole }
-    pass_along(survey, router, start, end)
+    pass_along(router, start, end)
   })
 
-  usable = survey.battery.usable_joules()
+  usable = router.survey.battery.usable_joules()
   if whole.obstacle(usable) is none and found.any(pass => pass.obstacle(usable) is not none) {
     return [whole]
   }

@@ -7,7 +7,7 @@ import ./vehicle { Battery, Capacity, Vehicle, WattHours }
 // Returns the length of each piece of a line due north from (25, 0), and what stops it.
 fn pieces(survey: Survey, length: F64) -> List<(F64, Obstacle?)> {
   line = straight(pose(25.0, 0.0, 0.0), length)
-  of_lines(survey, Router(survey.chart, survey.vehicle), [line]).map(pass => {
+  of_lines(Router(survey), [line]).map(pass => {
     (pass.line.length, pass.obstacle(survey.battery.usable_joules()))
   })
 }
@@ -97,9 +97,9 @@ test "a pass down a blind alley is flown only as far as the robot can get out" {
 
 // Returns the ends of what's kept of a pass due north from (25, 0) to (25, 400), and what stops it.
 fn kept(survey: Survey, ends: [(F64, F64)]) -> List<(F64, F64, Obstacle?)> {
-  router = Router(survey.chart, survey.vehicle)
-  whole = pass_along(survey, router, pose(25.0, 0.0, 0.0), pose(25.0, 400.0, 0.0))
-  trimmed(survey, router, whole, ends.map(((low, high)) => Span { low, high })).map(pass => {
+  router = Router(survey)
+  whole = pass_along(router, pose(25.0, 0.0, 0.0), pose(25.0, 400.0, 0.0))
+  trimmed(router, whole, ends.map(((low, high)) => Span { low, high })).map(pass => {
     (pass.line.start.at.y, pass.line.end.at.y, pass.obstacle(survey.battery.usable_joules()))
   })
 }
@@ -128,7 +128,7 @@ test "a piece of a pass that can't be flown is flown if it can be, or else liste
 // piece of a line due north from (25, 0) to (25, 400).
 fn runs(survey: Survey) -> List<List<(F64, F64, F64)>> {
   line = straight(pose(25.0, 0.0, 0.0), 400.0)
-  of_lines(survey, Router(survey.chart, survey.vehicle), [line]).map(pass => {
+  of_lines(Router(survey), [line]).map(pass => {
     pass.sorties.map(
       each => (each.run.start().at.y, each.run.line.start.at.y, each.run.line.end.at.y)
     )
@@ -197,14 +197,14 @@ test "no step is left uncovered that a dive could fly as part of a longer piece"
   charge: Charge,
 ) {
   survey = beside_line(east, north, each(0.0, 30.0), WattHours.units(100 * charge))
-  router = Router(survey.chart, survey.vehicle)
+  router = Router(survey)
   usable = survey.battery.usable_joules()
-  cut = of_lines(survey, router, [straight(pose(25.0, 0.0, 0.0), 200.0)])
+  cut = of_lines(router, [straight(pose(25.0, 0.0, 0.0), 200.0)])
   uncovered = cut.filter(pass => pass.obstacle(usable) is not none).map(pass => pass.line)
   marks = List.filled_by(9, step => pose(25.0, 25.0 * F64(step), 0.0))
   for index, start in marks {
     for end in marks[index + 1..] {
-      if pass_along(survey, router, start, end).obstacle(usable) is not none { continue }
+      if pass_along(router, start, end).obstacle(usable) is not none { continue }
       expect uncovered.all(line => line.end.at.y <= start.at.y or end.at.y <= line.start.at.y)
     }
   }

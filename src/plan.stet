@@ -32,39 +32,30 @@ pub spec fn Plan.is_sound(self, survey: Survey) -> Bool {
     }
 }
 
-fn left_to_fly(
-  survey: Survey,
-  router: Router,
-  take fresh: List<Pass>,
-  progress: Progress?,
-) -> List<Pass> {
-  proved require identical(router.vehicle, survey.vehicle)
-  proved require every pass in fresh { pass.is_priced(survey.vehicle) }
-  proved require every pass in fresh { pass.has_lead_ins(survey.lead_in) }
-  claim every pass in result { pass.is_priced(survey.vehicle) }
-  claim every pass in result { pass.has_lead_ins(survey.lead_in) }
+fn left_to_fly(router: Router, take fresh: List<Pass>, progress: Progress?) -> List<Pass> {
+  proved require every pass in fresh { pass.is_priced(router.survey.vehicle) }
+  proved require every pass in fresh { pass.has_lead_ins(router.survey.lead_in) }
+  claim every pass in result { pass.is_priced(router.survey.vehicle) }
+  claim every pass in result { pass.has_lead_ins(router.survey.lead_in) }
   claim if progress is none { identical(result, old fresh) }
 
   so_far = progress else return fresh
-  fresh.flat_map(pass => passes.trimmed(survey, router, pass, so_far.pieces(survey, pass.line)))
+  fresh.flat_map(pass => passes.trimmed(router, pass, so_far.pieces(router.survey, pass.line)))
 }
 
-pub fn for_heading(
-  survey: Survey,
-  router: Router,
-  heading: F64,
-  progress: Progress? = none,
-) -> Plan {
-  proved require identical(router.vehicle, survey.vehicle)
-  claim result.is_sound(survey)
+pub fn for_heading(router: Router, heading: F64, progress: Progress? = none) -> Plan {
+  claim result.is_sound(router.survey)
   claim if result.is_finished { progress is not none and result.passes.is_empty() }
-  claim every dive in result.schedule.dives { audit.fault(survey, result.passes, dive) is none }
+  claim every dive in result.schedule.dives {
+    audit.fault(router.survey, result.passes, dive) is none
+  }
 
-  fresh = passes.of_lines(survey, router, layout.lay_out(survey, heading))
+  survey = router.survey
+  fresh = passes.of_lines(router, layout.lay_out(survey, heading))
   had_passes = not fresh.is_empty()
-  found = left_to_fly(survey, router, fresh, progress)
+  found = left_to_fly(router, fresh, progress)
   usable_joules = survey.battery.usable_joules()
-  schedule = Planner { passes: found, router, vehicle: survey.vehicle, usable_joules }.schedule()
+  schedule = Planner { passes: found, router, usable_joules }.schedule()
   for dive in schedule.dives {
     if audit.fault(survey, found, dive) is some(fault) { panic("a planned dive {fault.message}") }
   }

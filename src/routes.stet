@@ -1,10 +1,10 @@
 // Finds a cheap way from one place to another that stays clear of the forbidden areas.
 import parallel
 import ./basins { Basins }
-import ./chart { Chart }
 import ./gates
 import ./geometry { Point }
 import ./legs { Leg, Pose }
+import ./survey { Survey }
 import ./turns { Track }
 import ./vehicle { Vehicle }
 
@@ -37,23 +37,21 @@ data Hop { route: Route, is_shortest: Bool }
 
 data Link { to: Int, joules: Int }
 
-// `links[g]` has the hops from gate g to other gates.
+// A survey, and the ways through its water. `links[g]` has the hops from gate g to other gates.
 pub type Router {
-  chart: Chart,
+  pub readonly survey: Survey,
   basins: Basins,
-  pub readonly vehicle: Vehicle,
   gates: List<Pose>,
   links: List<List<Link>>,
 }
 
-pub fn Router.new(chart: Chart, vehicle: Vehicle) -> Router {
-  claim identical(result.vehicle, vehicle)
+pub fn Router.new(survey: Survey) -> Router {
+  claim identical(result.survey, survey)
 
   unlinked = Router {
-    chart,
-    basins: Basins(chart),
-    vehicle,
-    gates: gates.around(chart, vehicle.turn_radius()),
+    survey,
+    basins: Basins(survey.chart),
+    gates: gates.around(survey.chart, survey.vehicle.turn_radius()),
     links: [],
   }
 
@@ -64,7 +62,10 @@ pub fn Router.new(chart: Chart, vehicle: Vehicle) -> Router {
 fn Router.links_from(self, gate: Pose) -> List<Link> {
   var links = List<Link>()
   for to, other in @gates {
-    if other == gate or not gates.are_in_line(gate, other, @vehicle.turn_radius()) { continue }
+    if other == gate or not gates.are_in_line(gate, other, @survey.vehicle.turn_radius()) {
+      continue
+    }
+
     if @hop(:pose(gate), :pose(other)) is some(hop) {
       links.push(Link { to, joules: hop.route.joules })
     }
@@ -93,20 +94,20 @@ fn loops(from: Place, to: Place, radius: F64) -> List<Track> {
 
 // Returns the route along a track, unless a zone is in the way.
 fn Router.follow(self, track: Track, to: Place) -> Route? {
-  claim if result is some(route) { route.is_priced(@vehicle) }
+  claim if result is some(route) { route.is_priced(@survey.vehicle) }
 
-  if not track.legs.all(leg => @chart.is_clear(leg)) { return none }
+  if not track.legs.all(leg => @survey.chart.is_clear(leg)) { return none }
 
   // A track misses its end by a rounding error, which could be printed as another centimeter.
   var legs = copy track.legs
   if edit legs.last() is some(last) { last.end.at = to.at() }
-  Route(@vehicle, legs)
+  Route(@survey.vehicle, legs)
 }
 
 fn Router.hop(self, from: Place, to: Place) -> Hop? {
-  claim if result is some(hop) { hop.route.is_priced(@vehicle) }
+  claim if result is some(hop) { hop.route.is_priced(@survey.vehicle) }
 
-  for rank, track in tracks(from, to, @vehicle.turn_radius()) {
+  for rank, track in tracks(from, to, @survey.vehicle.turn_radius()) {
     if @follow(track, to) is some(route) { return Hop { route, is_shortest: rank == 0 } }
   }
 
@@ -117,9 +118,9 @@ fn Router.hop(self, from: Place, to: Place) -> Hop? {
 
 // Returns the shortest loop that's clear, between places that are too close for a plain turn.
 fn Router.by_loop(self, from: Place, to: Place) -> Route? {
-  claim if result is some(route) { route.is_priced(@vehicle) }
+  claim if result is some(route) { route.is_priced(@survey.vehicle) }
 
-  for track in loops(from, to, @vehicle.turn_radius()) {
+  for track in loops(from, to, @survey.vehicle.turn_radius()) {
     if @follow(track, to) is some(route) { return route }
   }
 
@@ -135,12 +136,12 @@ fn Router.are_apart(self, starts: [Place], goals: [Place]) -> Bool {
 // Returns the cheapest route that it finds from any of the starts to any of the goals, if that
 // takes at most `limit` joules. The starts have to be in open water.
 pub fn Router.find(self, starts: [Place], goals: [Place], limit: Int = Int.max_value()) -> Route? {
-  claim if result is some(route) { route.joules <= limit and route.is_priced(@vehicle) }
+  claim if result is some(route) { route.joules <= limit and route.is_priced(@survey.vehicle) }
 
   var best: Route? = none, bound = limit, least_obstructed: Int? = none
   for start in starts {
     for goal in goals {
-      least = @vehicle.least_joules(start.at(), goal.at())
+      least = @survey.vehicle.least_joules(start.at(), goal.at())
       if least > bound { continue }
       hop = @hop(start, goal)
       if hop?.is_shortest != true { least_obstructed = min(least, least_obstructed else least) }
@@ -162,7 +163,7 @@ pub fn Router.find(self, starts: [Place], goals: [Place], limit: Int = Int.max_v
 // shore, the route may go to a distant gate just to turn.
 pub fn Router.shortened(self, take route: Route, from: Pose, to: Pose) -> Route {
   claim result.joules <= old route.joules
-  claim if (old route).is_priced(@vehicle) { result.is_priced(@vehicle) }
+  claim if (old route).is_priced(@survey.vehicle) { result.is_priced(@survey.vehicle) }
 
   if @hop(:pose(from), :pose(to)) is not none { return route }
   looped = @by_loop(:pose(from), :pose(to)) else return route
@@ -191,7 +192,7 @@ fn is_better(lead: Lead, other: Lead) -> Bool { lead.estimate < other.estimate }
 fn Router.least_to_finish(self, gate: Pose, goals: [Place]) -> Int {
   var least = Int.max_value()
   for goal in goals {
-    least = min(least, @vehicle.least_joules(gate.at, goal.at()))
+    least = min(least, @survey.vehicle.least_joules(gate.at, goal.at()))
   }
 
   least
@@ -199,13 +200,13 @@ fn Router.least_to_finish(self, gate: Pose, goals: [Place]) -> Int {
 
 // Searches by A* for the cheapest route that goes through gates.
 fn Router.detour(self, starts: [Place], goals: [Place], limit: Int) -> Route? {
-  claim if result is some(route) { route.joules <= limit and route.is_priced(@vehicle) }
+  claim if result is some(route) { route.joules <= limit and route.is_priced(@survey.vehicle) }
 
   to_finish = @gates.map(gate => @least_to_finish(gate, goals))
   var first_leads = List<Lead>()
   for index, start in starts {
     for gate, pose in @gates {
-      estimate = @vehicle.least_joules(start.at(), pose.at) + to_finish[gate]
+      estimate = @survey.vehicle.least_joules(start.at(), pose.at) + to_finish[gate]
       if estimate <= limit {
         first_leads.push(Lead { gate, via: :start(index), joules: none, estimate })
       }
@@ -226,7 +227,7 @@ fn Router.detour(self, starts: [Place], goals: [Place], limit: Int) -> Route? {
     came_by[lead.gate] = lead.via
     for goal in goals {
       if @hop(here, goal) is some(last) and joules + last.route.joules <= bound {
-        route = Route(@vehicle, @legs_to(lead.gate, came_by, starts) + last.route.legs)
+        route = Route(@survey.vehicle, @legs_to(lead.gate, came_by, starts) + last.route.legs)
         if route.joules > bound { panic("a route costs what the search added up") }
         bound = route.joules - 1
         best = route

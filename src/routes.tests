@@ -1,4 +1,4 @@
-import ./chart { Zone }
+import ./chart { Chart, Zone }
 import ./geometry { distance, point }
 import ./samples { bay, block, disk, pose }
 
@@ -6,7 +6,8 @@ type Degrees = Int where 0 <= it < 360
 type Radius = Int where 1 <= it <= 40
 
 fn router(zones: [Zone], radius: F64 = 10.0) -> Router {
-  Router(Chart(zones, 2.0), Vehicle { ..bay().vehicle, still_water_radius: radius })
+  vehicle = Vehicle { ..bay().vehicle, still_water_radius: radius }
+  Router(Survey { ..bay(), chart: Chart(zones, 2.0), vehicle })
 }
 
 fn length(route: Route?) -> F64 {

@@ -7,7 +7,7 @@ import ./samples { bay, block, disk }
 import ./survey { Survey }
 
 test "the waypoints are the launch and the end of each leg, in centimeters" {
-  dive = plan.for_heading(bay(), Router(bay().chart, bay().vehicle), 0.0).schedule.dives[0]
+  dive = plan.for_heading(Router(bay()), 0.0).schedule.dives[0]
   found = of_dive(bay().vehicle, dive)
   expect found[..4].map(each => (each.at.x, each.at.y, each.length))
     == [(2500, -10_000, 0), (2500, 0, 10_000), (2500, 40_000, 40_000), (3500, 41_000, 1571)]
@@ -17,7 +17,7 @@ test "the waypoints are the launch and the end of each leg, in centimeters" {
 }
 
 test "a zone is noticed on a pass, in a turn, on the way home and all around" {
-  dive = plan.for_heading(bay(), Router(bay().chart, bay().vehicle), 0.0).schedule.dives[0]
+  dive = plan.for_heading(Router(bay()), 0.0).schedule.dives[0]
   route = of_dive(bay().vehicle, dive)
   for zone in [
     disk(75.0, 200.0, 1.0),
@@ -36,7 +36,7 @@ test "a zone is noticed on a pass, in a turn, on the way home and all around" {
 
 test "a zone is noticed on a lead-in" {
   survey = Survey { ..bay(), lead_in: 30.0 }
-  dive = plan.for_heading(survey, Router(survey.chart, survey.vehicle), 0.0).schedule.dives[0]
+  dive = plan.for_heading(Router(survey), 0.0).schedule.dives[0]
   route = of_dive(survey.vehicle, dive)
   expect not is_clear(forbidden_areas(Chart([disk(75.0, 415.0, 1.0)], 0.0)), route)
   expect is_clear(forbidden_areas(Chart([disk(77.0, 415.0, 1.0)], 0.0)), route)
