@@ -7,7 +7,7 @@ import ./survey { Survey }
 // Passes are clipped this many meters short, so that rounding can't put an end too near a zone.
 const slack = 0.01
 
-// A pass that an obstacle clips to less than this, in meters, isn't worth a number.
+// A pass that a zone clips to less than this, in meters, isn't worth a number.
 const shortest_pass = 0.05
 
 // The line at `y` that passes lie on, and the band of ground that's theirs to see.
@@ -68,12 +68,12 @@ fn with_turning_room(survey: Survey, frame: Frame, y: F64, water: Span) -> Span?
 pub fn lay_out(survey: Survey, heading: F64) -> List<Leg> {
   frame = Frame.along(heading)
   outline = frame.project(survey.outline)
-  obstacles = survey.chart.zones.map(zone => (frame.project(zone.shape), survey.chart.berth(zone)))
+  zones = survey.chart.zones.map(zone => (frame.project(zone.shape), survey.chart.berth(zone)))
   extent = spans.hull(outline.corners.map(corner => corner.y))
   var passes = List<Leg>()
   for lane in lanes(extent, survey.sonar_width, survey.spacing) {
     wanted = spans.union(spans.shadow(outline, lane.band).map(span => long_enough(span)))
-    blocked = obstacles.flat_map(((shape, berth)) => spans.near(shape, berth + slack, lane.y))
+    blocked = zones.flat_map(((shape, berth)) => spans.near(shape, berth + slack, lane.y))
     for water in spans.subtract([spans.whole_line], spans.union(blocked)) {
       if wanted.all(span => span.overlap(water) is none) { continue }
 

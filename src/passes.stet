@@ -61,15 +61,21 @@ pub spec fn Pass.has_lead_ins(self, length: F64) -> Bool {
   every sortie in @sorties { sortie.run.has_lead_in(length) }
 }
 
-pub table Obstacle | reason: Str {
-  no_route         | "no safe way out to it and home was found"
-  out_of_range     | "out of the battery's range"
+// Whether a dive could fly this pass alone.
+pub fn Pass.is_flyable(self, survey: Survey) -> Bool {
+  usable_joules = survey.battery.usable_joules()
+  @sorties.any(sortie => sortie.joules() <= usable_joules)
+}
+
+pub table Reason | message: Str {
+  no_route       | "no safe way out to it and home was found"
+  out_of_range   | "out of the battery's range"
 }
 
 // Says why no dive can fly this pass alone, or returns none if one can.
-pub fn Pass.obstacle(self, usable_joules: Int) -> Obstacle? {
-  if @sorties.is_empty() { return :no_route }
-  if @sorties.all(sortie => sortie.joules() > usable_joules) { :out_of_range } else { none }
+pub fn Pass.why_uncovered(self, survey: Survey) -> Reason? {
+  if @is_flyable(survey) { return none }
+  if @sorties.is_empty() { :no_route } else { :out_of_range }
 }
 
 // One end of a pass. `inward` faces along the pass, and `homeward` sets off the other way.
@@ -187,9 +193,8 @@ fn step_count(survey: Survey, line: Leg) -> Int {
 
 // Returns the farthest mark that a dive can fly a piece to.
 fn farthest_mark(survey: Survey, first: End, lasts: [(Int, End)]) -> Int? {
-  usable = survey.battery.usable_joules()
   (mark, _) =
-    try lasts.last_where(((_, last)) => pass_between(survey, first, last).obstacle(usable) is none)
+    try lasts.last_where(((_, last)) => pass_between(survey, first, last).is_flyable(survey))
   mark
 }
 
@@ -236,12 +241,12 @@ fn cut_at(router: Router, marks: [Pose]) -> List<Pass> {
   pieces
 }
 
-fn flown_length(pieces: [Pass], usable_joules: Int) -> F64 {
-  pieces.sum(piece => if piece.obstacle(usable_joules) is none { piece.line.length } else { 0.0 })
+fn flown_length(survey: Survey, pieces: [Pass]) -> F64 {
+  pieces.sum(piece => if piece.is_flyable(survey) { piece.line.length } else { 0.0 })
 }
 
-// Cuts up a line that the obstacle keeps any dive from flying whole.
-fn cut_up(router: Router, line: Leg, obstacle: Obstacle) -> List<Pass> {
+// Cuts up a line that no dive can fly whole.
+fn cut_up(router: Router, line: Leg, reason: Reason) -> List<Pass> {
   claim every pass in result { pass.is_priced(router.survey.vehicle) }
   claim every pass in result { pass.has_lead_ins(router.survey.lead_in) }
 
@@ -249,14 +254,13 @@ fn cut_up(router: Router, line: Leg, obstacle: Obstacle) -> List<Pass> {
   var marks =
     List.filled_by(steps + 1, mark => line.pose_after(line.length * F64(mark) / F64(steps)))
   pieces = cut_at(router, marks)
-  if router.survey.lead_in == 0.0 or obstacle is not :no_route or steps % 2 == 0 { return pieces }
-  usable = router.survey.battery.usable_joules()
-  if pieces.all(piece => piece.obstacle(usable) is none) { return pieces }
+  if router.survey.lead_in == 0.0 or reason is not :no_route or steps % 2 == 0 { return pieces }
+  if pieces.all(piece => piece.is_flyable(router.survey)) { return pieces }
 
   // There may only be room for lead-ins at the middle, where none of these steps ends.
   marks.insert(steps / 2 + 1, line.pose_after(line.length / 2.0))
   halved = cut_at(router, marks)
-  if flown_length(halved, usable) > flown_length(pieces, usable) + negligible {
+  if flown_length(router.survey, halved) > flown_length(router.survey, pieces) + negligible {
     halved
   } else {
     pieces
@@ -270,8 +274,8 @@ pub fn of_lines(router: Router, lines: [Leg]) -> List<Pass> {
 
   lines.flat_map(line => {
     whole = pass_along(router, line.start, line.end)
-    obstacle = whole.obstacle(router.survey.battery.usable_joules()) else return [whole]
-    cut_up(router, line, obstacle)
+    reason = whole.why_uncovered(router.survey) else return [whole]
+    cut_up(router, line, reason)
   })
 }
 
@@ -286,8 +290,8 @@ pub fn trimmed(router: Router, whole: Pass, pieces: [Span]) -> List<Pass> {
   }
 
   // Trimming never leaves any of a pass uncovered that a dive could have flown.
-  claim if whole.obstacle(router.survey.battery.usable_joules()) is none {
-    every pass in result { pass.obstacle(router.survey.battery.usable_joules()) is none }
+  claim if whole.is_flyable(router.survey) {
+    every pass in result { pass.is_flyable(router.survey) }
   }
 
   claim result.is_empty() == pieces.is_empty()
@@ -300,8 +304,7 @@ pub fn trimmed(router: Router, whole: Pass, pieces: [Span]) -> List<Pass> {
     pass_along(router, start, end)
   })
 
-  usable = router.survey.battery.usable_joules()
-  if whole.obstacle(usable) is none and found.any(pass => pass.obstacle(usable) is not none) {
+  if whole.is_flyable(router.survey) and not found.all(pass => pass.is_flyable(router.survey)) {
     return [whole]
   }
 

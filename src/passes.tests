@@ -5,11 +5,9 @@ import ./samples { bay, block, disk, pose, site }
 import ./vehicle { Battery, Capacity, Vehicle, WattHours }
 
 // Returns the length of each piece of a line due north from (25, 0), and what stops it.
-fn pieces(survey: Survey, length: F64) -> List<(F64, Obstacle?)> {
+fn pieces(survey: Survey, length: F64) -> List<(F64, Reason?)> {
   line = straight(pose(25.0, 0.0, 0.0), length)
-  of_lines(Router(survey), [line]).map(pass => {
-    (pass.line.length, pass.obstacle(survey.battery.usable_joules()))
-  })
+  of_lines(Router(survey), [line]).map(pass => { (pass.line.length, pass.why_uncovered(survey)) })
 }
 
 test "a pass that fits stays whole" { expect pieces(bay(), 400.0) == [(400.0, none)] }
@@ -61,8 +59,8 @@ fn in_current(current: Point) -> Survey {
 
 test "the near end of a pass is flown in a current that's almost as fast as the robot" {
   // At 3.9 m/s out and 0.1 m/s back, the battery goes 97.5 m each way.
-  (length, obstacle) = pieces(in_current(point(0.0, 1.9)), 2000.0)[0]
-  expect obstacle is none and 80.0 < length < 97.5
+  (length, reason) = pieces(in_current(point(0.0, 1.9)), 2000.0)[0]
+  expect reason is none and 80.0 < length < 97.5
 }
 
 type Tenths = Int where 0 <= it <= 19
@@ -72,8 +70,8 @@ test "in any current, most of what's in range is flown" (speed: Tenths, toward: 
   current = direction_of(F64(toward)) * (F64(speed) / 10.0)
   ahead = (4.0 - current.x * current.x).sqrt()
   reach = 1000.0 / (1.0 / (ahead + current.y) + 1.0 / (ahead - current.y))
-  (length, obstacle) = pieces(in_current(current), 3000.0)[0]
-  expect obstacle is none and 0.85 * reach < length < reach
+  (length, reason) = pieces(in_current(current), 3000.0)[0]
+  expect reason is none and 0.85 * reach < length < reach
 }
 
 test "a pass that's longer than a battery is shared between launch points" {
@@ -96,11 +94,11 @@ test "a pass down a blind alley is flown only as far as the robot can get out" {
 }
 
 // Returns the ends of what's kept of a pass due north from (25, 0) to (25, 400), and what stops it.
-fn kept(survey: Survey, ends: [(F64, F64)]) -> List<(F64, F64, Obstacle?)> {
+fn kept(survey: Survey, ends: [(F64, F64)]) -> List<(F64, F64, Reason?)> {
   router = Router(survey)
   whole = pass_along(router, pose(25.0, 0.0, 0.0), pose(25.0, 400.0, 0.0))
   trimmed(router, whole, ends.map(((low, high)) => Span { low, high })).map(pass => {
-    (pass.line.start.at.y, pass.line.end.at.y, pass.obstacle(survey.battery.usable_joules()))
+    (pass.line.start.at.y, pass.line.end.at.y, pass.why_uncovered(survey))
   })
 }
 
@@ -198,13 +196,12 @@ test "no step is left uncovered that a dive could fly as part of a longer piece"
 ) {
   survey = beside_line(east, north, each(0.0, 30.0), WattHours.units(100 * charge))
   router = Router(survey)
-  usable = survey.battery.usable_joules()
   cut = of_lines(router, [straight(pose(25.0, 0.0, 0.0), 200.0)])
-  uncovered = cut.filter(pass => pass.obstacle(usable) is not none).map(pass => pass.line)
+  uncovered = cut.filter(pass => not pass.is_flyable(survey)).map(pass => pass.line)
   marks = List.filled_by(9, step => pose(25.0, 25.0 * F64(step), 0.0))
   for index, start in marks {
     for end in marks[index + 1..] {
-      if pass_along(router, start, end).obstacle(usable) is not none { continue }
+      if not pass_along(router, start, end).is_flyable(survey) { continue }
       expect uncovered.all(line => line.end.at.y <= start.at.y or end.at.y <= line.start.at.y)
     }
   }

@@ -170,9 +170,9 @@ fn uncovered_section(survey: Survey, plan: Plan) -> Text {
   var text = "Uncovered passes\n"
   for index in plan.schedule.uncovered {
     pass = plan.passes[index]
-    obstacle = pass.obstacle(survey.battery.usable_joules()) else panic("it would have had a dive")
+    reason = pass.why_uncovered(survey) else panic("it would have had a dive")
     ends = "{position(spot_at(pass.line.start.at))} to {position(spot_at(pass.line.end.at))}"
-    text.add("pass {index + 1}, {ends}: {obstacle.reason}\n")
+    text.add("pass {index + 1}, {ends}: {reason.message}\n")
   }
 
   text
