@@ -61,6 +61,11 @@ pub spec fn Pass.has_lead_ins(self, length: F64) -> Bool {
   every sortie in @sorties { sortie.run.has_lead_in(length) }
 }
 
+// The pass is priced for the survey's vehicle, and has the survey's lead-in.
+pub spec fn Pass.suits(self, survey: Survey) -> Bool {
+  @is_priced(survey.vehicle) and @has_lead_ins(survey.lead_in)
+}
+
 // Whether a dive could fly this pass alone.
 pub fn Pass.is_flyable(self, survey: Survey) -> Bool {
   usable_joules = survey.battery.usable_joules()
@@ -93,6 +98,10 @@ spec fn End.has_lead_in(self, length: F64) -> Bool {
   length != 0.0 and leads_into(leg, @inward, length)
 }
 
+spec fn End.suits(self, survey: Survey) -> Bool {
+  @is_priced(survey.vehicle) and @has_lead_in(survey.lead_in)
+}
+
 fn lead_in_to(end: Pose, length: F64) -> Leg? {
   if length == 0.0 { return none }
   Leg { start: Pose { ..end, at: end.at - end.course * length }, end, length }
@@ -108,7 +117,7 @@ fn way_out(router: Router, inward: Pose, lead_in: Leg?) -> Route? {
 }
 
 fn End.new(router: Router, inward: Pose) -> End {
-  claim result.is_priced(router.survey.vehicle) and result.has_lead_in(router.survey.lead_in)
+  claim result.suits(router.survey)
 
   lead_in = lead_in_to(inward, router.survey.lead_in)
   recoveries = router.survey.recovery_points.map(site => Place.site(site.at))
@@ -128,7 +137,7 @@ fn leg_between(start: Pose, end: Pose) -> Leg {
 // Returns the end at a pose that's farther in, whose ways out and home run along the line and join
 // this one's.
 fn End.moved_in(self, survey: Survey, inward: Pose) -> End {
-  claim result.is_priced(survey.vehicle) and result.has_lead_in(survey.lead_in)
+  claim result.suits(survey)
 
   lead_in = lead_in_to(inward, survey.lead_in)
   onward = leg_between(@lead_in?.start else @inward, lead_in?.start else inward)
@@ -166,7 +175,7 @@ fn pass_between(survey: Survey, first: End, last: End) -> Pass {
 
 // Both poses face along the pass.
 fn pass_along(router: Router, start: Pose, end: Pose) -> Pass {
-  claim result.is_priced(router.survey.vehicle) and result.has_lead_ins(router.survey.lead_in)
+  claim result.suits(router.survey)
 
   pass_between(router.survey, End(router, start), End(router, end.reversed()))
 }
@@ -177,6 +186,98 @@ fn is_in_reach(survey: Survey, at: Point) -> Bool {
     left = survey.battery.usable_joules() - survey.vehicle.least_joules(launch.at, at)
     survey.recovery_points.any(site => survey.vehicle.least_joules(at, site.at) <= left)
   })
+}
+
+// *Marks* are the poses along a line at which it may be cut, from its start to its end. A stop is a
+// mark that's in reach. It has the mark's index, and the end for a piece that finishes there.
+data Stop { mark: Int, pose: Pose, finish: End }
+
+spec fn Stop.suits(self, survey: Survey) -> Bool { @finish.suits(survey) }
+
+// A line may run far beyond the battery's range, so flown pieces are only looked for between these.
+fn stops_among(router: Router, marks: [Pose]) -> List<Stop> {
+  claim every stop in result { stop.suits(router.survey) }
+
+  var stops = List<Stop>()
+  for mark, pose in marks {
+    if is_in_reach(router.survey, pose.at) {
+      stops.push(Stop { mark, pose, finish: End(router, pose.reversed()) })
+    }
+  }
+
+  stops
+}
+
+// A pass that a dive can fly, between two marks.
+data Piece { from: Int, to: Int, pass: Pass }
+
+// Returns the longest piece that has this end at the mark `from`, and finishes at a later stop.
+fn longest_piece(survey: Survey, from: Int, first: End, later: [Stop]) -> Piece? {
+  proved require first.suits(survey) and every stop in later { stop.suits(survey) }
+  claim if result is some(piece) { piece.pass.suits(survey) }
+
+  for stop in reverse later {
+    pass = pass_between(survey, first, stop.finish)
+    if pass.is_flyable(survey) { return Piece { from, to: stop.mark, pass } }
+  }
+
+  none
+}
+
+// The router may miss the best way to a cut. So that no cut strands ground that a longer piece
+// would cover, the robot may come along the line from an earlier stop.
+fn rescued_piece(router: Router, earlier: [Stop], cut: Stop, later: [Stop]) -> Piece? {
+  proved require every stop in later { stop.suits(router.survey) }
+  claim if result is some(piece) { piece.pass.suits(router.survey) }
+
+  for stop in reverse earlier {
+    first = End(router, stop.pose).moved_in(router.survey, cut.pose)
+    if longest_piece(router.survey, cut.mark, first, later) is some(piece) { return piece }
+  }
+
+  none
+}
+
+// Returns the piece that starts soonest, at the mark `done` or after it.
+fn next_piece(router: Router, stops: [Stop], done: Int) -> Piece? {
+  proved require every stop in stops { stop.suits(router.survey) }
+  claim if result is some(piece) { piece.pass.suits(router.survey) }
+
+  for index in stops.partition_point(stop => stop.mark < done)..stops.size - 1 {
+    (start, later) = (stops[index], stops[index + 1..])
+    if longest_piece(router.survey, start.mark, End(router, start.pose), later) is some(piece) {
+      return piece
+    }
+
+    if start.mark == done and rescued_piece(router, stops[..index], start, later) is some(piece) {
+      return piece
+    }
+  }
+
+  none
+}
+
+// Cuts a line at some of its marks, into the longest pieces that can be flown, and the pieces
+// between them that can't.
+fn cut_at(router: Router, marks: [Pose]) -> List<Pass> {
+  claim every pass in result { pass.suits(router.survey) }
+
+  stops = stops_among(router, marks)
+
+  // The passes so far cover the line as far as the mark `done`.
+  var found = List<Pass>(), done = 0
+  while next_piece(router, stops, done) is some(piece) {
+    if done < piece.from {
+      found.push(pass_along(router, marks[done], marks[piece.from]))
+    }
+
+    found.push(piece.pass)
+    done = piece.to
+  }
+
+  last = marks.size - 1
+  if done < last { found.push(pass_along(router, marks[done], marks[last])) }
+  found
 }
 
 // A line is cut at even steps, which are small beside both its length and the battery's range, but
@@ -191,86 +292,45 @@ fn step_count(survey: Survey, line: Leg) -> Int {
   (line.length / step).ceil().to_int() else panic("the survey's ranges bound the steps")
 }
 
-// Returns the farthest mark that a dive can fly a piece to.
-fn farthest_mark(survey: Survey, first: End, lasts: [(Int, End)]) -> Int? {
-  (mark, _) =
-    try lasts.last_where(((_, last)) => pass_between(survey, first, last).is_flyable(survey))
-  mark
-}
+// Returns the lists of marks that are worth cutting a line at, with the preferred one first.
+fn markings(survey: Survey, line: Leg, reason: Reason) -> List<List<Pose>> {
+  steps = step_count(survey, line)
+  even = List.filled_by(steps + 1, mark => line.pose_after(line.length * F64(mark) / F64(steps)))
 
-// Cuts a line at some of its marks, into the longest pieces that can be flown, and the pieces
-// between them that can't.
-fn cut_at(router: Router, marks: [Pose]) -> List<Pass> {
-  claim every pass in result { pass.is_priced(router.survey.vehicle) }
-  claim every pass in result { pass.has_lead_ins(router.survey.lead_in) }
-
-  steps = marks.size - 1
-
-  // A line may run far beyond the battery's range, so only the marks in reach are tried as ends.
-  reached = List
-    .filled_by(steps + 1, mark => mark)
-    .filter(mark => is_in_reach(router.survey, marks[mark].at))
-  lasts = reached.map(mark => (mark, End(router, marks[mark].reversed())))
-
-  // The pieces so far cover the line as far as the mark `done`.
-  var pieces = List<Pass>(), done = 0
-  for index, from in reached {
-    if from < done or index == reached.size - 1 { continue }
-    var first = End(router, marks[from])
-    var farthest = farthest_mark(router.survey, first, lasts[index + 1..])
-
-    // The router may miss the best way to a cut. So that no cut strands ground that a longer piece
-    // would cover, the robot may come along the line from an earlier mark.
-    for earlier in reverse reached[..index] {
-      invariant first.is_priced(router.survey.vehicle) and first.has_lead_in(router.survey.lead_in)
-
-      if farthest is not none or from > done { break }
-      first = End(router, marks[earlier]).moved_in(router.survey, marks[from])
-      farthest = farthest_mark(router.survey, first, lasts[index + 1..])
-    }
-
-    to = farthest else continue
-    if done < from { pieces.push(pass_along(router, marks[done], marks[from])) }
-
-    pieces.push(pass_between(router.survey, first, End(router, marks[to].reversed())))
-    done = to
-  }
-
-  if done < steps { pieces.push(pass_along(router, marks[done], marks[steps])) }
-
-  pieces
+  // Between two areas, the only room for lead-ins may be at the middle.
+  needs_middle = survey.lead_in != 0.0 and reason is :no_route
+  has_middle = steps % 2 == 0
+  if has_middle or not needs_middle { return [even] }
+  var with_middle = copy even
+  with_middle.insert(steps / 2 + 1, line.pose_after(line.length / 2.0))
+  [even, with_middle]
 }
 
 fn flown_length(survey: Survey, pieces: [Pass]) -> F64 {
   pieces.sum(piece => if piece.is_flyable(survey) { piece.line.length } else { 0.0 })
 }
 
-// Cuts up a line that no dive can fly whole.
+// Cuts up a line that no dive can fly whole, by the marking that lets the most of it be flown.
 fn cut_up(router: Router, line: Leg, reason: Reason) -> List<Pass> {
-  claim every pass in result { pass.is_priced(router.survey.vehicle) }
-  claim every pass in result { pass.has_lead_ins(router.survey.lead_in) }
+  claim every pass in result { pass.suits(router.survey) }
 
-  steps = step_count(router.survey, line)
-  var marks =
-    List.filled_by(steps + 1, mark => line.pose_after(line.length * F64(mark) / F64(steps)))
-  pieces = cut_at(router, marks)
-  if router.survey.lead_in == 0.0 or reason is not :no_route or steps % 2 == 0 { return pieces }
-  if pieces.all(piece => piece.is_flyable(router.survey)) { return pieces }
+  survey = router.survey
+  var best = List<Pass>()
+  for marks in markings(survey, line, reason) {
+    pieces = cut_at(router, marks)
+    if best.is_empty() or flown_length(survey, pieces) > flown_length(survey, best) + negligible {
+      best = pieces
+    }
 
-  // There may only be room for lead-ins at the middle, where none of these steps ends.
-  marks.insert(steps / 2 + 1, line.pose_after(line.length / 2.0))
-  halved = cut_at(router, marks)
-  if flown_length(router.survey, halved) > flown_length(router.survey, pieces) + negligible {
-    halved
-  } else {
-    pieces
+    if best.all(piece => piece.is_flyable(survey)) { break }
   }
+
+  best
 }
 
 // Returns the passes that the lines make, in the same order.
 pub fn of_lines(router: Router, lines: [Leg]) -> List<Pass> {
-  claim every pass in result { pass.is_priced(router.survey.vehicle) }
-  claim every pass in result { pass.has_lead_ins(router.survey.lead_in) }
+  claim every pass in result { pass.suits(router.survey) }
 
   lines.flat_map(line => {
     whole = pass_along(router, line.start, line.end)

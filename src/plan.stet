@@ -33,10 +33,8 @@ pub spec fn Plan.is_sound(self, survey: Survey) -> Bool {
 }
 
 fn left_to_fly(router: Router, take fresh: List<Pass>, progress: Progress?) -> List<Pass> {
-  proved require every pass in fresh { pass.is_priced(router.survey.vehicle) }
-  proved require every pass in fresh { pass.has_lead_ins(router.survey.lead_in) }
-  claim every pass in result { pass.is_priced(router.survey.vehicle) }
-  claim every pass in result { pass.has_lead_ins(router.survey.lead_in) }
+  proved require every pass in fresh { pass.suits(router.survey) }
+  claim every pass in result { pass.suits(router.survey) }
   claim if progress is none { identical(result, old fresh) }
 
   so_far = progress else return fresh
