@@ -51,10 +51,11 @@ fn is_lead_in(lead_in: Leg?, length: F64) -> Bool {
 
 // The track is unbroken, so if it starts outside a zone and keeps off its edges, it stays outside.
 fn trespasses(survey: Survey, track: [Leg]) -> Bool {
-  survey.chart.zones.any(zone => {
-    keep_off = zone.radius + survey.chart.clearance + chart.margin / 2.0
-    zone.shape.contains(track[0].start.at)
-      or zone.shape.edges().any(edge => not track.all(leg => leg.gap_to(edge) > keep_off))
+  keep_off = survey.chart.clearance + chart.margin / 2.0
+  survey.chart.zones.any(zone => match zone.shape {
+    :polygon(polygon) => polygon.contains(track[0].start.at)
+      or polygon.edges().any(edge => not track.all(leg => leg.gap_to(edge) > keep_off))
+    :circle(disk) => not track.all(leg => leg.distance_to(disk.center) > disk.radius + keep_off)
   })
 }
 

@@ -8,7 +8,7 @@ import ./chart { Chart }
 import ./geometry { Point, Segment, distance }
 import ./legs { negligible }
 
-// A zone's edge, and the one that ends where it starts.
+// An edge of a zone's core, and the one that ends where it starts.
 data Edge { line: Segment, before: Segment, berth: F64 }
 
 // A path within the berths, from the start of one edge to the start of another, by their indexes.
@@ -96,8 +96,9 @@ pub type Basins { pieces: List<Piece> }
 pub fn Basins.new(chart: Chart) -> Basins {
   var edges = List<Edge>()
   for zone in chart.zones {
-    for index, line in zone.shape.edges() {
-      edges.push(Edge { line, before: zone.shape.edge(index - 1), berth: chart.berth(zone) })
+    core = zone.shape.core()
+    for index, line in core.edges() {
+      edges.push(Edge { line, before: core.edge(index - 1), berth: chart.berth(zone) })
     }
   }
 

@@ -1,6 +1,6 @@
 import ./chart { Zone }
 import ./geometry { Polygon, direction_of, point }
-import ./samples { block, disk, polygon }
+import ./samples { disk, outlined, polygon, rectangle }
 
 fn is_closed(zones: [Zone], clearance: F64, inside: Point) -> Bool {
   Basins(Chart(zones, clearance)).separate([point(-500.0, 0.0)], [inside])
@@ -20,14 +20,14 @@ test "a cove is closed just when the berths meet across its mouth" {
     (100.0, 0.0),
     (100.0, 100.0),
   ]
-  cove = [Zone { name: "cove", shape: polygon(outer) }]
+  cove = [outlined("cove", polygon(outer))]
   expect not is_closed(cove, each(0.0, 1.899, 1.9), point(50.0, 60.0))
   expect is_closed(cove, each(1.901, 15.0), point(50.0, 60.0))
 }
 
 test "a round area closes the head of a bay by touching both its sides" {
   corners = [(0.0, -9.0), (90.0, 100.0), (75.0, 100.0), (0.0, 0.0), (-75.0, 100.0), (-90.0, 100.0)]
-  shore = Zone { name: "shore", shape: polygon(corners) }
+  shore = outlined("shore", polygon(corners))
   expect not is_closed([shore, disk(0.0, 50.0, 29.79)], 0.0, point(0.0, 5.0))
   expect is_closed([shore, disk(0.0, 50.0, 29.81)], 0.0, point(0.0, 5.0))
 }
@@ -52,8 +52,8 @@ fn partition(from: Point, along: Point, kind: Int) -> (List<Zone>, Bool) {
 }
 
 fn bar(from: Point, along: Point, start: F64, end: F64) -> Zone {
-  corners = block(start, -1.0, end, 1.0).shape.corners.map(at => from + at.rotate(along))
-  Zone { name: "bar", shape: Polygon { corners } }
+  corners = rectangle(start, -1.0, end, 1.0).corners.map(at => from + at.rotate(along))
+  outlined("bar", Polygon { corners })
 }
 
 test "two rooms of a maze are separate just when no doors lead between them" (

@@ -1,7 +1,9 @@
+import ./chart { Zone }
 import ./samples { block, disk }
 
 fn listed(zones: [Zone]) -> Text {
-  crossings(zones).map(at => "{at.x.round_to(6) + 0.0},{at.y.round_to(6) + 0.0}").sorted().join(" ")
+  found = crossings(zones.map(zone => zone.shape))
+  found.map(at => "{at.x.round_to(6) + 0.0},{at.y.round_to(6) + 0.0}").sorted().join(" ")
 }
 
 test "the borders of polygons and circles cross at two points, or not at all" {

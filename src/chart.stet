@@ -1,23 +1,16 @@
 // The forbidden areas, and whether a leg keeps its distance from them.
-import ./geometry { Point, Polygon, Segment, distance }
+import ./geometry { Point, Segment, distance }
 import ./legs { Leg }
+import ./shapes { Shape }
 
 // The planner stays this many meters farther off than the operator asks. So a track never touches
 // an area, even with no clearance, and nor does the rounded one that's printed.
 pub const margin = 0.1
 
-// A forbidden area is all that's within `radius` of its shape. A circle's shape is just its center.
-pub data Zone { name: Text, shape: Polygon, radius: F64 = 0.0 }
+// A forbidden area.
+pub data Zone { name: Text, shape: Shape }
 
-// The distance is 0 or less for a point in the zone.
-pub fn Zone.distance_to(self, target: Point) -> F64 {
-  if @shape.contains(target) { return -@radius }
-  var nearest = F64.infinity()
-  for edge in @shape.edges() { nearest = min(nearest, edge.distance_to(target)) }
-  nearest - @radius
-}
-
-// A run of one zone's edges. A leg that's farther than `reach` from `center` clears them all.
+// A run of a core's edges. A leg that's farther than `reach` from `center` clears them all.
 data Fence { run: Run, berth: F64, center: Point, reach: F64 }
 
 // A long run is split in two, so that a leg is only measured against the edges that are near it.
@@ -56,18 +49,18 @@ pub fn Chart.new(zones: [Zone], clearance: F64) -> Chart {
 
   var chart = Chart { zones, clearance, fences: [] }
   for zone in zones {
-    chart.fences.push(Fence(zone.shape.edges(), chart.berth(zone)))
+    chart.fences.push(Fence(zone.shape.core().edges(), chart.berth(zone)))
   }
 
   chart
 }
 
-// How far the planner stays from the zone's shape.
-pub fn Chart.berth(self, zone: Zone) -> F64 { zone.radius + @clearance + margin }
+// How far the planner stays from the core of the zone's shape.
+pub fn Chart.berth(self, zone: Zone) -> F64 { zone.shape.rim() + @clearance + margin }
 
 // Returns a zone that the point is in, or too close to.
 pub fn Chart.zone_near(self, target: Point) -> read Zone? {
-  @zones.first_where(zone => zone.distance_to(target) < @clearance + margin)
+  @zones.first_where(zone => zone.shape.distance_to(target) < @clearance + margin)
 }
 
 // Whether a leg that starts in open water stays there. Only the zones' edges are looked at.

@@ -1,6 +1,6 @@
-import ./geometry { direction_of, point }
+import ./geometry { Polygon, direction_of, point }
 import ./legs { straight }
-import ./samples { block, disk, pose }
+import ./samples { block, disk, outlined, pose }
 
 test "a leg has to keep the clearance from a polygon and from a circle" {
   chart = Chart([block(0.0, 0.0, 100.0, 100.0), disk(300.0, 50.0, 20.0)], 5.0)
@@ -33,12 +33,12 @@ test "the fences give the same answer as measuring every edge" (
     direction_of(-360.0 * F64(index) / F64(count)) * (80.0 + F64(index * 7 % 11))
   })
 
-  island = Zone { name: "island", shape: Polygon { corners } }
-  chart = Chart([island], 5.0)
+  island = Polygon { corners }
+  chart = Chart([outlined("island", island)], 5.0)
   start = pose(F64(x), F64(y), F64(from))
   turn = start.turning_circle(:left, 20.0).arc(start.course, direction_of(F64(to)))
   for leg in [straight(start, F64(to)), turn] {
-    expect chart.is_clear(leg) == island.shape.edges().all(edge => leg.gap_to(edge) >= 5.0 + margin)
+    expect chart.is_clear(leg) == island.edges().all(edge => leg.gap_to(edge) >= 5.0 + margin)
   }
 }
 

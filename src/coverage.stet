@@ -3,9 +3,9 @@
 // The survey's ground is what's inside the outline and not forbidden. The sonar sees half its width
 // to each side of a pass, but not past a forbidden area, which may be land.
 import ./borders
-import ./chart { Zone }
 import ./geometry { Frame, Polygon, Segment }
 import ./legs { Leg }
+import ./shapes { Shape }
 import ./spans { Span }
 import ./survey { Survey }
 
@@ -65,8 +65,8 @@ fn slices(extent: Span, landmarks: [F64]) -> List<Span> {
 // The stretches of the line at `y` that are the survey's ground, and those that aren't forbidden.
 data Cut { y: F64, ground: List<Span>, water: List<Span> }
 
-fn Cut.new(outline: Polygon, zones: [(Polygon, F64)], y: F64) -> Cut {
-  forbidden = spans.union(zones.flat_map(((shape, radius)) => spans.near(shape, radius, y)))
+fn Cut.new(outline: Polygon, zones: [Shape], y: F64) -> Cut {
+  forbidden = spans.union(zones.flat_map(shape => spans.inside_shape(shape, y)))
 
   // Rounding leaves cracks where the outline follows a zone's edge.
   ground = spans.subtract(spans.inside(outline, y), forbidden).filter(span => span.length() > 1e-6)
@@ -82,12 +82,20 @@ fn Cut.in_sight(self, ground: Span, swaths: [Swath], width: F64) -> List<Span> {
   }))
 }
 
+// Returns the y of each corner, or of a circle's bottom, middle and top.
+fn levels(shape: Shape) -> List<F64> {
+  match shape {
+    :polygon(polygon) => polygon.corners.map(corner => corner.y)
+    :circle(disk) => [disk.center.y - disk.radius, disk.center.y, disk.center.y + disk.radius]
+  }
+}
+
 // The runs have to be parallel to the heading.
 pub fn measure(survey: Survey, heading: F64, runs: [Leg]) -> Coverage {
   along = Frame.along(heading)
   frame = Frame { x_axis: along.y_axis, y_axis: along.x_axis }
   outline = frame.project(survey.outline)
-  zones = survey.chart.zones.map(zone => (frame.project(zone.shape), zone.radius))
+  zones = survey.chart.zones.map(zone => zone.shape.projected(frame))
   swaths = runs.map(run => {
     (start, end) = (frame.local(run.start.at), frame.local(run.end.at))
     Swath { x: start.x, extent: spans.hull([start.y, end.y]) }
@@ -95,13 +103,9 @@ pub fn measure(survey: Survey, heading: F64, runs: [Leg]) -> Coverage {
 
   corners = outline.corners.map(corner => corner.y)
   var landmarks = corners + swaths.flat_map(swath => [swath.extent.low, swath.extent.high])
-  for (shape, radius) in zones {
-    for corner in shape.corners {
-      landmarks.extend([corner.y - radius, corner.y, corner.y + radius])
-    }
-  }
-
-  crossings = borders.crossings(survey.chart.zones + [Zone { name: "", shape: survey.outline }])
+  landmarks.extend(zones.flat_map(shape => levels(shape)))
+  crossings =
+    borders.crossings(survey.chart.zones.map(zone => zone.shape) + [Shape.polygon(survey.outline)])
   landmarks.extend(crossings.map(at => frame.local(at).y))
 
   var coverage = Coverage { ground: 0.0, unseen: 0.0, gaps: [] }

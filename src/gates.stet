@@ -1,8 +1,9 @@
 // Gates are the poses, just off the zones' outer corners, that a detour may pass through.
 import math { tau }
-import ./chart { Chart, Zone }
-import ./geometry { Point, point }
+import ./chart { Chart }
+import ./geometry { Point, Polygon, point }
 import ./legs { Pose }
+import ./shapes { Shape }
 
 // Gates are `distance` from their corner, which has one for each `angle` that it turns.
 data Spacing { distance: F64, angle: F64 }
@@ -35,13 +36,8 @@ fn turned(direction: Point, angle: F64) -> Point {
 
 // Returns the directions in which a corner's gates lie from it. At a sharp corner, the first and
 // the last are parallel to its edges, which lets the robot into a narrow channel.
-fn outward_directions(zone: Zone, corner: Int, gate_angle: F64) -> List<Point> {
-  if zone.shape.corners.size == 1 {
-    count = steps_in(tau, gate_angle)
-    return List.filled_by(count, index => turned(point(1.0, 0.0), tau * F64(index) / F64(count)))
-  }
-
-  (before, after) = (zone.shape.edge(corner - 1), zone.shape.edge(corner))
+fn outward_directions(polygon: Polygon, corner: Int, gate_angle: F64) -> List<Point> {
+  (before, after) = (polygon.edge(corner - 1), polygon.edge(corner))
   arriving = (before.to - before.from) / before.length()
   leaving = after.to - after.from
   turn = arriving.cross(leaving).atan2(arriving.dot(leaving))
@@ -52,16 +48,35 @@ fn outward_directions(zone: Zone, corner: Int, gate_angle: F64) -> List<Point> {
   List.filled_by(steps + 1, index => turned(outward, turn * F64(index) / F64(steps)))
 }
 
+// Returns a corner or the center, and a direction from it, for each of a shape's gates.
+fn spokes(shape: Shape, gate_angle: F64) -> List<(Point, Point)> {
+  match shape {
+    :polygon(polygon) => {
+      var found = List<(Point, Point)>()
+      for index, corner in polygon.corners {
+        for outward in outward_directions(polygon, index, gate_angle) {
+          found.push((corner, outward))
+        }
+      }
+
+      found
+    }
+    :circle(disk) => {
+      count = steps_in(tau, gate_angle)
+      angles = List.filled_by(count, index => tau * F64(index) / F64(count))
+      angles.map(angle => (disk.center, turned(point(1.0, 0.0), angle)))
+    }
+  }
+}
+
 // Returns the gates that are in open water, each in both directions.
 pub fn around(chart: Chart, turn_radius: F64) -> List<Pose> {
   var gates = List<Pose>()
   for zone in chart.zones {
     spacing = Spacing(chart.berth(zone), turn_radius)
-    for index, corner in zone.shape.corners {
-      for outward in outward_directions(zone, index, spacing.angle) {
-        gate = Pose { at: corner + outward * spacing.distance, course: outward.perpendicular() }
-        if chart.zone_near(gate.at) is none { gates.extend([gate, gate.reversed()]) }
-      }
+    for (hub, outward) in spokes(zone.shape, spacing.angle) {
+      gate = Pose { at: hub + outward * spacing.distance, course: outward.perpendicular() }
+      if chart.zone_near(gate.at) is none { gates.extend([gate, gate.reversed()]) }
     }
   }
 

@@ -110,6 +110,14 @@ pub fn Polygon.contains(self, target: Point) -> Bool {
   @crossings(target.y).count(x => x < target.x) % 2 == 1
 }
 
+// The distance is 0 for a point in the polygon.
+pub fn Polygon.distance_to(self, target: Point) -> F64 {
+  if @contains(target) { return 0.0 }
+  var nearest = F64.infinity()
+  for edge in @edges() { nearest = min(nearest, edge.distance_to(target)) }
+  nearest
+}
+
 // Whether the boundary never crosses or touches itself.
 pub fn Polygon.is_simple(self) -> Bool {
   edges = @edges()

@@ -1,7 +1,7 @@
 // The survey's ground as patches. It's what's inside the outline and not forbidden.
-import ./chart { Zone }
 import ./geometry { Point, Polygon, Segment, distance }
 import ./patches { HalfPlane, Region }
+import ./shapes { Disk }
 import ./survey { Survey }
 
 // A circle is cut out along its tangents, which take up to this many meters of ground with it.
@@ -30,16 +30,16 @@ fn cut_along(box: Polygon, edges: [Segment]) -> List<Polygon> {
   found
 }
 
-// Returns the parts of a patch that are outside a circular zone.
-fn outside_circle(patch: Polygon, circle: Zone) -> List<Polygon> {
-  center = circle.shape.corners[0]
-  if Zone { name: "", shape: patch }.distance_to(center) >= circle.radius { return [patch] }
+// Returns the parts of a patch that are outside a circle.
+fn outside_circle(patch: Polygon, disk: Disk) -> List<Polygon> {
+  (center, radius) = (disk.center, disk.radius)
+  if patch.distance_to(center) >= radius { return [patch] }
   var found = List<Polygon>(), rest = patch
   loop {
     farthest = rest.corners.max_by(at => distance(at, center)) else panic("a patch has corners")
-    if distance(farthest, center) <= circle.radius + circle_slack { return found }
+    if distance(farthest, center) <= radius + circle_slack { return found }
     outward = Segment { from: center, to: farthest }.direction()
-    beyond = HalfPlane { at: center + outward * circle.radius, inward: outward }
+    beyond = HalfPlane { at: center + outward * radius, inward: outward }
     found.push(beyond.clip(rest) else panic("the farthest corner is beyond the tangent"))
     rest = beyond.opposite().clip(rest) else return found
   }
@@ -52,16 +52,21 @@ fn middle_of(patch: Polygon) -> Point {
 }
 
 pub fn as_patches(survey: Survey) -> List<Polygon> {
-  outlined = survey.chart.zones.filter(zone => zone.radius == 0.0).map(zone => zone.shape)
+  var outlined = List<Polygon>(), disks = List<Disk>()
+  for zone in survey.chart.zones {
+    match zone.shape {
+      :polygon(polygon) => outlined.push(polygon)
+      :circle(disk) => disks.push(disk)
+    }
+  }
+
   edges = survey.outline.edges() + outlined.flat_map(shape => shape.edges())
   var found = cut_along(patches.box_around(survey.outline.corners), edges).filter(patch => {
     middle = middle_of(patch)
     survey.outline.contains(middle) and not outlined.any(shape => shape.contains(middle))
   })
 
-  for circle in survey.chart.zones.filter(zone => zone.radius > 0.0) {
-    found = found.flat_map(patch => outside_circle(patch, circle))
-  }
+  for disk in disks { found = found.flat_map(patch => outside_circle(patch, disk)) }
 
   found
 }

@@ -1,7 +1,7 @@
 import math { pi }
 import ./coverage
 import ./geometry { point }
-import ./samples { bay, block, disk, polygon }
+import ./samples { bay, block, disk, outlined, polygon }
 
 test "open water is one patch" { expect as_patches(bay()) == [bay().outline] }
 
@@ -17,7 +17,7 @@ test "the patches hold the ground that's measured along lines" (areas: [(Mark, M
   zones = areas.map(((column, row, is_round)) => {
     (x, y) = (25.0 * F64(column), 50.0 * F64(row))
     arrow = polygon([(x, y), (x + 50.0, y - 50.0), (x, y + 100.0), (x - 50.0, y - 50.0)])
-    if is_round { disk(x, y, 25.0) } else { Zone { name: "arrow", shape: arrow } }
+    if is_round { disk(x, y, 25.0) } else { outlined("arrow", arrow) }
   })
 
   outline = polygon([(0.0, 0.0), (300.0, 20.0), (120.0, 150.0), (310.0, 400.0), (-40.0, 330.0)])
@@ -26,7 +26,7 @@ test "the patches hold the ground that's measured along lines" (areas: [(Mark, M
   expect patches.area(found).is_near(coverage.measure(survey, 0.0, []).ground, 30.0)
   for spot in 0..100 {
     at = point(30.0 * F64(spot % 10) + 0.37, 40.0 * F64(spot / 10) + 0.71)
-    is_ground = outline.contains(at) and zones.all(zone => zone.distance_to(at) > 0.0)
+    is_ground = outline.contains(at) and zones.all(zone => zone.shape.distance_to(at) > 0.0)
     expect found.count(patch => patch.contains(at)) == if is_ground { 1 } else { 0 }
   }
 }

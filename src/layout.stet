@@ -68,12 +68,13 @@ fn with_turning_room(survey: Survey, frame: Frame, y: F64, water: Span) -> Span?
 pub fn lay_out(survey: Survey, heading: F64) -> List<Leg> {
   frame = Frame.along(heading)
   outline = frame.project(survey.outline)
-  zones = survey.chart.zones.map(zone => (frame.project(zone.shape), survey.chart.berth(zone)))
+  cores =
+    survey.chart.zones.map(zone => (frame.project(zone.shape.core()), survey.chart.berth(zone)))
   extent = spans.hull(outline.corners.map(corner => corner.y))
   var passes = List<Leg>()
   for lane in lanes(extent, survey.sonar_width, survey.spacing) {
     wanted = spans.union(spans.shadow(outline, lane.band).map(span => long_enough(span)))
-    blocked = zones.flat_map(((shape, berth)) => spans.near(shape, berth + slack, lane.y))
+    blocked = cores.flat_map(((core, berth)) => spans.near(core, berth + slack, lane.y))
     for water in spans.subtract([spans.whole_line], spans.union(blocked)) {
       if wanted.all(span => span.overlap(water) is none) { continue }
 

@@ -35,7 +35,7 @@ test "a detour is joined up, keeps its clearance and adds up" (
     expect distance(now.at, leg.start.at) < 1e-4 and distance(now.course, leg.start.course) < 1e-4
     for step in 0..=40 {
       at = leg.pose_after(leg.length * F64(step) / 40.0).at
-      expect zones.all(zone => zone.distance_to(at) > 2.0)
+      expect zones.all(zone => zone.shape.distance_to(at) > 2.0)
     }
 
     now = leg.end

@@ -2,6 +2,7 @@
 import ./chart { Chart, Zone }
 import ./geometry { Polygon, Segment, direction_of, point }
 import ./legs { Pose }
+import ./shapes { Disk }
 import ./survey { Site, Stretch, Survey }
 import ./vehicle { Battery, Vehicle }
 
@@ -13,12 +14,14 @@ pub fn rectangle(west: F64, south: F64, east: F64, north: F64) -> Polygon {
   polygon([(west, south), (east, south), (east, north), (west, north)])
 }
 
+pub fn outlined(name: Str, outline: Polygon) -> Zone { Zone { name, shape: :polygon(outline) } }
+
 pub fn block(west: F64, south: F64, east: F64, north: F64) -> Zone {
-  Zone { name: "block", shape: rectangle(west, south, east, north) }
+  outlined("block", rectangle(west, south, east, north))
 }
 
 pub fn disk(x: F64, y: F64, radius: F64) -> Zone {
-  Zone { name: "disk", shape: polygon([(x, y)]), radius }
+  Zone { name: "disk", shape: :circle(Disk { center: point(x, y), radius }) }
 }
 
 pub fn pose(x: F64, y: F64, bearing: F64) -> Pose {

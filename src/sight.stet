@@ -2,31 +2,33 @@
 // a forbidden area.
 //
 // These regions are only meant for dividing the ground, and may take in parts of the areas too.
-import ./chart { Chart, Zone }
+import ./chart { Chart }
 import ./geometry { Point, Segment }
 import ./legs { Leg }
 import ./patches { HalfPlane, Region }
+import ./shapes { Disk, Shape }
 import ./survey { Stretch }
 
 // Printed positions are rounded, so a stretch reaches this many meters farther each way.
 pub const rounding = 0.01
 
-// Returns the lines that hide all the ground that's behind the zone, looking out from one side of a
-// track. Each has what it hides on its right.
-fn screens(zone: Zone, side: HalfPlane) -> List<Segment> {
-  if zone.radius == 0.0 {
-    // Whether or not it starts inside, a look through the zone leaves by an edge that faces away.
-    return zone.shape.edges().filter_map(edge => side.clip_edge(edge))
-  }
-
-  // Behind a circle is behind its diameter, or its chord on the track if its center isn't this
-  // side.
-  center = zone.shape.corners[0]
-  short_by = max(-side.depth(center), 0.0)
-  if short_by >= zone.radius { return [] }
-  half = side.inward.perpendicular() * (zone.radius * zone.radius - short_by * short_by).sqrt()
-  middle = center + side.inward * short_by
+// Behind a circle is behind its diameter, or its chord on the track if its center isn't this side.
+fn circle_screens(disk: Disk, side: HalfPlane) -> List<Segment> {
+  short_by = max(-side.depth(disk.center), 0.0)
+  if short_by >= disk.radius { return [] }
+  half = side.inward.perpendicular() * (disk.radius * disk.radius - short_by * short_by).sqrt()
+  middle = disk.center + side.inward * short_by
   [Segment { from: middle - half, to: middle + half }]
+}
+
+// Returns the lines that hide all the ground that's behind the shape, looking out from one side of
+// a track. Each has what it hides on its right.
+fn screens(shape: Shape, side: HalfPlane) -> List<Segment> {
+  match shape {
+    // Whether or not it starts inside, a look through a polygon leaves by an edge that faces away.
+    :polygon(polygon) => polygon.edges().filter_map(edge => side.clip_edge(edge))
+    :circle(disk) => circle_screens(disk, side)
+  }
 }
 
 // Returns what's behind a screen, or none if the screen faces the track or is seen edge on.
@@ -54,7 +56,7 @@ fn from_line(chart: Chart, start: Point, course: Point, length: F64, reach: F64)
   var holes = List<Region>()
   for outward in [left, -left] {
     for zone in chart.zones {
-      for screen in screens(zone, HalfPlane { at: start, inward: outward }) {
+      for screen in screens(zone.shape, HalfPlane { at: start, inward: outward }) {
         if sides.any(side => side.clip_edge(screen) is none) { continue }
         holes.push(shadow(screen, outward) else continue)
       }

@@ -1,9 +1,10 @@
 import math { pi }
+import ./chart { Zone }
 import ./coverage
 import ./ground
 import ./layout
 import ./patches { Patchwork }
-import ./samples { bay, block, disk, polygon, stretch }
+import ./samples { bay, block, disk, outlined, polygon, stretch }
 
 // Returns the square meters of the bay that a stretch sees.
 fn seen(zones: [Zone], flown: Stretch) -> F64 {
@@ -45,7 +46,7 @@ test "a stretch along an area's edge sees the open side" {
 
 test "an edge with very many corners casts its whole shadow" {
   ragged = List.filled_by(1001, step => (150.0 - 0.04 * F64(step), 100.0 + 0.0005 * F64(step)))
-  wedge = Zone { name: "wedge", shape: polygon(ragged + [(110.0, 100.0)]) }
+  wedge = outlined("wedge", polygon(ragged + [(110.0, 100.0)]))
   expect seen([wedge], up_the_bay(100.0)).is_near(80_000.0 - 90.0 * 0.5, 0.01)
 }
 

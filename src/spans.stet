@@ -2,6 +2,7 @@
 //
 // A list of spans is *tidy* if they're in order and apart, as all that are returned here are.
 import ./geometry { Polygon, Segment }
+import ./shapes { Disk, Shape }
 
 pub data Span { low: F64, high: F64 }
 
@@ -64,20 +65,29 @@ pub fn inside(polygon: Polygon, y: F64) -> List<Span> {
   union(polygon.crossings(y).chunks(2).map(pair => Span { low: pair[0], high: pair[1] }))
 }
 
+fn chord(disk: Disk, y: F64) -> Span? {
+  rise = y - disk.center.y
+  if rise.abs() >= disk.radius { return none }
+  half = (disk.radius * disk.radius - rise * rise).sqrt()
+  Span { low: disk.center.x - half, high: disk.center.x + half }
+}
+
+// Returns where the line at `y` is inside the shape.
+pub fn inside_shape(shape: Shape, y: F64) -> List<Span> {
+  match shape {
+    :polygon(polygon) => inside(polygon, y)
+    :circle(disk) => union([chord(disk, y) else return []])
+  }
+}
+
 // Returns where the line at `y` is inside the polygon or within `pad` of it.
 pub fn near(polygon: Polygon, pad: F64, y: F64) -> List<Span> {
   var found = inside(polygon, y)
-  if pad == 0.0 { return found }
   for edge in polygon.edges() {
     if y < min(edge.from.y, edge.to.y) - pad or y > max(edge.from.y, edge.to.y) + pad { continue }
 
     // A disk covers the corner, and a rectangle covers the rest of the edge.
-    rise = y - edge.from.y
-    if rise.abs() < pad {
-      half_chord = (pad * pad - rise * rise).sqrt()
-      found.push(Span { low: edge.from.x - half_chord, high: edge.from.x + half_chord })
-    }
-
+    if chord(Disk { center: edge.from, radius: pad }, y) is some(span) { found.push(span) }
     aside = ((edge.to - edge.from).normalize() else continue).perpendicular() * pad
     corners = [edge.from + aside, edge.to + aside, edge.to - aside, edge.from - aside]
     found.append(inside(Polygon { corners }, y))

@@ -1,4 +1,3 @@
-import ./chart { Zone }
 import ./geometry { point }
 import ./samples { polygon }
 
@@ -27,13 +26,12 @@ test "union and subtract agree with testing each point" (
 }
 
 test "the spans near a polygon hold the points that are near it" {
-  zone = Zone { name: "notched", shape: notched() }
   for row in -3..14 {
     y = F64(row)
-    found = near(zone.shape, 1.51, y)
+    found = near(notched(), 1.51, y)
     for column in -30..130 {
       x = F64(column) / 10.0
-      expect covers(found, x) == (zone.distance_to(point(x, y)) < 1.51)
+      expect covers(found, x) == (notched().distance_to(point(x, y)) < 1.51)
     }
   }
 }

@@ -2,6 +2,7 @@
 import json { Json }
 import ./chart { Chart, Zone }
 import ./geometry { Point, Polygon, Segment, direction_of, point }
+import ./shapes { Disk, Shape }
 import ./vehicle { Battery, Capacity, Reserve, Vehicle }
 
 pub data Site { name: Text, at: Point }
@@ -182,14 +183,18 @@ fn read_polygon(what: Str, positions: [Position]) -> Polygon {
   if polygon.signed_area() > 0.0 { polygon } else { Polygon { corners: corners.reversed() } }
 }
 
-// The zone has every position that was written for it, and its whole radius.
+// The zone has the kind of shape that was written for it, with every position and the whole radius.
 spec fn ZoneEntry.is_kept_in(self, zone: Zone) -> Bool {
-  corners = zone.shape.corners
-  (if @outline is some(outline) {
-    every at in outline { corners.has(point(at.0, at.1)) }
-  })
-    and (if @center is some(at) { corners.has(point(at.0, at.1)) })
-    and zone.radius == (@radius_m else 0.0)
+  match zone.shape {
+    :polygon(polygon) => @center is none
+      and @radius_m is none
+      and @outline is some(outline)
+      and every at in outline { polygon.corners.has(point(at.0, at.1)) }
+    :circle(disk) => @outline is none
+      and @center is some(at)
+      and disk.center == point(at.0, at.1)
+      and @radius_m == disk.radius
+  }
 }
 
 spec fn SurveyFile.is_charted_in(self, chart: Chart) -> Bool {
@@ -202,13 +207,13 @@ fn read_zone(entry: ZoneEntry) -> Zone {
   claim if succeeds { entry.is_kept_in(result) }
 
   what = "the area \"{entry.name}\""
-  match (entry.outline, entry.center, entry.radius_m) {
-    (some(outline), none, none) => Zone { name: entry.name, shape: read_polygon(what, outline) }
-    (none, some((x, y)), some(radius)) => {
-      Zone { name: entry.name, shape: Polygon { corners: [point(x, y)] }, radius }
-    }
+  shape: Shape = match (entry.outline, entry.center, entry.radius_m) {
+    (some(outline), none, none) => :polygon(read_polygon(what, outline))
+    (none, some((x, y)), some(radius)) => :circle(Disk { center: point(x, y), radius })
     else => fail Invalid { message: "{what} needs either an outline, or a center and a radius_m" }
   }
+
+  Zone { name: entry.name, shape }
 }
 
 fn read_sites(kind: Str, entries: [SiteEntry], chart: Chart) -> List<Site> {

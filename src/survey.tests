@@ -9,7 +9,7 @@ fn complaint(piece: Str, replacement: Str) -> Text {
 test "the example is read" {
   survey = parse(fjord)
   expect survey.spacing == 54.0
-  expect survey.chart.zones.map(zone => zone.radius) == [0.0, 0.0, 35.0]
+  expect survey.chart.zones.map(zone => zone.shape.rim()) == [0.0, 0.0, 35.0]
   expect survey.recovery_points == survey.launch_points
   expect geometry.bearing_of(survey.vehicle.current) == 80.0
   expect survey.battery.usable_joules() == 208 * 3600

@@ -3,6 +3,7 @@ import ./chart { Zone }
 import ./coverage { Gap }
 import ./geometry { Point, Polygon, point }
 import ./patches { Patchwork, Region }
+import ./shapes { Shape }
 import ./spans { Span }
 import ./survey { Survey }
 
@@ -39,19 +40,19 @@ fn Grid.cell_outline(self, cell: Int) -> Polygon {
   patches.box_around([corner, corner + size])
 }
 
-// Returns the cells that the shape reaches into, however slightly. With a radius, it's a circle.
-fn Grid.cells_under(self, shape: Polygon, radius: F64 = 0.0) -> List<Int> {
+// Returns the cells that the shape reaches into, however slightly.
+fn Grid.cells_under(self, shape: Shape) -> List<Int> {
   claim every cell in result { 0 <= cell < @columns * @rows }
 
-  var cells = shape.corners.filter_map(corner => @cell_at(corner))
+  var cells = shape.core().corners.filter_map(corner => @cell_at(corner))
   for row in 0..@rows {
     north = @north - F64(row) * 2.0 * @cell_width
     band = Span { low: north - 2.0 * @cell_width, high: north }
-    found = if radius == 0.0 {
-      spans.shadow(shape, band)
-    } else {
+    found = match shape {
+      :polygon(polygon) => spans.shadow(polygon, band)
+
       // Within a row, a circle is widest on the line that's nearest to its center.
-      spans.near(shape, radius, shape.corners[0].y.clamp(band.low, band.high))
+      :circle(disk) => spans.inside_shape(shape, disk.center.y.clamp(band.low, band.high))
     }
 
     for column in 0..@columns {
@@ -116,21 +117,21 @@ fn points_shown(survey: Survey) -> List<Point> {
 fn Grid.forbidden_cells(self, zones: [Zone]) -> List<Int> {
   claim every cell in result { 0 <= cell < @columns * @rows }
   claim every zone in zones {
-    every cell in @cells_under(zone.shape, zone.radius) { result.has(cell) }
+    every cell in @cells_under(zone.shape) { result.has(cell) }
   }
 
-  zones.flat_map(zone => @cells_under(zone.shape, zone.radius))
+  zones.flat_map(zone => @cells_under(zone.shape))
 }
 
 // Draws the outline, the areas over it, and the sites over them.
 fn landmarks(survey: Survey, grid: Grid) -> List<Char> {
   claim result.size == grid.columns * grid.rows
   claim every mark in result { mark is ' ' | '.' | '#' | 'L' | 'R' }
-  claim every cell in grid.cells_under(survey.outline) { result[cell] != ' ' }
+  claim every cell in grid.cells_under(:polygon(survey.outline)) { result[cell] != ' ' }
   claim every cell in grid.forbidden_cells(survey.chart.zones) { result[cell] is '#' | 'L' | 'R' }
 
   var cells = List.filled(grid.columns * grid.rows, Char(' '))
-  for cell in grid.cells_under(survey.outline) { cells[cell] = '.' }
+  for cell in grid.cells_under(:polygon(survey.outline)) { cells[cell] = '.' }
   for cell in grid.forbidden_cells(survey.chart.zones) { cells[cell] = '#' }
   for site in survey.recovery_points { cells[grid.cell_at(site.at) else continue] = 'R' }
   for site in survey.launch_points { cells[grid.cell_at(site.at) else continue] = 'L' }
@@ -183,7 +184,7 @@ fn marks(survey: Survey, grid: Grid, gaps: [Gap], unflown: List<Gap>? = none) ->
     result[cell] is '#' | '%' | 'L' | 'R'
   }
 
-  claim every cell in grid.cells_under(survey.outline) { result[cell] != ' ' }
+  claim every cell in grid.cells_under(:polygon(survey.outline)) { result[cell] != ' ' }
 
   // A cell is marked as already seen only in a resumed survey, and never if it has unflown ground.
   claim if unflown is none { not result.has('o') }

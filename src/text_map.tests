@@ -3,7 +3,7 @@ import ./coverage
 import ./geometry { direction_of }
 import ./layout
 import ./resume
-import ./samples { bay, disk, polygon, rectangle, site, stretch }
+import ./samples { bay, disk, outlined, polygon, rectangle, site, stretch }
 
 fn mark_at(survey: Survey, gaps: [Gap], x: F64, y: F64) -> Char? {
   grid = Grid.around(points_shown(survey))
@@ -73,7 +73,7 @@ test "unseen ground shows in a cell that it only just reaches into" (heading: De
 test "a thin channel that slants across the passes shows all along its length" {
   south = polygon([(-10.0, -10.0), (210.0, -10.0), (210.0, 201.1), (-10.0, 200.0)])
   north = polygon([(-10.0, 200.02), (210.0, 201.12), (210.0, 410.0), (-10.0, 410.0)])
-  survey = bay([south, north].map(shape => Zone { name: "bank", shape }))
+  survey = bay([south, north].map(shape => outlined("bank", shape)))
   expect_marked(survey, 0, point(0.1, 200.06), point(199.9, 201.06))
 }
 
@@ -81,7 +81,7 @@ test "a scrap of ground between three forbidden areas shows, though it's thinner
   west = polygon([(-10.0, 200.1), (210.0, 200.9), (210.0, 410.0), (-10.0, 410.0)])
   east = polygon([(-10.0, 200.9), (210.0, 200.1), (210.0, 410.0), (-10.0, 410.0)])
   south = polygon([(-10.0, -10.0), (210.0, -10.0), (210.0, 200.8), (-10.0, 200.15)])
-  survey = bay([west, east, south].map(shape => Zone { name: "bank", shape }))
+  survey = bay([west, east, south].map(shape => outlined("bank", shape)))
   expect_marked(survey, 0, point(70.0, 200.388), point(100.0, 200.49))
 }
 
@@ -109,12 +109,12 @@ type Meters = Int where -30 <= it <= 430
 type Doublings = Int where 0 <= it <= 12
 
 // A round area, or a bar that may run any way, from 10 cm to 400 m in size.
-data Shape { x: Meters, y: Meters, size: Doublings, bar: (Degrees, Doublings)? }
+data Figure { x: Meters, y: Meters, size: Doublings, bar: (Degrees, Doublings)? }
 
 fn meters(size: Doublings) -> F64 { 0.1 * F64(1 << size) }
 
 // Returns the area, and points that are spread all through it and just inside its border.
-fn Shape.sampled(self) -> (Zone, List<Point>) {
+fn Figure.sampled(self) -> (Zone, List<Point>) {
   center = point(F64(@x), F64(@y))
   shares = List.filled_by(101, step => (F64(step) / 50.0 - 1.0) * 0.9999)
   (bearing, width) = @bar else {
@@ -128,14 +128,14 @@ fn Shape.sampled(self) -> (Zone, List<Point>) {
   corners =
     [along + aside, aside - along, -along - aside, along - aside].map(offset => center + offset)
   inside = shares.flat_map(ahead => shares.map(left => center + along * ahead + aside * left))
-  (Zone { name: "bar", shape: Polygon { corners } }, inside)
+  (outlined("bar", Polygon { corners }), inside)
 }
 
 test "an area shows in each cell that it reaches into, and in no other" (
-  shape: Shape,
+  figure: Figure,
   is_seen: Bool,
 ) {
-  (zone, inside) = shape.sampled()
+  (zone, inside) = figure.sampled()
   survey = Survey { ..bay(), chart: Chart([zone], 20.0) }
   grid = Grid.around(points_shown(survey))
   gaps = if is_seen { List<Gap>() } else { coverage.measure(survey, 0.0, []).gaps }
@@ -147,10 +147,12 @@ test "an area shows in each cell that it reaches into, and in no other" (
   for cell, mark in drawn {
     if mark is not '#' | '%' { continue }
     outline = grid.cell_outline(cell)
-    expect outline.contains(zone.shape.corners[0])
-      or zone.shape.contains(outline.corners[0])
-      or outline.edges()
-        .any(side => zone.shape.edges().any(edge => side.gap_to(edge) <= zone.radius + 1e-6))
+    expect match zone.shape {
+      :circle(round) => outline.distance_to(round.center) <= round.radius + 1e-6
+      :polygon(bar) => outline.contains(bar.corners[0])
+        or bar.contains(outline.corners[0])
+        or outline.edges().any(side => bar.edges().any(edge => side.gap_to(edge) <= 1e-6))
+    }
   }
 }
 
@@ -159,8 +161,8 @@ test "the outline shows in each cell that it reaches into" (
   length: Doublings,
   width: Doublings,
 ) {
-  (bar, inside) = Shape { x: 0, y: 0, size: length, bar: (bearing, width) }.sampled()
-  survey = Survey { ..bay(), outline: bar.shape }
+  (bar, inside) = Figure { x: 0, y: 0, size: length, bar: (bearing, width) }.sampled()
+  survey = Survey { ..bay(), outline: bar.shape.core() }
   grid = Grid.around(points_shown(survey))
   drawn = marks(survey, grid, [])
   for at in inside {

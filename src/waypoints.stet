@@ -103,12 +103,19 @@ pub fn of_dive(vehicle: Vehicle, dive: Dive) -> List<Waypoint> {
   found
 }
 
-// The area has the zone's corners, to the nearest centimeter. It keeps off by the whole radius and
-// clearance, and a centimeter more, which is farther than rounding moves a corner.
+// The area has these corners, to the nearest centimeter. It keeps off by all these meters, and a
+// centimeter more, which is farther than rounding moves a corner.
+spec fn covers_corners(area: Area, corners: [Point], meters: F64) -> Bool {
+  F64(area.keep_off) >= meters * 100.0 + 0.999
+    and area.corners.size == corners.size
+    and every index, corner in corners { area.corners[index] == spot_at(corner) }
+}
+
 spec fn covers_zone(area: Area, zone: Zone, clearance: F64) -> Bool {
-  F64(area.keep_off) >= (zone.radius + clearance) * 100.0 + 0.999
-    and area.corners.size == zone.shape.corners.size
-    and every index, corner in zone.shape.corners { area.corners[index] == spot_at(corner) }
+  match zone.shape {
+    :polygon(polygon) => covers_corners(area, polygon.corners, clearance)
+    :circle(disk) => covers_corners(area, [disk.center], disk.radius + clearance)
+  }
 }
 
 pub spec fn covers(areas: [Area], chart: Chart) -> Bool {
@@ -116,14 +123,18 @@ pub spec fn covers(areas: [Area], chart: Chart) -> Bool {
     and every index, zone in chart.zones { covers_zone(areas[index], zone, chart.clearance) }
 }
 
+fn area_of(zone: Zone, clearance: F64) -> Area {
+  claim covers_zone(result, zone, clearance)
+
+  keep_off = ((zone.shape.rim() + clearance) * 100.0).ceil().to_int(0, 1_000_000_000)
+    else panic("the survey's ranges bound a clearance")
+  Area { corners: zone.shape.core().corners.map(corner => spot_at(corner)), keep_off: keep_off + 1 }
+}
+
 pub fn forbidden_areas(chart: Chart) -> List<Area> {
   claim covers(result, chart)
 
-  chart.zones.map(zone => {
-    keep_off = ((zone.radius + chart.clearance) * 100.0).ceil().to_int(0, 1_000_000_000)
-      else panic("the survey's ranges bound a clearance")
-    Area { corners: zone.shape.corners.map(corner => spot_at(corner)), keep_off: keep_off + 1 }
-  })
+  chart.zones.map(zone => area_of(zone, chart.clearance))
 }
 
 spec fn leg_stays_out(areas: [Area], from: Spot, to: Waypoint) -> Bool {
