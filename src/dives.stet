@@ -179,9 +179,9 @@ fn Planner.extension(self, from: Pose, waiting: [Int], left: Int) -> Extension? 
     sortie = @passes[pass].sorties[candidate.sortie]
     limit = min(bound, left - sortie.run.joules - sortie.homeward.joules)
     start = sortie.run.start()
-    approach = @router.find([:pose(from)], [:pose(start)], limit) else continue
-    bound = approach.joules - 1
-    visit = Visit { approach: @router.shortened(approach, from, start), pass, run: sortie.run }
+    found = @router.find([:pose(from)], [:pose(start)], limit) else continue
+    bound = found.joules - 1
+    visit = Visit { approach: @router.loop_if_cheaper(found, from, start), pass, run: sortie.run }
     best = Extension { slot: candidate.slot, visit, homeward: sortie.homeward }
   }
 

@@ -1,9 +1,10 @@
 // Finds the ways out to each pass and home from it, and cuts up a pass that one battery can't fly.
 import ./geometry { Point, distance }
 import ./legs { Leg, Pose, negligible }
-import ./routes { Place, Route, Router }
+import ./routes { Route, Router }
 import ./spans { Span }
 import ./survey { Survey }
+import ./turns { Place }
 import ./vehicle { Vehicle }
 
 // A pass as it's flown in one of its two directions. The sonar only sees along `line`, but `joules`

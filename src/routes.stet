@@ -2,21 +2,10 @@
 import parallel
 import ./basins { Basins }
 import ./gates
-import ./geometry { Point }
 import ./legs { Leg, Pose }
 import ./survey { Survey }
-import ./turns { Track }
+import ./turns { Place, Style, Track }
 import ./vehicle { Vehicle }
-
-// At a site, which is a launch or a recovery point, the robot may have any course.
-pub type Place = pose(Pose) | site(Point)
-
-fn Place.at(self) -> Point {
-  match self {
-    :pose(pose) => pose.at
-    :site(at) => at
-  }
-}
 
 pub data Route { legs: List<Leg>, joules: Int }
 
@@ -74,24 +63,6 @@ fn Router.links_from(self, gate: Pose) -> List<Link> {
   links
 }
 
-fn tracks(from: Place, to: Place, radius: F64) -> List<Track> {
-  match (from, to) {
-    (:pose(start), :pose(end)) => turns.between(start, end, radius)
-    (:pose(start), :site(end)) => turns.to_point(start, end, radius)
-    (:site(start), :pose(end)) => turns.from_point(start, end, radius)
-    (:site(_), :site(_)) => panic("every route starts or ends at a pass")
-  }
-}
-
-fn loops(from: Place, to: Place, radius: F64) -> List<Track> {
-  match (from, to) {
-    (:pose(start), :pose(end)) => turns.loops_between(start, end, radius)
-    (:pose(start), :site(end)) => turns.loops_to_point(start, end, radius)
-    (:site(start), :pose(end)) => turns.loops_from_point(start, end, radius)
-    (:site(_), :site(_)) => panic("every route starts or ends at a pass")
-  }
-}
-
 // Returns the route along a track, unless a zone is in the way.
 fn Router.follow(self, track: Track, to: Place) -> Route? {
   claim if result is some(route) { route.is_priced(@survey.vehicle) }
@@ -104,24 +75,26 @@ fn Router.follow(self, track: Track, to: Place) -> Route? {
   Route(@survey.vehicle, legs)
 }
 
-fn Router.hop(self, from: Place, to: Place) -> Hop? {
-  claim if result is some(hop) { hop.route.is_priced(@survey.vehicle) }
+// What a hop is wanted for: to weigh it in a search, or to improve on the route that one found.
+type Stage = searching | improving
 
-  for rank, track in tracks(from, to, @survey.vehicle.turn_radius()) {
-    if @follow(track, to) is some(route) { return Hop { route, is_shortest: rank == 0 } }
-  }
-
-  // Most hops between two poses are never flown, so their loops are left to `shortened`.
-  if from is :pose(_) and to is :pose(_) { return none }
-  Hop { route: try @by_loop(from, to), is_shortest: false }
+// Says whether a loop is tried where no plain track is clear. Loops are slow to try, and most of
+// the hops that a search weighs between two poses are never flown.
+table may_loop(from: Place, to: Place, stage: Stage) -> Bool {
+  :pose(_) | :pose(_) | :searching => false
+  _        | _        | _          => true
 }
 
-// Returns the shortest loop that's clear, between places that are too close for a plain turn.
-fn Router.by_loop(self, from: Place, to: Place) -> Route? {
-  claim if result is some(route) { route.is_priced(@survey.vehicle) }
+// Returns the shortest plain track that's clear, or else the shortest loop that is.
+fn Router.hop(self, from: Place, to: Place, stage: Stage = :searching) -> Hop? {
+  claim if result is some(hop) { hop.route.is_priced(@survey.vehicle) }
 
-  for track in loops(from, to, @survey.vehicle.turn_radius()) {
-    if @follow(track, to) is some(route) { return route }
+  for style in [Style.plain, :looping] {
+    if style is :looping and not may_loop(from, to, stage) { break }
+    for rank, track in turns.tracks(from, to, @survey.vehicle.turn_radius(), style) {
+      route = @follow(track, to) else continue
+      return Hop { route, is_shortest: style is :plain and rank == 0 }
+    }
   }
 
   none
@@ -160,14 +133,14 @@ pub fn Router.find(self, starts: [Place], goals: [Place], limit: Int = Int.max_v
 }
 
 // Returns a loop in place of a route that was found between two poses, if that's cheaper. Beside a
-// shore, the route may go to a distant gate just to turn.
-pub fn Router.shortened(self, take route: Route, from: Pose, to: Pose) -> Route {
+// shore, the route may go to a distant gate just to turn. It's never beaten by a plain track, which
+// the search has tried.
+pub fn Router.loop_if_cheaper(self, take route: Route, from: Pose, to: Pose) -> Route {
   claim result.joules <= old route.joules
   claim if (old route).is_priced(@survey.vehicle) { result.is_priced(@survey.vehicle) }
 
-  if @hop(:pose(from), :pose(to)) is not none { return route }
-  looped = @by_loop(:pose(from), :pose(to)) else return route
-  if looped.joules < route.joules { looped } else { route }
+  direct = @hop(:pose(from), :pose(to), :improving) else return route
+  if direct.route.joules < route.joules { direct.route } else { route }
 }
 
 // Whether the pose is closed off from the sites, or no hop leads to it from any site or gate, as

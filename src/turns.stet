@@ -1,9 +1,21 @@
-// The ways from one pose to another in open water, for a robot with a turning radius. These are
-// Dubins paths: an arc, then a line or an arc, and then an arc. Where a shore leaves no room for
-// any of those, there may be room for a loop.
+// The ways from one place to another in open water, for a robot with a turning radius.
 import math { tau }
 import ./geometry { Point, distance, point }
 import ./legs { Circle, Leg, Pose, Side, negligible, straight }
+
+// At a site, which is a launch or a recovery point, the robot may have any course.
+pub type Place = pose(Pose) | site(Point)
+
+pub fn Place.at(self) -> Point {
+  match self {
+    :pose(pose) => pose.at
+    :site(at) => at
+  }
+}
+
+// A plain track is a Dubins path: an arc, then a line or an arc, and then an arc. Where a shore
+// leaves no room for any of those, there may be room for one with a loop.
+pub type Style = plain | looping
 
 pub data Track { legs: List<Leg> }
 
@@ -41,55 +53,13 @@ fn by_arc(first: Circle, from: Point, last: Circle, to: Point, bulge: Side) -> T
   Track([first.arc(from, onto), middle.arc(onto, off), last.arc(off, to)])
 }
 
-// Like the next two, this returns the tracks shortest first.
-pub fn between(from: Pose, to: Pose, radius: F64) -> List<Track> {
-  var tracks = List<Track>()
-  for side in Side.all {
-    first = from.turning_circle(side, radius)
-    for other in Side.all {
-      if by_line(first, from.course, to.turning_circle(other, radius), to.course) is some(track) {
-        tracks.push(track)
-      }
-
-      if by_arc(first, from.course, to.turning_circle(side, radius), to.course, other)
-          is some(track) {
-        tracks.push(track)
-      }
-    }
-  }
-
-  tracks.sort_by(track => track.length())
-  tracks
-}
-
-// The robot may arrive on any course.
-pub fn to_point(from: Pose, to: Point, radius: F64) -> List<Track> {
-  if distance(from.at, to) < negligible { return [Track([])] }
-  var tracks = Side.all.filter_map(side => {
-    by_line(
-      from.turning_circle(side, radius),
-      from.course,
-      Circle { center: to, radius: 0.0, side },
-      from.course,
-    )
-  })
-
-  tracks.sort_by(track => track.length())
-  tracks
-}
-
-// The robot may set off on any course.
-pub fn from_point(from: Point, to: Pose, radius: F64) -> List<Track> {
-  to_point(to.reversed(), from, radius).map(track => track.reversed())
-}
-
 // A loop is tried in this many directions, since there may only be room for it in a few.
 const loop_courses = 16
 
 // No line leads from a circle to a point inside it, or to a circle that overlaps it and turns the
 // other way. So a loop goes straight partway through its first turn, which moves that circle over
-// until it only touches the last.
-fn loops(first: Circle, from: Point, last: Circle, to: Point) -> List<Track> {
+// until it only touches the last. There are no loops between circles that are farther apart.
+fn by_loop(first: Circle, from: Point, last: Circle, to: Point) -> List<Track> {
   (apart, touching) = (last.center - first.center, first.radius + last.radius)
   overlap = touching * touching - apart.length() * apart.length()
   if overlap < 0.0 { return [] }
@@ -109,27 +79,58 @@ fn loops(first: Circle, from: Point, last: Circle, to: Point) -> List<Track> {
   })
 }
 
-// Like the next two, this returns the loops shortest first, and none if the ends are far apart.
-pub fn loops_between(from: Pose, to: Pose, radius: F64) -> List<Track> {
-  var tracks = Side.all.flat_map(side => {
-    last = to.turning_circle(side.opposite(), radius)
-    loops(from.turning_circle(side, radius), from.course, last, to.course)
-  })
+fn between_poses(from: Pose, to: Pose, radius: F64, style: Style) -> List<Track> {
+  var found = List<Track>()
+  for side in Side.all {
+    first = from.turning_circle(side, radius)
+    match style {
+      :plain => for other in Side.all {
+        if by_line(first, from.course, to.turning_circle(other, radius), to.course) is some(track) {
+          found.push(track)
+        }
 
-  tracks.sort_by(track => track.length())
-  tracks
+        if by_arc(first, from.course, to.turning_circle(side, radius), to.course, other)
+            is some(track) {
+          found.push(track)
+        }
+      }
+      :looping => {
+        found.append(
+          by_loop(first, from.course, to.turning_circle(side.opposite(), radius), to.course)
+        )
+      }
+    }
+  }
+
+  found.sort_by(track => track.length())
+  found
 }
 
-pub fn loops_to_point(from: Pose, to: Point, radius: F64) -> List<Track> {
-  var tracks = Side.all.flat_map(side => {
-    last = Circle { center: to, radius: 0.0, side }
-    loops(from.turning_circle(side, radius), from.course, last, from.course)
-  })
+fn to_site(from: Pose, to: Point, radius: F64, style: Style) -> List<Track> {
+  if distance(from.at, to) < negligible { return [Track([])] }
+  var found = List<Track>()
+  for side in Side.all {
+    (first, last) = (from.turning_circle(side, radius), Circle { center: to, radius: 0.0, side })
+    match style {
+      :plain => if by_line(first, from.course, last, from.course) is some(track) {
+        found.push(track)
+      }
+      :looping => found.append(by_loop(first, from.course, last, from.course))
+    }
+  }
 
-  tracks.sort_by(track => track.length())
-  tracks
+  found.sort_by(track => track.length())
+  found
 }
 
-pub fn loops_from_point(from: Point, to: Pose, radius: F64) -> List<Track> {
-  loops_to_point(to.reversed(), from, radius).map(track => track.reversed())
+// Returns the tracks of one style, shortest first.
+pub fn tracks(from: Place, to: Place, radius: F64, style: Style) -> List<Track> {
+  match (from, to) {
+    (:pose(start), :pose(end)) => between_poses(start, end, radius, style)
+    (:pose(start), :site(end)) => to_site(start, end, radius, style)
+    (:site(start), :pose(end)) => {
+      to_site(end.reversed(), start, radius, style).map(track => track.reversed())
+    }
+    (:site(_), :site(_)) => panic("every route starts or ends at a pass")
+  }
 }

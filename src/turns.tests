@@ -17,12 +17,18 @@ fn fly(start: Pose, track: Track) -> Pose {
   now
 }
 
+fn shortest(from: Pose, to: Pose) -> Track { tracks(:pose(from), :pose(to), 10.0, :plain)[0] }
+
+fn every_track(from: Place, to: Place) -> List<Track> {
+  Style.all.flat_map(style => tracks(from, to, 10.0, style))
+}
+
 test "the shortest way is a line, a half circle or a keyhole, as the passes get closer" {
   from = pose(0.0, 0.0, 0.0)
-  expect between(from, from, 10.0)[0].legs.is_empty()
-  expect between(from, pose(0.0, 70.0, 0.0), 10.0)[0].legs.size == 1
-  expect between(from, pose(50.0, 0.0, 180.0), 10.0)[0].length().is_near(30.0 + 10.0 * pi, 1e-9)
-  expect between(from, pose(0.0, 0.0, 180.0), 10.0)[0].length().is_near(70.0 * pi / 3.0, 1e-9)
+  expect shortest(from, from).legs.is_empty()
+  expect shortest(from, pose(0.0, 70.0, 0.0)).legs.size == 1
+  expect shortest(from, pose(50.0, 0.0, 180.0)).length().is_near(30.0 + 10.0 * pi, 1e-9)
+  expect shortest(from, pose(0.0, 0.0, 180.0)).length().is_near(70.0 * pi / 3.0, 1e-9)
 }
 
 test "every track gets there smoothly, also at map coordinates" (
@@ -35,18 +41,18 @@ test "every track gets there smoothly, also at map coordinates" (
   north = if is_far_north { 6_700_000.0 } else { 0.0 }
   from = pose(0.0, north, 45.0 * F64(leaving))
   to = pose(10.0 * F64(x), north + 10.0 * F64(y), 45.0 * F64(arriving))
-  expect between(from, to, 10.0).size >= 2
-  for track in between(from, to, 10.0) + loops_between(from, to, 10.0) {
+  expect tracks(:pose(from), :pose(to), 10.0, :plain).size >= 2
+  for track in every_track(:pose(from), :pose(to)) {
     end = fly(from, track)
     expect distance(end.at, to.at) < 1e-4 and distance(end.course, to.course) < 1e-4
   }
 
-  expect to_point(from, to.at, 10.0).size >= 1
-  for track in to_point(from, to.at, 10.0) + loops_to_point(from, to.at, 10.0) {
+  expect tracks(:pose(from), :site(to.at), 10.0, :plain).size >= 1
+  for track in every_track(:pose(from), :site(to.at)) {
     expect distance(fly(from, track).at, to.at) < 1e-4
   }
 
-  for track in from_point(from.at, to, 10.0) + loops_from_point(from.at, to, 10.0) {
+  for track in every_track(:site(from.at), :pose(to)) {
     first = track.legs.first() else continue
     end = fly(Pose { at: from.at, course: first.start.course }, track)
     expect distance(end.at, to.at) < 1e-4 and distance(end.course, to.course) < 1e-4
