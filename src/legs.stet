@@ -89,8 +89,9 @@ pub fn Leg.distance_to(self, target: Point) -> F64 {
   min(distance(@start.at, target), distance(@end.at, target))
 }
 
-// Returns the least distance between the leg and an edge, which is 0 if they cross.
-pub fn Leg.gap_to(self, edge: Segment) -> F64 {
+// Returns the least distance between the leg and an edge, which is 0 if they cross. The audit asks
+// this of every leg and every edge, and a call for each would add 4% to a large plan's time.
+pub inline fn Leg.gap_to(self, edge: Segment) -> F64 {
   circle = @circle else return edge.gap_to(Segment { from: @start.at, to: @end.at })
   var gap = min(
     min(@distance_to(edge.from), @distance_to(edge.to)),

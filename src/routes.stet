@@ -179,6 +179,7 @@ fn Router.detour(self, starts: [Place], goals: [Place], limit: Int) -> Route? {
   var first_leads = List<Lead>()
   for index, start in starts {
     for gate, pose in @gates {
+      if to_finish[gate] > limit { continue }
       estimate = @survey.vehicle.least_joules(start.at(), pose.at) + to_finish[gate]
       if estimate <= limit {
         first_leads.push(Lead { gate, via: :start(index), joules: none, estimate })
