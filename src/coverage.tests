@@ -13,16 +13,15 @@ test "with nothing in the way, the passes see all of a ragged outline" (
   outline = polygon([(0.0, 0.0), (300.0, 20.0), (120.0, 150.0), (310.0, 400.0), (-40.0, 330.0)])
   survey = Survey { ..bay(), outline, sonar_width: F64(width), spacing: F64(width) }
   coverage = measure(survey, F64(heading), layout.lay_out(survey, F64(heading)))
-  expect coverage.gaps.is_empty()
+  expect coverage.gaps.outlines().is_empty()
   expect coverage.ground.is_near(outline.signed_area(), 1.0)
 }
 
 test "a pass that isn't flown leaves its swath unseen" {
   coverage = measure(bay(), 0.0, layout.lay_out(bay(), 0.0)[1..])
   expect coverage.unseen.is_near(50.0 * 400.0, 0.1)
-  expect coverage.gaps.all(
-    gap => gap is :strip(strip) and strip.line.from.x == 0.0 and strip.line.to.x == 50.0
-  )
+  expect coverage.gaps is :strips(strips)
+    and strips.all(strip => strip.line.from.x == 0.0 and strip.line.to.x == 50.0)
 }
 
 test "a gap of a centimeter between two passes is found" {
@@ -47,5 +46,5 @@ test "a pass reaches the tip of a corner that its lane only just takes in" {
   outline = polygon([(0.0, 0.0), (300.0, 20.0), (120.0, 150.0), (310.0, 400.0), (-40.0, 330.0)])
   (heading, width) = each((263.0, 29.0), (8.0, 44.0), (25.0, 167.0), (156.0, 209.0))
   survey = Survey { ..bay(), outline, sonar_width: width, spacing: width }
-  expect measure(survey, heading, layout.lay_out(survey, heading)).gaps.is_empty()
+  expect measure(survey, heading, layout.lay_out(survey, heading)).gaps.outlines().is_empty()
 }

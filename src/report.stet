@@ -191,6 +191,7 @@ pub fn write(survey: Survey, comparison: Comparison, lists_stretches: Bool = fal
     )
   )
   sections.push(uncovered_section(survey, plan))
-  sections.push(text_map.draw(survey, plan.coverage.gaps, comparison.progress?.gaps()))
+  unflown = comparison.progress.map(so_far => so_far.unflown.patches())
+  sections.push(text_map.draw(survey, plan.coverage.gaps, unflown))
   sections.join("\n")
 }

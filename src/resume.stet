@@ -1,5 +1,5 @@
 // What's left of a survey after the stretches that have been flown.
-import ./coverage { Coverage, Gap }
+import ./coverage { Coverage }
 import ./geometry { Point }
 import ./ground
 import ./legs { Leg, negligible }
@@ -26,17 +26,11 @@ pub fn progress(survey: Survey) -> Progress? {
   }
 }
 
-pub fn Progress.gaps(self) -> List<Gap> { @unflown.patches().map(patch => Gap.patch(patch)) }
-
 // Measures the ground that neither the stretches nor the runs see.
 pub fn Progress.coverage(self, survey: Survey, runs: [Leg]) -> Coverage {
   sights = runs.map(run => sight.of_pass(survey.chart, run, survey.sonar_width))
   unseen = @unflown.divide(sights).outside
-  Coverage {
-    ground: @ground,
-    unseen: patches.area(unseen),
-    gaps: unseen.map(patch => Gap.patch(patch)),
-  }
+  Coverage { ground: @ground, unseen: patches.area(unseen), gaps: :patches(unseen) }
 }
 
 // A piece that's shorter than this, in meters, isn't worth flying.

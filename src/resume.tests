@@ -17,7 +17,7 @@ test "flown ground is survey ground only, and overlaps count once" {
 test "ground is unseen only if neither a stretch nor a run sees it" {
   across = after([stretch(0.0, 100.0, 200.0, 100.0, 19.98)])
   expect across.coverage(bay(), layout.lay_out(bay(), 0.0)[1..]).unseen.is_near(50.0 * 380.0, 1e-6)
-  expect across.coverage(bay(), layout.lay_out(bay(), 33.0)).gaps.is_empty()
+  expect across.coverage(bay(), layout.lay_out(bay(), 33.0)).gaps.outlines().is_empty()
 }
 
 // Returns what's left of a pass up the bay's west side, to the millimeter.
@@ -94,7 +94,7 @@ test "the rest of a pass that was broken off leaves no sliver unseen" (heading: 
   survey = Survey { ..bay(), flown: [pasted(line.start.at, line.pose_after(10.0).at, 50.0)] }
   [rest] = after(survey.flown).pieces(survey, line) else panic("one piece is left")
   run = straight(line.pose_after(rest.low), rest.length())
-  unseen = after(survey.flown).coverage(survey, [run]).gaps.map(gap => gap.outline())
+  unseen = after(survey.flown).coverage(survey, [run]).gaps.outlines()
   past_the_start = straight(line.pose_after(1.0), 59.0)
   expect Patchwork(unseen).within(sight.of_pass(survey.chart, past_the_start, 50.0)).is_empty()
 }

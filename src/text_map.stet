@@ -1,6 +1,6 @@
 // Draws the survey in characters, north up, to show the ground that's left unseen.
 import ./chart { Zone }
-import ./coverage { Gap }
+import ./coverage { Gaps, Strip }
 import ./geometry { Point, Polygon, point }
 import ./patches { Patchwork, Region }
 import ./shapes { Shape }
@@ -66,12 +66,12 @@ fn Grid.cells_under(self, shape: Shape) -> List<Int> {
   cells
 }
 
-// Says of each cell whether any gap reaches into it, however slightly.
-fn Grid.touched_by(self, gaps: [Gap]) -> List<Bool> {
+// Says of each cell whether any of the outlines reaches into it, however slightly.
+fn Grid.touched_by(self, outlines: [Polygon]) -> List<Bool> {
   var touched = List.filled(@columns * @rows, false)
-  for gap in gaps {
+  for outline in outlines {
     // Here x counts columns, and y counts rows.
-    scaled = gap.outline().corners.map(at => point(at.x - @west, (@north - at.y) / 2.0))
+    scaled = outline.corners.map(at => point(at.x - @west, (@north - at.y) / 2.0))
     shape = Polygon { corners: scaled.map(at => at / @cell_width) }
     down = spans.hull(shape.corners.map(at => at.y))
     for row in max(whole(down.low), 0)..=min(whole(down.high), @rows - 1) {
@@ -87,14 +87,23 @@ fn Grid.touched_by(self, gaps: [Gap]) -> List<Bool> {
 }
 
 // Returns roughly how many square meters of each cell are unseen.
-fn Grid.unseen_areas(self, gaps: [Gap]) -> List<F64> {
-  unseen = Patchwork(gaps.filter_map(gap => if gap is :patch(patch) { patch } else { none }))
-  var areas = List.filled_by(
-    @columns * @rows,
-    cell => patches.area(unseen.within(Region.of(@cell_outline(cell)))),
-  )
-  for gap in gaps {
-    :strip(strip) = gap else continue
+fn Grid.unseen_areas(self, gaps: Gaps) -> List<F64> {
+  match gaps {
+    :strips(strips) => @spread(strips)
+    :patches(found) => {
+      unseen = Patchwork(found)
+      List.filled_by(
+        @columns * @rows,
+        cell => patches.area(unseen.within(Region.of(@cell_outline(cell)))),
+      )
+    }
+  }
+}
+
+// Shares out the area of each strip among the cells that it runs through.
+fn Grid.spread(self, strips: [Strip]) -> List<F64> {
+  var areas = List.filled(@columns * @rows, 0.0)
+  for strip in strips {
     pieces = whole(16.0 * strip.line.length() / @cell_width) + 1
     for piece in 0..pieces {
       at = strip.line.from.mix(strip.line.to, (F64(piece) + 0.5) / F64(pieces))
@@ -153,10 +162,10 @@ fn with_flown(cells: [Char], is_unflown: [Bool]) -> List<Char> {
 }
 
 // Marks each cell that a gap reaches into. A forbidden one gets a `%`, so that neither is hidden.
-fn with_unseen(cells: [Char], grid: Grid, gaps: [Gap], forbidden: [Int]) -> List<Char> {
+fn with_unseen(cells: [Char], grid: Grid, gaps: Gaps, forbidden: [Int]) -> List<Char> {
   claim result.size == cells.size
   claim every cell, mark in result {
-    if not grid.touched_by(gaps)[cell] {
+    if not grid.touched_by(gaps.outlines())[cell] {
       mark == cells[cell]
     } else if forbidden.has(cell) {
       mark == '%'
@@ -165,7 +174,7 @@ fn with_unseen(cells: [Char], grid: Grid, gaps: [Gap], forbidden: [Int]) -> List
     }
   }
 
-  (is_unseen, areas) = (grid.touched_by(gaps), grid.unseen_areas(gaps))
+  (is_unseen, areas) = (grid.touched_by(gaps.outlines()), grid.unseen_areas(gaps))
   List.filled_by(cells.size, cell => {
     if not is_unseen[cell] { return cells[cell] }
     if forbidden.has(cell) { return '%' }
@@ -173,9 +182,9 @@ fn with_unseen(cells: [Char], grid: Grid, gaps: [Gap], forbidden: [Int]) -> List
   })
 }
 
-fn marks(survey: Survey, grid: Grid, gaps: [Gap], unflown: List<Gap>? = none) -> List<Char> {
+fn marks(survey: Survey, grid: Grid, gaps: Gaps, unflown: List<Polygon>? = none) -> List<Char> {
   // A cell is marked as unseen just when a gap reaches into it, whatever else is there.
-  claim every cell, is_unseen in grid.touched_by(gaps) {
+  claim every cell, is_unseen in grid.touched_by(gaps.outlines()) {
     is_unseen == (result[cell] is 'x' | 'X' | '%')
   }
 
@@ -200,7 +209,7 @@ fn marks(survey: Survey, grid: Grid, gaps: [Gap], unflown: List<Gap>? = none) ->
 }
 
 // In a resumed survey, `unflown` has the ground that no flown stretch has seen.
-pub fn draw(survey: Survey, gaps: [Gap], unflown: List<Gap>? = none) -> Text {
+pub fn draw(survey: Survey, gaps: Gaps, unflown: List<Polygon>? = none) -> Text {
   grid = Grid.around(points_shown(survey))
   (width, height) = (grid.cell_width.to_fixed(2), (2.0 * grid.cell_width).to_fixed(2))
   border = "+{"-".repeat(grid.columns)}+\n"

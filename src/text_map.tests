@@ -5,7 +5,9 @@ import ./layout
 import ./resume
 import ./samples { bay, disk, outlined, polygon, rectangle, site, stretch }
 
-fn mark_at(survey: Survey, gaps: [Gap], x: F64, y: F64) -> Char? {
+const no_gaps = Gaps.strips([])
+
+fn mark_at(survey: Survey, gaps: Gaps, x: F64, y: F64) -> Char? {
   grid = Grid.around(points_shown(survey))
   marks(survey, grid, gaps)[try grid.cell_at(point(x, y))]
 }
@@ -40,7 +42,8 @@ test "the map fits a terminal, whatever the outline's shape and however far the 
 test "a launch or recovery point doesn't hide the unseen ground under it" {
   (launch, recovery) = ([site("buoy", 20.0, 100.0)], [site("boat", 20.0, 300.0)])
   survey = Survey { ..bay(), launch_points: launch, recovery_points: recovery }
-  expect mark_at(survey, [], 20.0, 100.0) == 'L' and mark_at(survey, [], 20.0, 300.0) == 'R'
+  expect mark_at(survey, no_gaps, 20.0, 100.0) == 'L'
+    and mark_at(survey, no_gaps, 20.0, 300.0) == 'R'
 
   gaps = coverage.measure(survey, 0.0, []).gaps
   expect mark_at(survey, gaps, 20.0, 100.0) == 'X' and mark_at(survey, gaps, 20.0, 300.0) == 'X'
@@ -48,7 +51,7 @@ test "a launch or recovery point doesn't hide the unseen ground under it" {
 
 test "a site is drawn over an area, but with unseen ground the area shows again" {
   survey = Survey { ..bay([disk(19.5, 100.0, 0.2)]), launch_points: [site("buoy", 20.0, 100.0)] }
-  expect mark_at(survey, [], 19.5, 100.0) == 'L'
+  expect mark_at(survey, no_gaps, 19.5, 100.0) == 'L'
   expect mark_at(survey, coverage.measure(survey, 0.0, []).gaps, 19.5, 100.0) == '%'
 }
 
@@ -92,7 +95,7 @@ test "a cell is marked as already seen only if stretches have seen all its groun
   progress = resume.progress(survey) else panic("something was flown")
   gaps = progress.coverage(survey, layout.lay_out(bay(), 0.0)[..3]).gaps
   grid = Grid.around(points_shown(survey))
-  drawn = marks(survey, grid, gaps, progress.gaps())
+  drawn = marks(survey, grid, gaps, progress.unflown.patches())
   mark = each(
     (25.0, 200.0, 'o'),
     (50.0, 200.0, '.'),
@@ -138,7 +141,7 @@ test "an area shows in each cell that it reaches into, and in no other" (
   (zone, inside) = figure.sampled()
   survey = Survey { ..bay(), chart: Chart([zone], 20.0) }
   grid = Grid.around(points_shown(survey))
-  gaps = if is_seen { List<Gap>() } else { coverage.measure(survey, 0.0, []).gaps }
+  gaps = if is_seen { no_gaps } else { coverage.measure(survey, 0.0, []).gaps }
   drawn = marks(survey, grid, gaps)
   for at in inside {
     expect drawn[grid.cell_at(at) else continue] is '#' | '%' | 'L'
@@ -164,7 +167,7 @@ test "the outline shows in each cell that it reaches into" (
   (bar, inside) = Figure { x: 0, y: 0, size: length, bar: (bearing, width) }.sampled()
   survey = Survey { ..bay(), outline: bar.shape.core() }
   grid = Grid.around(points_shown(survey))
-  drawn = marks(survey, grid, [])
+  drawn = marks(survey, grid, no_gaps)
   for at in inside {
     expect drawn[grid.cell_at(at) else panic("it's on the map")] is '.' | 'L'
   }
