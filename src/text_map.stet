@@ -27,6 +27,8 @@ fn Grid.around(points: [Point]) -> Grid {
   Grid { west, north: up.middle() + F64(rows) * cell_width, cell_width, columns, rows }
 }
 
+fn Grid.size(self) -> Int { @columns * @rows }
+
 // Cells are numbered in reading order.
 fn Grid.cell_at(self, at: Point) -> Int? {
   column = whole((at.x - @west) / @cell_width)
@@ -40,11 +42,18 @@ fn Grid.cell_outline(self, cell: Int) -> Polygon {
   patches.box_around([corner, corner + size])
 }
 
-// Returns the cells that the shape reaches into, however slightly.
-fn Grid.cells_under(self, shape: Shape) -> List<Int> {
-  claim every cell in result { 0 <= cell < @columns * @rows }
+// A *mask* says of each cell whether something reaches into it, however slightly.
+//
+// The survey's few shapes are tried on every cell. There may be many thousands of gaps, so each of
+// those goes straight to its own cells. The two agree, except on a shape that ends exactly on a
+// cell's border. Round-numbered surveys often do, so using either for both would redraw their maps.
+type Mask = List<Bool>
 
-  var cells = shape.core().corners.filter_map(corner => @cell_at(corner))
+fn Grid.shape_mask(self, shape: Shape) -> Mask {
+  claim result.size == @size()
+
+  var mask = List.filled(@size(), false)
+  for corner in shape.core().corners { mask[@cell_at(corner) else continue] = true }
   for row in 0..@rows {
     north = @north - F64(row) * 2.0 * @cell_width
     band = Span { low: north - 2.0 * @cell_width, high: north }
@@ -58,17 +67,16 @@ fn Grid.cells_under(self, shape: Shape) -> List<Int> {
     for column in 0..@columns {
       west = @west + F64(column) * @cell_width
       if found.any(span => span.low < west + @cell_width and west < span.high) {
-        cells.push(row * @columns + column)
+        mask[row * @columns + column] = true
       }
     }
   }
 
-  cells
+  mask
 }
 
-// Says of each cell whether any of the outlines reaches into it, however slightly.
-fn Grid.touched_by(self, outlines: [Polygon]) -> List<Bool> {
-  var touched = List.filled(@columns * @rows, false)
+fn Grid.gap_mask(self, outlines: [Polygon]) -> Mask {
+  var mask = List.filled(@size(), false)
   for outline in outlines {
     // Here x counts columns, and y counts rows.
     scaled = outline.corners.map(at => point(at.x - @west, (@north - at.y) / 2.0))
@@ -77,13 +85,13 @@ fn Grid.touched_by(self, outlines: [Polygon]) -> List<Bool> {
     for row in max(whole(down.low), 0)..=min(whole(down.high), @rows - 1) {
       for span in spans.shadow(shape, Span { low: F64(row), high: F64(row + 1) }) {
         for column in max(whole(span.low), 0)..=min(whole(span.high), @columns - 1) {
-          touched[row * @columns + column] = true
+          mask[row * @columns + column] = true
         }
       }
     }
   }
 
-  touched
+  mask
 }
 
 // Returns roughly how many square meters of each cell are unseen.
@@ -92,17 +100,14 @@ fn Grid.unseen_areas(self, gaps: Gaps) -> List<F64> {
     :strips(strips) => @spread(strips)
     :patches(found) => {
       unseen = Patchwork(found)
-      List.filled_by(
-        @columns * @rows,
-        cell => patches.area(unseen.within(Region.of(@cell_outline(cell)))),
-      )
+      List.filled_by(@size(), cell => patches.area(unseen.within(Region.of(@cell_outline(cell)))))
     }
   }
 }
 
 // Shares out the area of each strip among the cells that it runs through.
 fn Grid.spread(self, strips: [Strip]) -> List<F64> {
-  var areas = List.filled(@columns * @rows, 0.0)
+  var areas = List.filled(@size(), 0.0)
   for strip in strips {
     pieces = whole(16.0 * strip.line.length() / @cell_width) + 1
     for piece in 0..pieces {
@@ -123,32 +128,48 @@ fn points_shown(survey: Survey) -> List<Point> {
   survey.outline.corners + sites.filter(at => edges.any(edge => edge.distance_to(at) <= reach))
 }
 
-fn Grid.forbidden_cells(self, zones: [Zone]) -> List<Int> {
-  claim every cell in result { 0 <= cell < @columns * @rows }
+fn Grid.forbidden_mask(self, zones: [Zone]) -> Mask {
+  claim result.size == @size()
   claim every zone in zones {
-    every cell in @cells_under(zone.shape) { result.has(cell) }
+    every cell, is_in_zone in @shape_mask(zone.shape) {
+      if is_in_zone { result[cell] }
+    }
   }
 
-  zones.flat_map(zone => @cells_under(zone.shape))
+  var mask = List.filled(@size(), false)
+  for zone in zones {
+    of_zone = @shape_mask(zone.shape)
+    mask = List.filled_by(@size(), cell => mask[cell] or of_zone[cell])
+  }
+
+  mask
 }
 
 // Draws the outline, the areas over it, and the sites over them.
 fn landmarks(survey: Survey, grid: Grid) -> List<Char> {
-  claim result.size == grid.columns * grid.rows
+  claim result.size == grid.size()
   claim every mark in result { mark is ' ' | '.' | '#' | 'L' | 'R' }
-  claim every cell in grid.cells_under(:polygon(survey.outline)) { result[cell] != ' ' }
-  claim every cell in grid.forbidden_cells(survey.chart.zones) { result[cell] is '#' | 'L' | 'R' }
+  claim every cell, is_inside in grid.shape_mask(:polygon(survey.outline)) {
+    if is_inside { result[cell] != ' ' }
+  }
 
-  var cells = List.filled(grid.columns * grid.rows, Char(' '))
-  for cell in grid.cells_under(:polygon(survey.outline)) { cells[cell] = '.' }
-  for cell in grid.forbidden_cells(survey.chart.zones) { cells[cell] = '#' }
+  claim every cell, is_forbidden in grid.forbidden_mask(survey.chart.zones) {
+    if is_forbidden { result[cell] is '#' | 'L' | 'R' }
+  }
+
+  inside = grid.shape_mask(:polygon(survey.outline))
+  forbidden = grid.forbidden_mask(survey.chart.zones)
+  var cells = List.filled_by(grid.size(), cell => {
+    if forbidden[cell] { Char('#') } else if inside[cell] { '.' } else { ' ' }
+  })
+
   for site in survey.recovery_points { cells[grid.cell_at(site.at) else continue] = 'R' }
   for site in survey.launch_points { cells[grid.cell_at(site.at) else continue] = 'L' }
   cells
 }
 
 // Turns each `.` into an `o`, unless its cell has unflown ground.
-fn with_flown(cells: [Char], is_unflown: [Bool]) -> List<Char> {
+fn with_flown(cells: [Char], is_unflown: Mask) -> List<Char> {
   claim result.size == cells.size
   claim every cell, mark in result {
     mark == if cells[cell] == '.' and not is_unflown[cell] { 'o' } else { cells[cell] }
@@ -162,50 +183,51 @@ fn with_flown(cells: [Char], is_unflown: [Bool]) -> List<Char> {
 }
 
 // Marks each cell that a gap reaches into. A forbidden one gets a `%`, so that neither is hidden.
-fn with_unseen(cells: [Char], grid: Grid, gaps: Gaps, forbidden: [Int]) -> List<Char> {
+fn with_unseen(cells: [Char], grid: Grid, gaps: Gaps, is_forbidden: Mask) -> List<Char> {
   claim result.size == cells.size
   claim every cell, mark in result {
-    if not grid.touched_by(gaps.outlines())[cell] {
+    if not grid.gap_mask(gaps.outlines())[cell] {
       mark == cells[cell]
-    } else if forbidden.has(cell) {
+    } else if is_forbidden[cell] {
       mark == '%'
     } else {
       mark is 'x' | 'X'
     }
   }
 
-  (is_unseen, areas) = (grid.touched_by(gaps.outlines()), grid.unseen_areas(gaps))
+  (is_unseen, areas) = (grid.gap_mask(gaps.outlines()), grid.unseen_areas(gaps))
   List.filled_by(cells.size, cell => {
     if not is_unseen[cell] { return cells[cell] }
-    if forbidden.has(cell) { return '%' }
+    if is_forbidden[cell] { return '%' }
     if areas[cell] >= grid.cell_width * grid.cell_width { 'X' } else { 'x' }
   })
 }
 
 fn marks(survey: Survey, grid: Grid, gaps: Gaps, unflown: List<Polygon>? = none) -> List<Char> {
   // A cell is marked as unseen just when a gap reaches into it, whatever else is there.
-  claim every cell, is_unseen in grid.touched_by(gaps.outlines()) {
+  claim every cell, is_unseen in grid.gap_mask(gaps.outlines()) {
     is_unseen == (result[cell] is 'x' | 'X' | '%')
   }
 
   // Only a site's letter hides an area, and the outline is never left blank.
-  claim every cell in grid.forbidden_cells(survey.chart.zones) {
-    result[cell] is '#' | '%' | 'L' | 'R'
+  claim every cell, is_forbidden in grid.forbidden_mask(survey.chart.zones) {
+    if is_forbidden { result[cell] is '#' | '%' | 'L' | 'R' }
   }
 
-  claim every cell in grid.cells_under(:polygon(survey.outline)) { result[cell] != ' ' }
+  claim every cell, is_inside in grid.shape_mask(:polygon(survey.outline)) {
+    if is_inside { result[cell] != ' ' }
+  }
 
   // A cell is marked as already seen only in a resumed survey, and never if it has unflown ground.
   claim if unflown is none { not result.has('o') }
   claim if unflown is some(left) {
-    every cell, is_unflown in grid.touched_by(left) { not (is_unflown and result[cell] == 'o') }
+    every cell, is_unflown in grid.gap_mask(left) { not (is_unflown and result[cell] == 'o') }
   }
 
   // Each kind of mark is drawn over those before it, so that nothing hides unseen ground.
   var cells = landmarks(survey, grid)
-  if unflown is some(left) { cells = with_flown(cells, grid.touched_by(left)) }
-  prove every cell in grid.forbidden_cells(survey.chart.zones) { cells[cell] is '#' | 'L' | 'R' }
-  with_unseen(cells, grid, gaps, grid.forbidden_cells(survey.chart.zones))
+  if unflown is some(left) { cells = with_flown(cells, grid.gap_mask(left)) }
+  with_unseen(cells, grid, gaps, grid.forbidden_mask(survey.chart.zones))
 }
 
 // In a resumed survey, `unflown` has the ground that no flown stretch has seen.

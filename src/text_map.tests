@@ -172,3 +172,17 @@ test "the outline shows in each cell that it reaches into" (
     expect drawn[grid.cell_at(at) else panic("it's on the map")] is '.' | 'L'
   }
 }
+
+test "a gap and a shape reach into the same cells, unless they end on a border" (figure: Figure) {
+  // No figure lines up with this grid, since its numbers aren't round.
+  grid = Grid { west: -0.123, north: 400.456, cell_width: 9.87654, columns: 40, rows: 20 }
+  outline = Figure { ..figure, bar: figure.bar else (0, 0) }.sampled().0.shape.core()
+  expect grid.gap_mask([outline]) == grid.shape_mask(:polygon(outline))
+}
+
+test "a gap that ends on a cell's west border marks that cell, and a shape's side doesn't" {
+  grid = Grid { west: 0.0, north: 2.0, cell_width: 1.0, columns: 3, rows: 1 }
+  bar = rectangle(1.0, -10.0, 2.0, 10.0)
+  expect grid.gap_mask([bar]) == [false, true, true]
+  expect grid.shape_mask(:polygon(bar)) == [false, true, false]
+}
