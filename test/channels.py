@@ -4,7 +4,8 @@ import cmath
 import math
 
 from fly import fly_dive
-from model import Plan, Robot, for_each_survey, unit
+from model import Robot, for_each_survey, unit
+from program import Plan
 
 MARGIN = 0.1  # how far, in meters, tracks stay beyond the clearance
 

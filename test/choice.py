@@ -4,11 +4,8 @@ import math
 
 from fly import check_summary, fly_dive
 from ground import check_figures, measure
-from model import Plan, Robot, edges, for_each_survey
-
-
-def area(text):
-    return 0.5 if text == "<1" else float(text.replace(",", ""))
+from model import Robot, edges, for_each_survey
+from program import Plan
 
 
 def check_tried(survey, headings):
@@ -42,13 +39,12 @@ def check(survey, rng):
     for row in rows:
         own = Plan(survey, "--heading", row[0])
         check_row(own, row)
-        unseen, _, ground, *_ = own.summary["Unseen"].split()
-        seen[row[0]] = area(ground) - area(unseen)
+        seen[row[0]] = own.ground - own.unseen
         if row in flown:
             check_summary(survey, own, [fly_dive(survey, Robot(survey), dive) for dive in own.dives])
             check_figures(own, *measure(survey, own))
         if row is chosen:
-            assert (own.dives, own.uncovered, own.map) == (plan.dives, plan.uncovered, plan.map)
+            assert (own.dives, own.uncovered, own.map.text) == (plan.dives, plan.uncovered, plan.map.text)
 
     # The printed areas are rounded, so a row within 2 square meters of the limit may go either way.
     enough = 0.995 * max(seen.values())

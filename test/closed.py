@@ -1,13 +1,8 @@
 #!/usr/bin/env python3
 """Plans the large fjord with part of it closed off, which has to be found out promptly."""
-import json
-import os
-import re
-import resource
-import subprocess
-
 from large import survey as fjord
 from model import for_each_survey
+from program import NO_ROUTE, Plan
 
 
 def box(west, south, east, north):
@@ -19,14 +14,9 @@ HEAD = box(7990, -1400, 8100, 1400)
 
 def plan_within(cpu_seconds, survey, *options):
     """Returns how far east each flown pass ends, and each that has no route."""
-    limit = lambda: resource.setrlimit(resource.RLIMIT_CPU, (cpu_seconds, cpu_seconds))
-    run = subprocess.run([os.environ["PROGRAM"], "-", *options], input=json.dumps(survey),
-                         text=True, capture_output=True, preexec_fn=limit)
-    assert run.returncode >= 0, "it ran out of time"
-    flown = re.findall(r"^ *\d+ +(\S+) .*  pass \d+$", run.stdout, re.MULTILINE)
-    cut_off = re.findall(r" to \((\S+), \S+\): no safe way", run.stdout)
-    assert run.returncode == (0 if flown else 1), run.stderr
-    return list(map(float, flown)), list(map(float, cut_off))
+    plan = Plan(survey, *options, cpu_seconds=cpu_seconds)
+    return ([end.real for _, _, end in plan.flown],
+            [end.real for _, _, end, reason in plan.uncovered if reason == NO_ROUTE])
 
 
 def check_booms():

@@ -1,7 +1,8 @@
 #!/usr/bin/env python3
 """Plans surveys beside a long shore, where there's open sea to turn in, so the robot has no need to go far."""
 from fly import fly_dive
-from model import Plan, Robot, depth_in, edges, for_each_survey, unit
+from model import Robot, depth_in, edges, for_each_survey, unit
+from program import Plan
 
 
 def shore_survey(rng):
@@ -39,8 +40,8 @@ def check(survey, _):
     assert plan.flown and not plan.uncovered, plan.uncovered
     for dive in plan.dives:
         fly_dive(survey, robot, dive)
-        for line in dive.split("\n")[4:]:
-            strayed = -depth_in(complex(*map(float, line.split()[1:3])), outline)
+        for waypoint in dive.waypoints:
+            strayed = -depth_in(waypoint.at, outline)
             assert strayed < 6 * robot.turn_radius() + robot.lead_in, f"it goes {strayed:.0f} m from the outline"
 
 

@@ -1,11 +1,9 @@
 #!/usr/bin/env python3
 """Plans surveys at the far ends of the ranges, where rounding mustn't make a run's own checks panic."""
-import json
-import os
 import re
-import subprocess
 
 from model import LIMIT, for_each_survey, positions, random_survey, unit
+from program import run
 
 
 def extreme_survey(rng):
@@ -64,13 +62,12 @@ def resumed_survey(rng):
 
 def check(survey, rng):
     """Returns the exit code."""
-    run = subprocess.run([os.environ["PROGRAM"], "-", "--heading", str(15 * rng.randrange(24))],
-                         input=json.dumps(survey), text=True, capture_output=True)
+    done = run(survey, "--heading", str(15 * rng.randrange(24)))
 
     # Shrinking a survey may put a site within the margin of an area, or leave an area too small.
     message = {0: "", 1: "seabed: no dive is possible\n", 2: "seabed: .* (is in or too near|has no area) .*\n"}
-    assert run.returncode in message and re.fullmatch(message[run.returncode], run.stderr), run.stderr
-    return run.returncode
+    assert done.returncode in message and re.fullmatch(message[done.returncode], done.stderr), done.stderr
+    return done.returncode
 
 
 if __name__ == "__main__":

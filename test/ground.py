@@ -3,9 +3,9 @@
 import bisect
 import collections
 import math
-import re
 
-from model import PRINTED, Plan, Robot, edges, for_each_survey, unit
+from model import PRINTED, Robot, edges, for_each_survey, unit
+from program import Plan
 
 LINES = 1500  # across the passes, besides those that the corners and the passes' ends add
 
@@ -70,18 +70,15 @@ def measure(survey, plan):
 
 
 def check_figures(plan, ground, unseen):
-    printed = re.fullmatch(r"([<\d,]+) of ([<\d,]+) square meters", plan.summary["Unseen"]).groups()
-    printed_unseen, printed_ground = (float(re.sub("[<,]", "", figure)) for figure in printed)
     area = sum(abs(end - start) * thickness for start, end, thickness in unseen)
     doubt = PRINTED * sum(abs(end - start) for _, start, end in plan.flown) / 4
-    assert abs(printed_ground - ground) <= 0.0005 * ground + 1, f"{printed_ground} of ground, and not {ground}"
-    assert -0.01 * area - 5 <= printed_unseen - area <= 0.01 * area + doubt + 5, f"{printed_unseen} unseen, and not {area}"
+    assert abs(plan.ground - ground) <= 0.0005 * ground + 1, f"{plan.ground} of ground, and not {ground}"
+    assert -0.01 * area - 5 <= plan.unseen - area <= 0.01 * area + doubt + 5, f"{plan.unseen} unseen, and not {area}"
 
 
-def check_map(survey, plan, unseen):
-    caption, _, *rows, _, legend, _ = plan.map.split("\n")
-    assert legend.endswith("   R recovery" + "   % forbidden and unseen" * any("%" in row for row in rows))
-    width, height, west, north = map(float, re.findall(r"-?\d+\.\d+", caption))
+def check_map(survey, drawn, unseen):
+    drawn.check_legend("R recovery")
+    width, height = drawn.width, drawn.height
     shares = collections.Counter()
     for start, end, thickness in unseen:
         if abs(end - start) < 0.01 or thickness < 0.01:
@@ -89,23 +86,18 @@ def check_map(survey, plan, unseen):
         steps = math.ceil(abs(end - start) / width * 12)
         for step in range(steps + 1):
             p = start + (end - start) * step / steps
-            column, row = (p.real - west) / width, (north - p.imag) / height
+            row, column = drawn.place(p)
             length = abs(end - start) / steps / (1 if 0 < step < steps else 2)
             shares[int(row), int(column)] += thickness * length / (width * height)
-
-            # The caption's rounding adds up from the corner, and may put a point in the next cell.
-            if rows[int(row)][int(column) + 1] not in "xX%":
-                near = lambda index, size: {int(index + side * 0.005 * (index + 2) / size) for side in (-1, 1)}
-                marks = [rows[r][c + 1] for r in near(row, height) for c in near(column, width)]
-                assert set(marks) & set("xX%"), f"{p} is unseen, but is drawn as {marks}"
+            assert drawn.marks_near(p) & set("xX%"), f"{p} is unseen, but is drawn as {drawn.marks_near(p)}"
 
     zones = Robot(survey).zones
-    for row, marks in enumerate(rows):
-        for column, mark in enumerate(marks[1:-1]):
+    for row, marks in enumerate(drawn.rows):
+        for column, mark in enumerate(marks):
             share = shares[row, column]  # The program's slices may each be 15% of a cell's height.
             assert {"X": share > 0.35, "x": share < 0.65}.get(mark, True), f"{share} of an {mark} is unseen"
             around = [shares[row + down, column + right] for down in (-1, 0, 1) for right in (-1, 0, 1)]
-            center = complex(west + (column + 0.5) * width, north - (row + 0.5) * height)
+            center = drawn.center(row, column)
             to_area = min((zone(center) for zone in zones), default=math.inf)
             assert mark in "LR" or (to_area < height if mark in "#%" else to_area > 0.4 * width), f"{center} is {mark}"
             if mark == "x" and not any(around):
@@ -117,7 +109,7 @@ def check(survey, _):
     plan = Plan(survey)
     ground, unseen = measure(survey, plan)
     check_figures(plan, ground, unseen)
-    check_map(survey, plan, unseen)
+    check_map(survey, plan.map, unseen)
     return bool(unseen)
 
 

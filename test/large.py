@@ -1,13 +1,12 @@
 #!/usr/bin/env python3
 """Plans a long fjord with a detailed shore, afresh, after 1,000 stretches and with lead-ins, and checks that every pass gets a dive."""
-import json
 import math
-import os
 import random
 import re
-import subprocess
 import sys
 import time
+
+from program import Plan
 
 LENGTH = 8000  # meters
 SHORE_CORNERS = int(sys.argv[1]) if __name__ == "__main__" and sys.argv[1:] else 300  # on each side
@@ -35,20 +34,16 @@ survey = {
 }
 
 
-def plan(flown, lead_in=0):
+def check(flown, lead_in=0):
     """Returns the watt-hours, and the plan's stretches."""
     started = time.monotonic()
-    job = {**survey, "flown": flown, "sonar": {**survey["sonar"], "lead_in_m": lead_in}}
-    run = subprocess.run([os.environ["PROGRAM"], "-", "--stretches"], input=json.dumps(job),
-                         text=True, stdout=subprocess.PIPE, check=True)
-    summary = run.stdout.split("\n\n")[0]
-    print(f"{summary}\n{len(flown)} stretches, in {time.monotonic() - started:.1f} s\n")
-    assert "with 0 uncovered" in summary
-    assert run.stdout.count("  lead-in\n") == (run.stdout.count("  pass ") if lead_in else 0)
-    unseen, ground = re.search(r"Unseen +([\d,]+) of ([\d,]+)", summary).groups()
-    assert int(unseen.replace(",", "")) < 0.02 * int(ground.replace(",", ""))
-    listed = ", ".join(re.findall(r"^Stretches: (.*)", run.stdout, re.MULTILINE))
-    return float(re.search(r"using ([\d.]+) Wh", summary)[1]), json.loads(f"[{listed}]")
+    plan = Plan({**survey, "flown": flown, "sonar": {**survey["sonar"], "lead_in_m": lead_in}}, "--stretches")
+    print(f"{len(flown)} stretches and a lead-in of {lead_in} m: {len(plan.flown)} passes in {time.monotonic() - started:.1f} s")
+    assert plan.dives and plan.summary["Passes"].endswith("with 0 uncovered")
+    lead_ins = [row for dive in plan.dives for row in dive.waypoints if row.how == "lead-in"]
+    assert len(lead_ins) == (len(plan.flown) if lead_in else 0)
+    assert plan.unseen < 0.02 * plan.ground
+    return float(re.search(r"using ([\d.]+) Wh", plan.summary["Dives"])[1]), plan.stretches
 
 
 def tenths(stretch):
@@ -58,15 +53,15 @@ def tenths(stretch):
 
 
 if __name__ == "__main__":
-    fresh_energy, stretches = plan([])
-    resumed_energy, _ = plan([part for stretch in stretches[:100] for part in tenths(stretch)])
+    fresh_energy, stretches = check([])
+    resumed_energy, _ = check([part for stretch in stretches[:100] for part in tenths(stretch)])
     assert resumed_energy < 0.75 * fresh_energy
 
     # Beside the shores, a short lead-in is clear but can't be turned onto, and a long one is blocked.
     for meters in 1, 30:
-        plan([], meters)
+        check([], meters)
 
     # Narrow stretches that cross one another everywhere cut the ground into the most pieces.
     rng = random.Random(1)
     anywhere = lambda: [rng.uniform(0, LENGTH), rng.uniform(-1000, 1000)]
-    plan([{"from": anywhere(), "to": anywhere(), "width_m": 1} for _ in range(1000)])
+    check([{"from": anywhere(), "to": anywhere(), "width_m": 1} for _ in range(1000)])

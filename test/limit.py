@@ -1,15 +1,13 @@
 #!/usr/bin/env python3
 """Moves some of a survey's positions to about 100 km from its first corner, and judges them in exact fractions."""
-import json
-import os
 import re
-import subprocess
 from fractions import Fraction
 
 from model import LIMIT, Robot, for_each_survey, positions, random_survey
+from program import CENTS, run
 
 PLACES = 8  # the decimal places of a position that count
-POSITION = r"\((-?\d+\.\d\d), (-?\d+\.\d\d)\)"
+POSITION = rf"\({CENTS}, {CENTS}\)"
 
 
 def as_written(at):
@@ -56,21 +54,20 @@ def stretched_survey(rng):
 
 def check(survey, _):
     """Returns the kind of owner that's refused, or None."""
-    run = subprocess.run([os.environ["PROGRAM"], "-", "--heading", "0"], input=json.dumps(survey),
-                         text=True, capture_output=True)
+    done = run(survey, "--heading", "0")
     first = survey["outline"][0]
     is_far = lambda at: sum((a - b) ** 2 for a, b in zip(as_written(at), as_written(first))) > LIMIT ** 2
     far = [(owner, at) for owner, at in positions(survey) if is_far(at)]
     if not far:
-        assert run.stdout and run.returncode == (0 if "\nDive 1: " in run.stdout else 1), run.stderr
+        assert done.stdout and done.returncode == (0 if "\nDive 1: " in done.stdout else 1), done.stderr
         return None
 
     owner, at = far[0]
-    assert (run.returncode, run.stdout) == (2, ""), f"{owner} has {at}, and the exit code is {run.returncode}"
+    assert (done.returncode, done.stdout) == (2, ""), f"{owner} has {at}, and the exit code is {done.returncode}"
     message = f"seabed: {owner} has a position, {POSITION}, more than 100 km from the outline's first corner, {POSITION}\n"
-    said = re.fullmatch(message, run.stderr)
-    assert said and "-0.00" not in said.groups(), run.stderr
-    assert all(abs(float(shown) - part) < 0.00501 for shown, part in zip(said.groups(), at + first)), run.stderr
+    said = re.fullmatch(message, done.stderr)
+    assert said and "-0.00" not in said.groups(), done.stderr
+    assert all(abs(float(shown) - part) < 0.00501 for shown, part in zip(said.groups(), at + first)), done.stderr
     return owner.split()[1]
 
 

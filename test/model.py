@@ -1,4 +1,4 @@
-"""What the scripts share: random surveys, a reader for printed plans, and a model of the robot.
+"""What the scripts share: random surveys, and a model of the robot.
 
 This is written from the words of SPEC.md and NOTES.md, and shares nothing with the program. To try
 other surveys, pass a script a first and a last seed.
@@ -6,15 +6,11 @@ other surveys, pass a script a first and a last seed.
 import cmath
 import json
 import math
-import os
 import random
-import re
-import subprocess
 import sys
 
 PRINTED = 0.03  # how far, in meters, rounding the printed numbers may move a point
 LIMIT = 100_000  # how far, in meters, a position may be from the outline's first corner
-NUMBER = r"(-?[\d.]+)"
 
 
 def unit(bearing):
@@ -103,38 +99,6 @@ class Robot:
             assert turn_radius > self.spec["turn_radius_m"] * 0.999 - PRINTED, "too tight a turn"
             seconds += length / 100 / self.speed_along(course)
         return seconds
-
-
-class Plan:
-    """Runs the built program, and takes apart what it prints.
-
-    `had_passes` says that the survey is a resumed one, whose fresh plan has passes.
-    """
-
-    def __init__(self, survey, *options, had_passes=False):
-        run = subprocess.run([os.environ["PROGRAM"], "-", *options], input=json.dumps(survey),
-                             text=True, capture_output=True)
-        assert run.stdout, run.stderr
-        listed = re.compile(r"^Stretches: (.*)\n", re.MULTILINE)
-        self.stretches = json.loads(f"[{', '.join(listed.findall(run.stdout))}]")
-        summary, self.table, *self.dives, uncovered, self.map = listed.sub("", run.stdout).split("\n\n")
-        is_finished = had_passes and "\nPasses   0," in summary
-        assert run.returncode == (0 if self.dives or is_finished else 1), run.stderr
-        self.summary = dict(line.split(maxsplit=1) for line in summary.split("\n"))
-        self.heading = float(self.summary["Heading"].removesuffix(" degrees"))
-
-        self.flown = []  # (number, start, end)
-        for dive in self.dives:
-            rows = [line.split() for line in dive.split("\n")[4:]]
-            ends = [complex(float(row[1]), float(row[2])) for row in rows]
-            self.flown += [(int(row[7]), *ends[at - 1:at + 1]) for at, row in enumerate(rows) if row[6] == "pass"]
-
-        self.uncovered = []  # (number, start, end, reason)
-        for line in uncovered.split("\n")[1:]:
-            place = rf"\({NUMBER}, {NUMBER}\)"
-            number, *xy, reason = re.fullmatch(rf"pass (\d+), {place} to {place}: (.*)", line).groups()
-            x1, y1, x2, y2 = map(float, xy)
-            self.uncovered.append((int(number), complex(x1, y1), complex(x2, y2), reason))
 
 
 def random_survey(rng):

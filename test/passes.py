@@ -5,10 +5,10 @@ import collections
 import math
 
 from ground import crossings
-from model import PRINTED, Plan, Robot, edges, for_each_survey, random_survey, to_segment, unit
+from model import PRINTED, Robot, edges, for_each_survey, random_survey, to_segment, unit
+from program import NO_ROUTE, OUT_OF_RANGE, Plan
 
 MARGIN = 0.1  # how far, in meters, tracks stay beyond the clearance
-NO_ROUTE, OUT_OF_RANGE = "no safe way out to it and home was found", "out of the battery's range"
 
 
 def has_room(robot, position_after, length):

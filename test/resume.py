@@ -1,12 +1,11 @@
 #!/usr/bin/env python3
 """Resumes random surveys, and works out along lines what the stretches and the new passes see."""
 import math
-import re
 
-from choice import area
 from fly import check_summary, fly_dive
 from ground import crossings
-from model import PRINTED, Plan, Robot, edges, for_each_survey, to_segment, unit
+from model import PRINTED, Robot, edges, for_each_survey, to_segment, unit
+from program import Plan, area
 
 LINES = 400  # across the passes, besides those that the corners add
 REACH = 0.01  # how much farther a stretch sees, in meters
@@ -155,22 +154,16 @@ def check_nothing_lost(seabed, fresh, plan):
             assert not all(seabed.new_to([look], each, after) > 0.001 for each in near), f"ground is lost at y = {y}"
 
 
-def check_map(seabed, plan, y, spans, allowed):
-    caption, _, *rows, _, legend, _ = plan.map.split("\n")
-    assert legend.endswith("   o already seen" + "   % forbidden and unseen" * any("%" in row for row in rows))
-    width, height, west, north = map(float, re.findall(r"-?\d+\.\d+", caption))
-
-    # The caption's rounding adds up from the corner, and may put a point in the next cell.
-    near = lambda index, size: {int(index + side * 0.005 * (index + 2) / size) for side in (-1, 1)}
+def check_map(seabed, drawn, y, spans, allowed):
     for low, high in spans:
-        steps = math.ceil((high - low) / width * 3)
+        steps = math.ceil((high - low) / drawn.width * 3)
         for step in range(steps if high - low > 0.003 else 0):
             p = complex(low + (high - low) * (step + 0.5) / steps, y) * seabed.across
-            marks = {rows[r][c + 1] for r in near((north - p.imag) / height, height) for c in near((p.real - west) / width, width)}
-            assert marks & set(allowed), f"{p} is drawn as {marks}"
+            assert drawn.marks_near(p) & set(allowed), f"{p} is drawn as {drawn.marks_near(p)}"
 
 
 def check_ground(seabed, plan):
+    plan.map.check_legend("o already seen")
     looks = [seabed.look(seabed.place(start, end), 0) for _, start, end in plan.flown]
     widest = [seabed.look(seabed.place(start, end), PRINTED) for _, start, end in plan.flown]
     ground = unflown = unseen = 0
@@ -179,13 +172,12 @@ def check_ground(seabed, plan):
         ground += thickness * length(seabed.ground(y))
         unflown += thickness * length(spans)
         unseen += thickness * length(seabed.unseen(spans, looks, y))
-        check_map(seabed, plan, y, spans, ".xX%#LR")
-        check_map(seabed, plan, y, seabed.unseen(spans, widest, y), "xX%")
+        check_map(seabed, plan.map, y, spans, ".xX%#LR")
+        check_map(seabed, plan.map, y, seabed.unseen(spans, widest, y), "xX%")
 
-    printed_unseen, _, printed_ground, *_ = plan.summary["Unseen"].split()
-    printed_flown = plan.summary["Flown"].removesuffix(" square meters already seen")
-    for printed, expected in (printed_ground, ground), (printed_flown, ground - unflown), (printed_unseen, unseen):
-        assert abs(area(printed) - expected) < 0.001 * ground + 1, f"{printed} square meters, and not {expected}"
+    printed_flown = area(plan.summary["Flown"].removesuffix(" square meters already seen"))
+    for printed, expected in (plan.ground, ground), (printed_flown, ground - unflown), (plan.unseen, unseen):
+        assert abs(printed - expected) < 0.001 * ground + 1, f"{printed} square meters, and not {expected}"
 
 
 def check_pasting(survey, plan):

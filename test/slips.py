@@ -1,11 +1,7 @@
 #!/usr/bin/env python3
 """Plans surveys with a slip that puts most of the ground out of range, which has to show promptly."""
-import json
-import os
-import resource
-import subprocess
-
 from model import for_each_survey, random_survey
+from program import OUT_OF_RANGE, Plan
 
 CPU_SECONDS = 30  # These take a second or two. Work that is quadratic in a pass's length takes far longer.
 
@@ -25,12 +21,8 @@ def slipped_survey(rng):
 
 
 def check(survey, _):
-    limit = lambda: resource.setrlimit(resource.RLIMIT_CPU, (CPU_SECONDS, CPU_SECONDS))
-    run = subprocess.run([os.environ["PROGRAM"], "-", "--heading", "0"], input=json.dumps(survey),
-                         text=True, capture_output=True, preexec_fn=limit)
-    assert run.returncode >= 0, "it ran out of time"
-    assert run.returncode == (0 if "\nDive 1: " in run.stdout else 1), run.stderr
-    assert "out of the battery's range" in run.stdout
+    plan = Plan(survey, "--heading", "0", cpu_seconds=CPU_SECONDS)
+    assert any(reason == OUT_OF_RANGE for *_, reason in plan.uncovered)
 
 
 if __name__ == "__main__":

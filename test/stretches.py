@@ -1,6 +1,7 @@
 #!/usr/bin/env python3
 """Plans surveys whose passes end on half centimeters, where one point could be rounded two ways."""
-from model import Plan, for_each_survey
+from model import for_each_survey
+from program import Plan
 
 
 def tied_survey(rng):
