@@ -4,10 +4,10 @@ import cmath
 import math
 
 from fly import fly_dive
-from model import Robot, for_each_survey, unit
+from model import MARGIN, Robot
+from plane import unit
 from program import Plan
-
-MARGIN = 0.1  # how far, in meters, tracks stay beyond the clearance
+from surveys import ORIGINS, Frame, for_each_survey
 
 
 def channel_survey(rng):
@@ -17,33 +17,30 @@ def channel_survey(rng):
     size = rng.choice([100, 400, 2000])
     half_width = 1.01 * radius * (1 + current / speed) ** 2 + clearance + MARGIN
     far = 3 * (size + half_width) + 300
-    origin, across = rng.choice([0j, complex(297_000, 6_700_000)]), unit(rng.uniform(0, 360))
-    pair = lambda p: [round((origin + p * across).real, 2), round((origin + p * across).imag, 2)]
-    polygon = lambda corners: {"outline": [pair(corner) for corner in corners]}
-    box = lambda a, b: polygon([a, complex(b.real, a.imag), b, complex(a.real, b.imag)])
+    frame = Frame(rng.choice(ORIGINS), unit(rng.uniform(0, 360)), places=2)
 
     def bank(side):
         """Reaches from the basin's wall to the channel, which runs along the imaginary axis."""
         kind, tip, radius = rng.choice(["round", "straight", "point", "ragged"]), side * half_width, size * rng.uniform(0.3, 1)
         center = tip + side * radius
-        spit = box(center - 1j, side * 2 * far + 1j)
+        spit = frame.box(center - 1j, side * 2 * far + 1j)
         if kind == "round":
-            return [spit, {"center": pair(center), "radius_m": radius}]
+            return [spit, {"center": frame.at(center), "radius_m": radius}]
         if kind == "straight":
-            return [spit, box(tip - 1j * size, center + 1j * size)]
+            return [spit, frame.box(tip - 1j * size, center + 1j * size)]
         if kind == "point":
-            return [spit, polygon([tip, center + 1j * size * rng.random(), center - 1j * size * rng.random()])]
+            return [spit, frame.polygon([tip, center + 1j * size * rng.random(), center - 1j * size * rng.random()])]
         corners, roughness = rng.randint(8, 60), rng.choice([0, 0.03, 0.3])
         reach = lambda index: radius * (1 - roughness * rng.random() * (index > 0))
-        return [spit, polygon([center - side * cmath.rect(reach(index), math.tau * index / corners) for index in range(corners)])]
+        return [spit, frame.polygon([center - side * cmath.rect(reach(index), math.tau * index / corners) for index in range(corners)])]
 
-    walls = [box(far * way * (2 - 2j), far * way * (2.1 + 2j)) for way in (1, 1j, -1, -1j)]
+    walls = [frame.box(far * way * (2 - 2j), far * way * (2.1 + 2j)) for way in (1, 1j, -1, -1j)]
     launch, ground = (complex(rng.uniform(-far, far), side * far) for side in (-1, 1))
     return {
-        **box(ground, ground + 100 + 100j),
+        **frame.box(ground, ground + 100 + 100j),
         "avoid": [{"name": "zone", **zone} for zone in walls + bank(1) + bank(-1)],
         "clearance_m": clearance,
-        "launch_points": [{"name": "quay", "at": pair(launch)}],
+        "launch_points": [{"name": "quay", "at": frame.at(launch)}],
         "current": {"speed_mps": current, "toward_deg": rng.randrange(360)},
         "sonar": {"width_m": 200},
         "robot": {"speed_mps": speed, "turn_radius_m": radius, "power_w": 120, "battery_wh": 10_000, "reserve_percent": 0},

@@ -4,8 +4,10 @@ import math
 
 from fly import check_summary, fly_dive
 from ground import check_figures, measure
-from model import Robot, edges, for_each_survey
+from model import Robot
+from plane import edges
 from program import Plan
+from surveys import for_each_survey
 
 
 def check_tried(survey, headings):

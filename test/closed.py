@@ -1,15 +1,16 @@
 #!/usr/bin/env python3
 """Plans the large fjord with part of it closed off, which has to be found out promptly."""
-from large import survey as fjord
-from model import for_each_survey
 from program import NO_ROUTE, Plan
+from surveys import Frame, for_each_survey, large_fjord
+
+FJORD = large_fjord()
 
 
-def box(west, south, east, north):
-    return {"name": "barrier", "outline": [[west, south], [east, south], [east, north], [west, north]]}
+def wall(west, east):
+    return {"name": "barrier", **Frame().box(west - 1400j, east + 1400j)}
 
 
-HEAD = box(7990, -1400, 8100, 1400)
+HEAD = wall(7990, 8100)
 
 
 def plan_within(cpu_seconds, survey, *options):
@@ -21,13 +22,13 @@ def plan_within(cpu_seconds, survey, *options):
 
 def check_booms():
     for east, boats in (4500, 2), (7500, 3):
-        closed = {**fjord, "avoid": fjord["avoid"] + [HEAD, box(east, -1400, east + 10, 1400)],
-                  "launch_points": fjord["launch_points"][:boats]}
+        closed = {**FJORD, "avoid": FJORD["avoid"] + [HEAD, wall(east, east + 10)],
+                  "launch_points": FJORD["launch_points"][:boats]}
         flown, cut_off = plan_within(60, closed)  # That's 15 seconds on four cores.
         assert max(flown) < east < min(cut_off)
 
-    beyond = {**fjord, "outline": box(5000, -500, 7500, 500)["outline"],
-              "avoid": fjord["avoid"][:2] + [HEAD, box(4500, -1400, 4510, 1400)],
+    beyond = {**FJORD, **Frame().box(5000 - 500j, 7500 + 500j),
+              "avoid": FJORD["avoid"][:2] + [HEAD, wall(4500, 4510)],
               "launch_points": [{"name": "boat", "at": [4300, 0]}], "sonar": {"width_m": 20}}
     del beyond["current"]
     assert plan_within(4, beyond, "--heading", "90") == ([], [7500] * 50)
@@ -46,9 +47,9 @@ def closed_survey(rng):
         [{"outline": zigzag + [[east + 2, north] for east, north in reversed(zigzag)]}],
         [{"center": at(north), "radius_m": 16} for north in range(-1200, 1201, 50)],
     ])
-    return {**fjord, "outline": box(4200, -500, 7500, 500)["outline"],
-            "avoid": fjord["avoid"] + [HEAD] + [{"name": "barrier", **part} for part in barrier],
-            "launch_points": fjord["launch_points"][:2],
+    return {**FJORD, **Frame().box(4200 - 500j, 7500 + 500j),
+            "avoid": FJORD["avoid"] + [HEAD] + [{"name": "barrier", **part} for part in barrier],
+            "launch_points": FJORD["launch_points"][:2],
             "sonar": {"width_m": 30, "lead_in_m": rng.choice([0, 30])}}
 
 

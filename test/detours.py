@@ -1,8 +1,10 @@
 #!/usr/bin/env python3
 """Plans surveys beside a long shore, where there's open sea to turn in, so the robot has no need to go far."""
 from fly import fly_dive
-from model import Robot, depth_in, edges, for_each_survey, unit
+from model import Robot
+from plane import depth_in, edges, unit
 from program import Plan
+from surveys import ORIGINS, Frame, for_each_survey
 
 
 def shore_survey(rng):
@@ -11,15 +13,13 @@ def shore_survey(rng):
     radius = still_radius * (1 + current / speed) ** 2
     clearance, lead_in = rng.choice([0, 5]), rng.choice([0, 0, 1, 20])
     width, length = radius * rng.uniform(0.3, 4), radius * rng.uniform(5, 30) + 2 * lead_in
-    origin, course = rng.choice([0j, complex(297_000, 6_700_000)]), unit(15 * rng.randrange(24))
-    pair = lambda p: [(origin + p * course).real, (origin + p * course).imag]
-    box = lambda a, b: {"outline": [pair(p) for p in (a, complex(b.real, a.imag), b, complex(a.real, b.imag))]}
+    frame = Frame(rng.choice(ORIGINS), unit(15 * rng.randrange(24)))
 
     seaward = rng.choice([1j, -1j])
-    shore = box(-9000 - seaward * clearance, 9000 - seaward * 500)
-    moles = [box(x - seaward * 500, x + 500 + seaward * 9000) for x in (length + clearance, -clearance - 500)]
+    shore = frame.box(-9000 - seaward * clearance, 9000 - seaward * 500)
+    moles = [frame.box(x - seaward * 500, x + 500 + seaward * 9000) for x in (length + clearance, -clearance - 500)]
     survey = {
-        **box(0j, length + seaward * width * (rng.randint(1, 3) - 0.01)),
+        **frame.box(0j, length + seaward * width * (rng.randint(1, 3) - 0.01)),
         "avoid": [{"name": "zone", **zone} for zone in [shore] + moles[:rng.randint(0, 2)]],
         "clearance_m": clearance,
         "current": {"speed_mps": current, "toward_deg": rng.randrange(360)},
@@ -28,7 +28,7 @@ def shore_survey(rng):
     }
     for kind in ["launch_points", "recovery_points"][:rng.randint(1, 2)]:
         ends = (rng.choice([-lead_in, 0, length]) + seaward * width / 2 for _ in range(1000))
-        spots = (pair(end + unit(rng.uniform(0, 360)) * radius * rng.uniform(0, 3)) for end in ends)
+        spots = (frame.at(end + unit(rng.uniform(0, 360)) * radius * rng.uniform(0, 3)) for end in ends)
         survey[kind] = [{"name": "boat", "at": next(at for at in spots if Robot(survey).room_at(complex(*at)) > 0.11)}]
     return survey
 

@@ -2,8 +2,10 @@
 """Plans surveys at the far ends of the ranges, where rounding mustn't make a run's own checks panic."""
 import re
 
-from model import LIMIT, for_each_survey, positions, random_survey, unit
+from model import LIMIT
+from plane import pair, unit
 from program import run
+from surveys import for_each_survey, positions, random_survey, sites
 
 
 def extreme_survey(rng):
@@ -14,14 +16,14 @@ def extreme_survey(rng):
 
     # The ground stops growing at the limit, and the robot doesn't.
     spread = min(scale, (LIMIT - 0.001) / max(abs(complex(*at) - old) for _, at in positions(survey)))
-    moved = lambda at: [part for p in [(complex(*at) - old) * spread + new] for part in (p.real, p.imag)]
+    moved = lambda at: pair((complex(*at) - old) * spread + new)
     length = lambda meters: min(max(meters, 0.1), 1e5)
     for shape in [survey] + survey["avoid"]:
         if "center" in shape:
             shape.update(center=moved(shape["center"]), radius_m=length(shape["radius_m"] * spread))
         else:
             shape["outline"] = [moved(at) for at in shape["outline"]]
-    for site in survey["launch_points"] + survey.get("recovery_points", []):
+    for site in sites(survey):
         site["at"] = moved(site["at"])
 
     speed, power = rng.choice([0.02, 1.5, 100]), rng.choice([0.1, 120, 1e6])
@@ -38,10 +40,9 @@ def widest_survey(rng):
     """One area is as far off as it may be, and it or its clearance reaches almost to the nearest site."""
     survey = extreme_survey(rng)
     center = complex(*survey["outline"][0]) + (LIMIT - 0.001) * unit(rng.uniform(0, 360))
-    sites = survey["launch_points"] + survey.get("recovery_points", [])
-    reach = min(1e5, *(abs(complex(*site["at"]) - center) for site in sites)) - 1
+    reach = min(1e5, *(abs(complex(*site["at"]) - center) for site in sites(survey))) - 1
     radius = rng.choice([0.1, reach])
-    survey["avoid"] = [{"name": "zone", "center": [center.real, center.imag], "radius_m": radius}]
+    survey["avoid"] = [{"name": "zone", "center": pair(center), "radius_m": radius}]
     survey["clearance_m"] = reach - radius
     survey["sonar"]["width_m"] = rng.choice([survey["sonar"]["width_m"], 1e5])
     return survey
@@ -56,7 +57,7 @@ def resumed_survey(rng):
         start, toward = rng.sample(corners, 2)
         end = start + (toward - start) * rng.choice([1, 0.5, 1e-3, 1e-6 / abs(toward - start)])
         width = rng.choice([0.1, survey["sonar"]["width_m"], 1e5])
-        survey["flown"].append({"from": [start.real, start.imag], "to": [end.real, end.imag], "width_m": width})
+        survey["flown"].append({"from": pair(start), "to": pair(end), "width_m": width})
     return survey
 
 

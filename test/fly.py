@@ -2,8 +2,10 @@
 """Plans random surveys with the built program, and flies the waypoints that it prints, in small steps."""
 import re
 
-from model import PRINTED, Robot, for_each_survey, unit
+from model import PRINTED, Robot
+from plane import unit
 from program import NUMBER, Plan
+from surveys import for_each_survey
 
 
 def fly_dive(survey, robot, dive):

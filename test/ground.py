@@ -4,19 +4,12 @@ import bisect
 import collections
 import math
 
-from model import PRINTED, Robot, edges, for_each_survey, unit
+from model import PRINTED, Robot
+from plane import crossings, levels, shape_of, unit
 from program import Plan
+from surveys import for_each_survey
 
 LINES = 1500  # across the passes, besides those that the corners and the passes' ends add
-
-
-def crossings(shape, y):
-    """Where the line at y goes into or out of a ring of edges, or a (center, radius)."""
-    if isinstance(shape, tuple):
-        center, radius = shape
-        squared = radius ** 2 - (y - center.imag) ** 2
-        return [center.real + sign * math.sqrt(squared) for sign in (-1, 1) if squared > 0]
-    return [(a + (b - a) * (y - a.imag) / (b - a).imag).real for a, b in shape if (a.imag > y) != (b.imag > y)]
 
 
 def ground_on_line(shapes, tracks, reach, y):
@@ -40,20 +33,14 @@ def ground_on_line(shapes, tracks, reach, y):
 def measure(survey, plan):
     """Returns the area of the ground, and the strips of it that are unseen, as (from, to, thickness)."""
     across = unit(plan.heading + 90)  # Dividing by this makes the passes run along y.
-    turned = lambda ring: [(a / across, b / across) for a, b in edges(ring)]
-    shapes = [turned(survey["outline"])] + [
-        turned(zone["outline"]) if "outline" in zone else (complex(*zone["center"]) / across, zone["radius_m"])
-        for zone in survey["avoid"]
-    ]
+    shapes = [shape_of(entry, lambda p: p / across) for entry in [survey] + survey["avoid"]]
     passes = [((a / across + b / across).real / 2, *sorted([(a / across).imag, (b / across).imag]))
               for _, a, b in plan.flown]
 
-    low, *_, high = sorted(a.imag for a, _ in shapes[0])
+    low, *_, high = sorted(levels(shapes[0]))
     cuts = [low + (high - low) * line / LINES for line in range(LINES + 1)]
     cuts += [end for _, *ends in passes for end in ends]
-    for shape in shapes:
-        is_circle = isinstance(shape, tuple)
-        cuts += [shape[0].imag + side * shape[1] for side in (-1, 1)] if is_circle else [a.imag for a, _ in shape]
+    cuts += [y for shape in shapes for y in levels(shape)]
     cuts.sort()
 
     ground, unseen = 0, []

@@ -5,7 +5,7 @@ import fly
 import ground
 import passes
 import resume
-from model import for_each_survey, random_survey, with_lead_in
+from surveys import for_each_survey, random_survey, with_lead_in
 
 if __name__ == "__main__":
     flown, uncovered = map(sum, zip(*for_each_survey(fly.check, 30, with_lead_in(random_survey))))

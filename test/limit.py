@@ -3,8 +3,9 @@
 import re
 from fractions import Fraction
 
-from model import LIMIT, Robot, for_each_survey, positions, random_survey
+from model import LIMIT
 from program import CENTS, run
+from surveys import for_each_survey, has_room_at_sites, positions, random_survey
 
 PLACES = 8  # the decimal places of a position that count
 POSITION = rf"\({CENTS}, {CENTS}\)"
@@ -45,10 +46,9 @@ def stretched_survey(rng):
     for at in rng.sample(others, rng.randint(1, 3)):
         at[:] = [float(start + offset) for start, offset in zip(as_written(first), near_the_limit(rng))]
 
-    sites = survey["launch_points"] + survey.get("recovery_points", [])
     is_sound = (all(has_area(shape["outline"]) for shape in [survey] + survey["avoid"] if "outline" in shape)
                 and all(stretch["from"] != stretch["to"] for stretch in survey["flown"])
-                and all(Robot(survey).room_at(complex(*site["at"])) > 0.2 for site in sites))
+                and has_room_at_sites(survey))
     return survey if is_sound else stretched_survey(rng)
 
 

@@ -1,40 +1,12 @@
-"""What the scripts share: random surveys, and a model of the robot.
-
-This is written from the words of SPEC.md and NOTES.md, and shares nothing with the program. To try
-other surveys, pass a script a first and a last seed.
-"""
+"""A model of the robot, written from the words of SPEC.md and NOTES.md. It shares nothing with the program."""
 import cmath
-import json
 import math
-import random
-import sys
 
+from plane import depth_in, edges, unit
+
+MARGIN = 0.1  # how far, in meters, tracks stay beyond the clearance
 PRINTED = 0.03  # how far, in meters, rounding the printed numbers may move a point
 LIMIT = 100_000  # how far, in meters, a position may be from the outline's first corner
-
-
-def unit(bearing):
-    """Points are complex numbers, east + north * i."""
-    return complex(math.sin(math.radians(bearing)), math.cos(math.radians(bearing)))
-
-
-def edges(ring):
-    corners = [complex(*corner) for corner in ring]
-    return list(zip(corners, corners[1:] + corners[:1]))
-
-
-def to_segment(p, a, b):
-    share = ((p - a) / (b - a)).real if a != b else 0
-    return abs(a + min(max(share, 0), 1) * (b - a) - p)
-
-
-def depth_in(p, ring):
-    """The distance from a ring's edge, which is negative outside it."""
-    nearest = min(to_segment(p, a, b) for a, b in ring)
-    if nearest == 0:
-        return 0
-    turns = [(b - p) / (a - p) for a, b in ring]
-    return nearest if abs(sum(math.atan2(t.imag, t.real) for t in turns)) > 1 else -nearest
 
 
 def distance_function(zone):
@@ -99,73 +71,3 @@ class Robot:
             assert turn_radius > self.spec["turn_radius_m"] * 0.999 - PRINTED, "too tight a turn"
             seconds += length / 100 / self.speed_along(course)
         return seconds
-
-
-def random_survey(rng):
-    origin = rng.choice([0j, complex(297_000, 6_700_000)])
-    pair = lambda p: [round((origin + p).real, 2), round((origin + p).imag, 2)]
-    anywhere = lambda reach: complex(rng.uniform(-reach, reach), rng.uniform(-reach, reach))
-
-    def ring(center, size, corners):
-        bearings = [(index + rng.uniform(0, 0.8)) * 360 / corners for index in range(corners)]
-        return [pair(center + unit(bearing) * size * rng.uniform(0.3, 1)) for bearing in bearings]
-
-    def zone():
-        center, kind = anywhere(450), rng.randrange(3)
-        if kind == 0:
-            return {"center": pair(center), "radius_m": rng.randint(1, 90)}
-        if kind == 1:
-            return {"outline": ring(center, rng.uniform(20, 220), rng.randint(4, 12))}
-        wall = unit(15 * rng.randrange(24)) * rng.uniform(50, 400)
-        return {"outline": [pair(center + wall * corner) for corner in (-1, 1, 1 + 0.02j, -1 + 0.02j)]}
-
-    survey = {
-        "outline": ring(0, 550, rng.randint(4, 10)),
-        "avoid": [{"name": "zone", **zone()} for _ in range(rng.randrange(9))],
-        "clearance_m": rng.choice([0, 3, 20]),
-        "current": {"speed_mps": rng.choice([0, 0.3, 1.0]), "toward_deg": rng.randrange(360)},
-        "sonar": {"width_m": rng.randint(25, 120), "overlap_percent": rng.choice([0, 20])},
-        "robot": {"speed_mps": 1.5, "turn_radius_m": rng.choice([2, 10, 30]), "power_w": 120,
-                  "battery_wh": rng.choice([50, 100, 400]), "reserve_percent": rng.choice([0, 25])},
-    }
-    for kind in ["launch_points", "recovery_points"][:rng.randint(1, 2)]:
-        spots = (pair(anywhere(600)) for _ in range(1000))
-        clear = (at for at in spots if Robot(survey).room_at(complex(*at)) > 0.2)
-        survey[kind] = [{"name": f"site{index}", "at": next(clear)} for index in range(rng.randint(1, 3))]
-    return survey
-
-
-def with_lead_in(draw):
-    """Returns a way to draw the same surveys, but with lead-ins."""
-    def draw_with_lead_in(rng):
-        survey = draw(rng)
-        survey["sonar"]["lead_in_m"] = rng.choice([1, 7.25, 30, 30, 120, 1000])
-        return survey
-    return draw_with_lead_in
-
-
-def positions(survey):
-    """Returns each position, after its owner, in the order in which they're held to the limit."""
-    found = [("the outline", at) for at in survey["outline"]]
-    for zone in survey["avoid"]:
-        found += [(f'the area "{zone["name"]}"', at) for at in zone.get("outline") or [zone["center"]]]
-    for kind in ("launch", "recovery"):
-        found += [(f'the {kind} point "{site["name"]}"', site["at"]) for site in survey.get(f"{kind}_points", [])]
-    for number, stretch in enumerate(survey.get("flown", []), 1):
-        found += [(f"flown stretch {number}", stretch[end]) for end in ("from", "to")]
-    return found
-
-
-def for_each_survey(check, count, draw=random_survey):
-    """Returns what check(survey, rng) does for each seed."""
-    first, last = map(int, sys.argv[1:]) if sys.argv[1:] else (1, count)
-    results = []
-    for seed in range(first, last + 1):
-        rng = random.Random(seed)
-        survey = draw(rng)
-        try:
-            results.append(check(survey, rng))
-        except BaseException:
-            print(f"seed {seed}: {json.dumps(survey)}")
-            raise
-    return results

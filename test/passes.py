@@ -4,11 +4,10 @@ import cmath
 import collections
 import math
 
-from ground import crossings
-from model import PRINTED, Robot, edges, for_each_survey, random_survey, to_segment, unit
+from model import MARGIN, PRINTED, Robot
+from plane import levels, pair, shape_of, spans_in, to_segment, unit
 from program import NO_ROUTE, OUT_OF_RANGE, Plan
-
-MARGIN = 0.1  # how far, in meters, tracks stay beyond the clearance
+from surveys import for_each_survey, has_room_at_sites, random_survey
 
 
 def has_room(robot, position_after, length):
@@ -40,15 +39,12 @@ def lanes(survey, ring):
 
 def check_ends(survey, robot, plan):
     across, course = unit(plan.heading + 90), unit(plan.heading)  # Dividing by `across` puts the heading on y.
-    ring = [(a / across, b / across) for a, b in edges(survey["outline"])]
+    ring = shape_of(survey, lambda p: p / across)
     assert all(((end - start) / course).real > 0 for _, start, end, _ in plan.uncovered), "listed backward"
     waiting = [(start / across, end / across) for _, start, end, *_ in sorted(plan.flown + plan.uncovered)]
     step = max(robot.turn_radius() / 8, 0.25)
     for x, (left, right) in lanes(survey, ring):
-        def has_ground(y):
-            xs = sorted(crossings(ring, y))
-            return any(low < right and left < high for low, high in zip(xs[::2], xs[1::2]))
-
+        has_ground = lambda y: any(low < right and left < high for low, high in spans_in(ring, y))
         lane = []
         while waiting and all(abs(end.real - x) < PRINTED for end in waiting[0]):
             lane.append(sorted(end.imag for end in waiting.pop(0)))
@@ -66,7 +62,7 @@ def check_ends(survey, robot, plan):
                     is_at_wall = robot.room_at(world(end)) < MARGIN + 2 * PRINTED
                     assert is_at_wall or not can_circle(robot, world(end + onward * step), course), f"{world(end)} is short"
 
-        low, *_, high = sorted(a.imag for a, _ in ring)
+        low, *_, high = sorted(levels(ring))
         for y in range(int(low), int(high), 10):
             if has_ground(y) and not any(is_covered(y + slip) for slip in (-PRINTED, PRINTED)):
                 assert robot.room_at(world(y)) < 2 * robot.turn_radius() + step + 1, f"{world(y)} has no pass"
@@ -130,11 +126,10 @@ def hard_survey(rng):
     survey["robot"]["battery_wh"] = rng.choice([30, 45, 70])
     center = complex(*rng.choice(survey["outline"]))
     corners = [center + unit(bearing) * rng.uniform(80, 200) for bearing in range(0, 360, 90)]
-    walls = [{"name": "wall", "outline": [[p.real, p.imag] for p in (a, b, b + (b - center) / 9, a + (a - center) / 9)]}
+    walls = [{"name": "wall", "outline": [pair(p) for p in (a, b, b + (b - center) / 9, a + (a - center) / 9)]}
              for a, b in zip(corners, corners[1:] + corners[:1])]
     walled = {**survey, "avoid": survey["avoid"] + walls}
-    sites = survey["launch_points"] + survey.get("recovery_points", [])
-    return walled if all(Robot(walled).room_at(complex(*site["at"])) > 0.2 for site in sites) else survey
+    return walled if has_room_at_sites(walled) else survey
 
 
 def check(survey, rng):

@@ -3,9 +3,10 @@
 import math
 
 from fly import check_summary, fly_dive
-from ground import crossings
-from model import PRINTED, Robot, edges, for_each_survey, to_segment, unit
+from model import PRINTED, Robot
+from plane import crossings, ends, levels, pair, shape_of, spans_in, to_segment, unit
 from program import Plan, area
+from surveys import for_each_survey
 
 LINES = 400  # across the passes, besides those that the corners add
 REACH = 0.01  # how much farther a stretch sees, in meters
@@ -20,22 +21,6 @@ def without(spans, holes):
 
 def length(spans):
     return sum(high - low for low, high in spans)
-
-
-def spans_in(shape, y):
-    xs = sorted(crossings(shape, y))
-    return list(zip(xs[::2], xs[1::2]))
-
-
-def shape_of(entry, moved):
-    if "center" in entry:
-        return moved(complex(*entry["center"])), entry["radius_m"]
-    return [(moved(a), moved(b)) for a, b in edges(entry["outline"])]
-
-
-def levels(shape):
-    """The y of each corner, or of a circle's top and bottom."""
-    return [shape[0].imag + side * shape[1] for side in (-1, 1)] if isinstance(shape, tuple) else [a.imag for a, _ in shape]
 
 
 class Look:
@@ -76,8 +61,8 @@ class Seabed:
     def __init__(self, survey, heading):
         self.survey, self.across, self.course = survey, unit(heading + 90), unit(heading)
         self.shapes = [shape_of(entry, lambda p: p / self.across) for entry in [survey] + survey["avoid"]]
-        ends = [(complex(*each["from"]), complex(*each["to"]), each["width_m"]) for each in survey["flown"]]
-        self.stretches = [Look(survey, a, (b - a) / abs(b - a), abs(b - a), width, REACH) for a, b, width in ends]
+        flown = [(*ends(each), each["width_m"]) for each in survey["flown"]]
+        self.stretches = [Look(survey, a, (b - a) / abs(b - a), abs(b - a), width, REACH) for a, b, width in flown]
 
     def place(self, start, end):
         """Returns a pass's x, and its least and greatest y."""
@@ -190,15 +175,14 @@ def check_pasting(survey, plan):
 
 def draw_flown(survey, fresh, rng):
     """Some passes of this plan and of another, some that were broken off, and some lines that go anywhere."""
-    pair = lambda p: [round(p.real, 2), round(p.imag, 2)]
     other = Plan(survey, "--heading", str(rng.randrange(360)), "--stretches").stretches
     flown = [each for each in fresh.stretches if rng.random() < 0.4] + other[:rng.randrange(6)]
     for each in rng.sample(fresh.stretches, min(3, len(fresh.stretches))):
-        start, end = complex(*each["from"]), complex(*each["to"])
-        flown.append({**each, "to": pair(start + (end - start) * rng.uniform(0.5, 1))})
+        start, end = ends(each)
+        flown.append({**each, "to": pair(start + (end - start) * rng.uniform(0.5, 1), 2)})
     for _ in range(rng.randint(1, 5)):
         start, end = (complex(*rng.choice(survey["outline"])) + unit(rng.uniform(0, 360)) * rng.uniform(9, 400) for _ in "ab")
-        flown.append({"from": pair(start), "to": pair(end), "width_m": rng.choice([0.1, 10, 60, 300])})
+        flown.append({"from": pair(start, 2), "to": pair(end, 2), "width_m": rng.choice([0.1, 10, 60, 300])})
     return flown
 
 
@@ -206,7 +190,7 @@ def check(survey, rng):
     """Returns how many passes the fresh plan has, and how many of them are kept only in part."""
     heading = rng.choice([15 * rng.randrange(24), rng.randrange(3600) / 10])
     fresh = Plan(survey, "--heading", str(heading), "--stretches")
-    assert [(complex(*each["from"]), complex(*each["to"])) for each in fresh.stretches] == [each[1:] for each in fresh.flown]
+    assert list(map(ends, fresh.stretches)) == [each[1:] for each in fresh.flown]
     resumed = {**survey, "flown": draw_flown(survey, fresh, rng)}
     plan = Plan(resumed, "--heading", str(heading), "--stretches", had_passes=bool(fresh.flown + fresh.uncovered))
     check_summary(resumed, plan, [fly_dive(resumed, Robot(resumed), dive) for dive in plan.dives])

@@ -1,7 +1,7 @@
 #!/usr/bin/env python3
 """Plans surveys with a slip that puts most of the ground out of range, which has to show promptly."""
-from model import for_each_survey, random_survey
 from program import OUT_OF_RANGE, Plan
+from surveys import for_each_survey, random_survey
 
 CPU_SECONDS = 30  # These take a second or two. Work that is quadratic in a pass's length takes far longer.
 

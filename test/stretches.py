@@ -1,7 +1,8 @@
 #!/usr/bin/env python3
 """Plans surveys whose passes end on half centimeters, where one point could be rounded two ways."""
-from model import for_each_survey
+from plane import ends
 from program import Plan
+from surveys import Frame, for_each_survey
 
 
 def tied_survey(rng):
@@ -10,7 +11,7 @@ def tied_survey(rng):
     west, south = (origin + rng.randrange(2000) * 0.01 + 0.005 for origin in (east, north))
     across, up = (50 * rng.randint(1, 4) for _ in "xy")
     survey = {
-        "outline": [[west, south], [west + across, south], [west + across, south + up], [west, south + up]],
+        **Frame().box(complex(west, south), complex(west + across, south + up)),
         "launch_points": [{"name": "quay", "at": [west + rng.randint(-100, 300), south + rng.randint(-100, 300)]}],
         "sonar": {"width_m": 50, "lead_in_m": rng.choice([0, 0, 20])},
         "robot": {"speed_mps": 1.5, "turn_radius_m": rng.randint(2, 40), "power_w": 120,
@@ -23,10 +24,10 @@ def tied_survey(rng):
 def check(survey, rng):
     """Returns how many passes are flown."""
     plan = Plan(survey, "--heading", str(90 * rng.randrange(4)), "--stretches", had_passes=True)
-    listed = [(complex(*each["from"]), complex(*each["to"])) for each in plan.stretches]
+    listed = list(map(ends, plan.stretches))
     assert listed == [each[1:] for each in plan.flown], "the stretches aren't the waypoints"
-    ends = {end for each in plan.flown + plan.uncovered for end in each[1:3]}
-    assert not any(0 < abs(end - other) < 0.02 for end in ends for other in ends), "a cut is printed two ways"
+    cuts = {end for each in plan.flown + plan.uncovered for end in each[1:3]}
+    assert not any(0 < abs(cut - other) < 0.02 for cut in cuts for other in cuts), "a cut is printed two ways"
     return len(listed)
 
 
