@@ -1,11 +1,25 @@
 // These tests run the real main on a simulated machine.
+import json
 import server/scenarios { CommandResult, run_command }
+import ./sketches { Current, Position, Robot, Sketch, Sonar, box, circle, outlined, site, stretch }
 
 const bay: Str = embed "../examples/bay.json"
 const bay_plan: Str = embed "../examples/bay.txt"
 
 fn with_tool(scene: fn()) {
   scenarios.run(main, autostart: false, files: [("bay.json", bay)], scene)
+}
+
+fn plan(survey: Sketch, options: Str = "--heading 0") -> CommandResult {
+  run_command("- {options}".trim(), input: json.encode(survey))
+}
+
+fn bay_with_battery(battery_wh: F64) -> Sketch {
+  Sketch { ..Sketch.of(bay), robot: Robot { battery_wh } }
+}
+
+fn refusal(message: Str) -> CommandResult {
+  CommandResult { exit_code: 2, stderr: "seabed: {message}\n" }
 }
 
 test "the bay's plan, from a file and from standard input" with scenarios {
@@ -28,7 +42,7 @@ test "headings are compared, and one is chosen" with scenarios {
 
 test "a pass that's out of range is listed, with its ends" with scenarios {
   with_tool(() => {
-    short = run_command("- --heading 0", input: bay.replace(`wh": 20`, `wh": 11`))
+    short = plan(bay_with_battery(11.0))
     expect short.exit_code == 0
     expect short.stdout.contains(
       "\npass 2, (25.00, 300.00) to (25.00, 400.00): out of the battery's range\n"
@@ -38,9 +52,14 @@ test "a pass that's out of range is listed, with its ends" with scenarios {
 
 test "a turn of 2 mm isn't printed as a circle that runs through an area" with scenarios {
   // The quay is almost in line with the first pass, and the mooring is on the circle that joins it.
-  survey = bay.replace("[25, -100]", "[25.02, -100]").replace("[75, 200]", "[45, 0]")
+  survey = Sketch {
+    ..Sketch.of(bay),
+    launch_points: [site("quay", 25.02, -100.0)],
+    avoid: [circle("mooring", 45.0, 0.0, 10.0)],
+  }
+
   with_tool(() => {
-    printed = run_command("- --heading 0", input: survey).stdout
+    printed = plan(survey).stdout
     expect printed.contains(" 25.00     0.00     0.0    0.00     1.01  slight right\n")
     expect not printed.contains("turn around (35.00, 0.00)")
   })
@@ -48,37 +67,23 @@ test "a turn of 2 mm isn't printed as a circle that runs through an area" with s
 
 test "a plan with no dives is printed, with exit code 1" with scenarios {
   with_tool(() => {
-    flat = run_command("- --heading 0", input: bay.replace(`wh": 20`, `wh": 1`))
+    flat = plan(bay_with_battery(1.0))
     expect flat.exit_code == 1 and flat.stderr == "seabed: no dive is possible\n"
     expect flat.stdout.contains("Passes   5, with 5 uncovered")
 
-    forbidden = run_command("-", input: bay.replace(`"radius_m": 10`, `"radius_m": 290`))
+    forbidden =
+      plan(Sketch { ..Sketch.of(bay), avoid: [circle("mooring", 75.0, 200.0, 290.0)] }, "")
     expect forbidden.exit_code == 1 and forbidden.stdout.contains("Unseen   0 of 0 square meters")
   })
 }
 
 test "input that can't be used is refused with exit code 2" with scenarios {
   with_tool(() => {
-    expect run_command("x")
-      == CommandResult { exit_code: 2, stderr: "seabed: \"x\": no such file or folder\n" }
-    expect run_command("-", input: "\{}")
-      == CommandResult { exit_code: 2, stderr: "seabed: \"outline\": is needed\n" }
+    expect run_command("x") == refusal(`"x": no such file or folder`)
+    expect run_command("-", input: "\{}") == refusal(`"outline": is needed`)
     expect run_command("bay.json --heading 400").exit_code == 2
   })
 }
-
-// One pass of 480 m due north, from the launch point to the recovery point, at 2 m/s and 72 W.
-const strip = `
-  {
-    "outline": [[0, 0], [50, 0], [50, 480], [0, 480]],
-    "launch_points": [{"name": "south", "at": [25, 0]}],
-    "recovery_points": [{"name": "north", "at": [25, 480]}],
-    "current": {"speed_mps": 1.2, "toward_deg": TOWARD},
-    "sonar": {"width_m": 50},
-    "robot": {"speed_mps": 2, "turn_radius_m": 10, "power_w": 72,
-              "battery_wh": 20, "reserve_percent": 20}
-  }
-  `
 
 test "the current is printed as given, and a dive's minutes and energy allow for it"
     with scenarios {
@@ -89,118 +94,121 @@ test "the current is printed as given, and a dive's minutes and energy allow for
     (180, "10.0 min, using 12.00 Wh and leaving 40.00%"),
   )
 
+  // It's one pass of 480 m due north, from the launch point to the recovery point.
+  survey = Sketch {
+    outline: box(0.0, 0.0, 50.0, 480.0),
+    launch_points: [site("south", 25.0, 0.0)],
+    recovery_points: [site("north", 25.0, 480.0)],
+    current: Current { speed_mps: 1.2, toward_deg: F64(toward) },
+  }
+
   with_tool(() => {
-    printed = run_command("- --heading 0", input: strip.replace("TOWARD", "{toward}")).stdout
+    printed = plan(survey).stdout
     expect printed.contains("\nCurrent  1.20 m/s toward {toward}.0 degrees\n")
     expect printed.contains("\nTurns    25.60 m in radius over the ground\n")
     expect printed.contains("\nDive 1: from south to north\nPasses: 1\n480 m in {cost}\n")
   })
 }
 
-// A box that takes one pass, with more fields after its outline and its quay.
-fn box(east: Int, north: Int, more: Str) -> Text {
-  (far_east, far_north) = (east + 50, north + 100)
-  """
-    \{
-      "outline": [[{east}, {north}], [{far_east}, {north}],
-                  [{far_east}, {far_north}], [{east}, {far_north}]],
-      "launch_points": [\{"name": "quay", "at": [{east + 25}, {north - 100}]}],
-      "sonar": \{"width_m": 50},
-      "robot": \{"speed_mps": 2, "turn_radius_m": 10, "power_w": 72,
-                "battery_wh": 20, "reserve_percent": 20},
-      {more}
-    }
-    """
+// The one pass, on a UTM grid.
+const in_utm = Sketch {
+  outline: box(412_000.0, 6_712_000.0, 412_050.0, 6_712_100.0),
+  launch_points: [site("quay", 412_025.0, 6_711_900.0)],
 }
 
-fn expect_too_far(survey: Str, owner: Str, position: Str, first_corner: Str) {
-  message = "seabed: {owner} has a position, {position}, "
-    + "more than 100 km from the outline's first corner, {first_corner}\n"
-  expect run_command("- --heading 0", input: survey)
-    == CommandResult { exit_code: 2, stderr: message }
+fn too_far(owner: Str, position: Str, first_corner: Str) -> CommandResult {
+  refusal(
+    "{owner} has a position, {position}, "
+      + "more than 100 km from the outline's first corner, {first_corner}"
+  )
 }
 
 test "a position that's plainly mistyped is refused, and its owner is named" with scenarios {
-  swapped = `"avoid": [{"name": "wreck", "center": [6712050, 412025], "radius_m": 10}]`
-  digit_dropped = `
-    "avoid": [
-      {"name": "buoy", "center": [412300, 6712000], "radius_m": 5},
-      {"name": "cage",
-       "outline": [[412100, 6712000], [412140, 6712000], [412140, 6712040], [41210, 6712040]]}
-    ]
-    `
-  open_water = box(412_000, 6_712_000, `"avoid": []`)
+  swapped = circle("wreck", 6_712_050.0, 412_025.0, 10.0)
+  buoy = circle("buoy", 412_300.0, 6_712_000.0, 5.0)
+  square = box(412_100.0, 6_712_000.0, 412_140.0, 6_712_040.0)
+  digit_dropped = outlined("cage", square[..3] + [(41_210.0, 6_712_040.0)])
+  in_degrees = site("jetty", 7.39, 60.53)
   (survey, owner, position) = each(
-    (box(412_000, 6_712_000, swapped), `the area "wreck"`, "(6712050.00, 412025.00)"),
-    (box(412_000, 6_712_000, digit_dropped), `the area "cage"`, "(41210.00, 6712040.00)"),
+    (Sketch { ..in_utm, avoid: [swapped] }, `the area "wreck"`, "(6712050.00, 412025.00)"),
     (
-      open_water.replace("[412050, 6712100], [412000, 6712100]", "[412025, 671210]"),
+      Sketch { ..in_utm, avoid: [buoy, digit_dropped] },
+      `the area "cage"`,
+      "(41210.00, 6712040.00)",
+    ),
+    (
+      Sketch { ..in_utm, outline: in_utm.outline[..2] + [(412_025.0, 671_210.0)] },
       "the outline",
       "(412025.00, 671210.00)",
     ),
     (
-      open_water.replace("6711900]}", `6711900]}, {"name": "jetty", "at": [7.39, 60.53]}`),
+      Sketch { ..in_utm, launch_points: in_utm.launch_points + [in_degrees] },
       `the launch point "jetty"`,
       "(7.39, 60.53)",
     ),
   )
 
-  with_tool(() => expect_too_far(survey, owner, position, "(412000.00, 6712000.00)"))
+  with_tool(() => {
+    expect plan(survey) == too_far(owner, position, "(412000.00, 6712000.00)")
+  })
 }
 
 test "a position may be exactly 100 km off, whatever its radius, and no more" with scenarios {
-  reef = `"avoid": [{"name": "reef", "center": [60000, -80000], "radius_m": 500}]`
-  slipway = `
-    "recovery_points": [
-      {"name": "boat", "at": [25, 200]}, {"name": "slipway", "at": [-60000, 80000.01]}
-    ]
-    `
+  reef = circle("reef", 60_000.0, -80_000.0, 500.0)
+  slipway = site("slipway", -60_000.0, 80_000.01)
   with_tool(() => {
-    without_reef = run_command("- --heading 0", input: box(0, 0, `"avoid": []`))
+    without_reef = plan(Sketch { avoid: [] })
     expect without_reef.stdout.contains("\nDives    1, using 4.33 Wh in all\n")
-    expect run_command("- --heading 0", input: box(0, 0, reef))
-      == CommandResult { stdout: without_reef.stdout }
-    expect_too_far(
-      box(0, 0, slipway),
-      `the recovery point "slipway"`,
-      "(-60000.00, 80000.01)",
-      "(0.00, 0.00)",
-    )
+    expect plan(Sketch { avoid: [reef] }) == CommandResult { stdout: without_reef.stdout }
+    expect plan(Sketch { recovery_points: [site("boat", 25.0, 200.0), slipway] })
+      == too_far(`the recovery point "slipway"`, "(-60000.00, 80000.01)", "(0.00, 0.00)")
   })
 }
 
 test "a flown stretch is refused if an end is too far, or if it has no length" with scenarios {
-  swapped = `
-    "flown": [
-      {"from": [412020, 6712000], "to": [412020, 6712030], "width_m": 40},
-      {"from": [412020, 6712030], "to": [6712060, 412020], "width_m": 40}
-    ]
-    `
-  standing = `"flown": [{"from": [20, 60], "to": [20, 60], "width_m": 40}]`
+  sound = stretch((412_020.0, 6_712_000.0), (412_020.0, 6_712_030.0), 40.0)
+  swapped = stretch((412_020.0, 6_712_030.0), (6_712_060.0, 412_020.0), 40.0)
+  standing = stretch((20.0, 60.0), (20.0, 60.0), 40.0)
   with_tool(() => {
-    expect_too_far(
-      box(412_000, 6_712_000, swapped),
-      "flown stretch 2",
-      "(6712060.00, 412020.00)",
-      "(412000.00, 6712000.00)",
-    )
-    expect run_command("-", input: box(0, 0, standing))
-      == CommandResult { exit_code: 2, stderr: "seabed: flown stretch 1 has no length\n" }
+    expect plan(Sketch { ..in_utm, flown: [sound, swapped] })
+      == too_far("flown stretch 2", "(6712060.00, 412020.00)", "(412000.00, 6712000.00)")
+    expect plan(Sketch { flown: [standing] }, "") == refusal("flown stretch 1 has no length")
   })
 }
 
-fn expect_waypoints(survey: Str, rows: Str) {
-  run = run_command("- --heading 0", input: survey)
+test "a survey that can't be flown as it's written is refused" with scenarios {
+  strip = Sketch {
+    outline: box(0.0, 0.0, 40.0, 400.0),
+    launch_points: [site("quay", 20.0, -80.0)],
+    recovery_points: [site("boat", 20.0, 480.0)],
+    sonar: Sonar { width_m: 40.0 },
+  }
+
+  (survey, message) = each(
+    (
+      Sketch { ..strip, outline: [(0.0, 0.0), (40.0, 400.0), (40.0, 0.0), (0.0, 300.0)] },
+      "the outline crosses or touches itself",
+    ),
+    (
+      Sketch { ..strip, avoid: [circle("buoy", 35.05, -80.0, 10.0)], clearance_m: 5.0 },
+      `the launch point "quay" is in or too near "buoy"`,
+    ),
+    (
+      Sketch { ..strip, current: Current { speed_mps: 1.995, toward_deg: 0.0 } },
+      "the robot has to be at least 0.01 m/s faster than the current",
+    ),
+  )
+
+  with_tool(() => { expect plan(survey, "") == refusal(message) })
+}
+
+fn expect_waypoints(survey: Sketch, rows: Str) {
+  run = plan(survey)
   expect run.exit_code == 0 and run.stdout.contains("\n{rows}\n\nUncovered passes: none\n")
 }
 
 test "the way out goes around the second of two areas" with scenarios {
-  areas = `
-    "avoid": [
-      {"name": "buoy", "center": [300, 0], "radius_m": 5},
-      {"name": "mooring", "center": [25, -50], "radius_m": 10}
-    ]
-    `
+  survey = Sketch { avoid: [circle("buoy", 300.0, 0.0, 5.0), circle("mooring", 25.0, -50.0, 10.0)] }
   rows = `
      #   East    North  Course   Leg m  Used Wh  Reached by
      0  25.00  -100.00    12.8    0.00     0.00  launch
@@ -216,14 +224,11 @@ test "the way out goes around the second of two areas" with scenarios {
     10  35.86   -52.22   192.8    2.24     3.87  right turn around (26.11, -50.00)
     11  25.00  -100.00   192.8   49.00     4.36  straight
     `
-  with_tool(() => expect_waypoints(box(0, 0, areas), rows))
+  with_tool(() => expect_waypoints(survey, rows))
 }
 
 test "the way out keeps the clearance from an outlined area" with scenarios {
-  areas = `
-    "clearance_m": 5,
-    "avoid": [{"name": "cage", "outline": [[28, -60], [48, -60], [48, -40], [28, -40]]}]
-    `
+  survey = Sketch { avoid: [outlined("cage", box(28.0, -60.0, 48.0, -40.0))], clearance_m: 5.0 }
   rows = `
     #   East    North  Course   Leg m  Used Wh  Reached by
     0  25.00  -100.00   356.2    0.00     0.00  launch
@@ -237,7 +242,7 @@ test "the way out keeps the clearance from an outlined area" with scenarios {
     8   5.05    99.00   174.3   32.42     2.33  left turn around (15.00, 100.00)
     9  25.00  -100.00   174.3  200.00     4.33  straight
     `
-  with_tool(() => expect_waypoints(box(0, 0, areas), rows))
+  with_tool(() => expect_waypoints(survey, rows))
 }
 
 test "--stretches adds each dive's passes, in the order and direction flown" with scenarios {
@@ -325,63 +330,62 @@ test "at one heading, a resumed plan with no dive exits with 0 only if it had pa
         stderr: "seabed: no dive is possible\n",
       }
 
-    all_forbidden = `
-      "avoid": [{"name": "reef", "center": [25, 50], "radius_m": 90}],
-      "flown": [{"from": [25, 0], "to": [25, 100], "width_m": 50}]
-      `
-    no_passes = run_command("-", input: box(0, 0, all_forbidden))
+    all_forbidden = Sketch {
+      avoid: [circle("reef", 25.0, 50.0, 90.0)],
+      flown: [stretch((25.0, 0.0), (25.0, 100.0), 50.0)],
+    }
+
+    no_passes = plan(all_forbidden, "")
     expect no_passes.exit_code == 1 and no_passes.stdout.contains("\nFlown    0 square meters ")
   })
 }
 
 test "a resumed plan with no dive doesn't complain if another heading has one, or is finished"
     with scenarios {
-  scrap = recorded("resumed_a_scrap_left.json")
+  scrap = Sketch.of(recorded("resumed_a_scrap_left.json"))
   with_tool(() => {
-    expect run_command("- --heading 0 --heading 90", input: scrap)
+    expect plan(scrap, "--heading 0 --heading 90")
       == CommandResult { stdout: recorded("resumed_a_scrap_left.txt") }
 
     // Going north, the 4 cm that are left are too short for a piece.
-    finished = run_command("- --heading 90 --heading 0", input: scrap.replace("99.7", "99.96"))
+    nearly_all = stretch((20.0, 0.0), (20.0, 99.96), 40.0)
+    finished = plan(Sketch { ..scrap, flown: [nearly_all] }, "--heading 90 --heading 0")
     expect finished.stdout.starts_with("Heading  90 degrees\nPasses   1, with 1 uncovered\n")
     expect finished.exit_code == 0 and finished.stderr == ""
 
     // Only the headings that were tried count.
-    stuck = run_command("- --heading 90 --heading 270", input: scrap)
+    stuck = plan(scrap, "--heading 90 --heading 270")
     expect stuck.exit_code == 1 and stuck.stderr == "seabed: no dive is possible\n"
   })
 }
 
 test "an empty list of flown stretches changes nothing" with scenarios {
   with_tool(() => {
-    expect run_command("- --heading 0", input: bay.replace(`"sonar"`, `"flown": [], "sonar"`))
-      == CommandResult { stdout: bay_plan }
+    expect plan(Sketch { ..Sketch.of(bay), flown: [] }) == CommandResult { stdout: bay_plan }
   })
 }
 
 test "a lead-in that's out of range is refused with exit code 2" with scenarios {
-  survey = recorded("lead_in_on_the_way.json").replace(": 30", each(": 0.5", ": 1000.01"))
+  survey = Sketch { sonar: Sonar { width_m: 50.0, lead_in_m: each(0.5, 1000.01) } }
   with_tool(() => {
-    expect run_command("-", input: survey) == CommandResult {
-      exit_code: 2,
-      stderr: "seabed: \"sonar.lead_in_m\": must be 0, or 1 to 1,000\n",
-    }
+    expect plan(survey, "") == refusal(`"sonar.lead_in_m": must be 0, or 1 to 1,000`)
   })
 }
 
 test "ground that only lead-ins cross is unseen, whether the survey is fresh or resumed"
     with scenarios {
   // Between the piers, each end can only be flown outward, after a lead-in across the middle.
-  piers = `
-    "avoid": [
-      {"name": "south", "outline": [[-50, -40], [100, -40], [100, -20], [-50, -20]]},
-      {"name": "north", "outline": [[-50, 120], [100, 120], [100, 140], [-50, 140]]}
-    ]
-    `
-  flown = each("", `, "flown": [{"from": [0, -10], "to": [50, -10], "width_m": 1}]`)
-  survey = box(0, 0, piers + flown).replace(`: 50}`, `: 50, "lead_in_m": 70}`)
+  var survey = Sketch {
+    avoid: [
+      outlined("south", box(-50.0, -40.0, 100.0, -20.0)),
+      outlined("north", box(-50.0, 120.0, 100.0, 140.0)),
+    ],
+    sonar: Sonar { width_m: 50.0, lead_in_m: 70.0 },
+  }
+
+  if each(false, true) { survey.flown = [stretch((0.0, -10.0), (50.0, -10.0), 1.0)] }
   with_tool(() => {
-    run = run_command("- --heading 0", input: survey)
+    run = plan(survey)
     expect run.exit_code == 0 and run.stdout.count("  lead-in\n") == 2
     expect run.stdout.contains("\nUnseen   2,500 of 5,000 square meters\n")
     expect run.stdout.contains(
@@ -390,75 +394,69 @@ test "ground that only lead-ins cross is unseen, whether the survey is fresh or 
   })
 }
 
-// One pass, from (0, 180) to (500, 180), with a shore 10 km long to its north.
-const along_shore = `
-  {
-    "outline": [[0, 160], [500, 160], [500, 200], [0, 200]],
-    "avoid": [{"name": "shore", "outline": [[-5000, 200], [5000, 200], [5000, 700], [-5000, 700]]}],
-    "clearance_m": 5,
-    "launch_points": [{"name": "boat", "at": LAUNCH}],
-    "recovery_points": [{"name": "boat", "at": RECOVERY}],
-    "sonar": {"width_m": 40},
-    "robot": {"speed_mps": 1.5, "turn_radius_m": 15, "power_w": 120,
-              "battery_wh": BATTERY, "reserve_percent": 20}
+// Returns the watt-hours for one pass, from (0, 180) to (500, 180), with a shore 10 km long to its
+// north. The plan has to fly all of it in one dive.
+fn energy_along_shore(launch: Position, recovery: Position, battery_wh: F64) -> F64 {
+  survey = Sketch {
+    outline: box(0.0, 160.0, 500.0, 200.0),
+    avoid: [outlined("shore", box(-5000.0, 200.0, 5000.0, 700.0))],
+    clearance_m: 5.0,
+    launch_points: [site("boat", launch.0, launch.1)],
+    recovery_points: [site("boat", recovery.0, recovery.1)],
+    sonar: Sonar { width_m: 40.0 },
+    robot: Robot { speed_mps: 1.5, turn_radius_m: 15.0, power_w: 120.0, battery_wh },
   }
-  `
 
-// Returns the watt-hours of the plan, which has to fly the whole pass in one dive.
-fn energy_along_shore(launch: Str, recovery: Str, battery: Str) -> F64 {
-  survey =
-    along_shore.replace("LAUNCH", launch).replace("RECOVERY", recovery).replace("BATTERY", battery)
-  printed = run_command("-", input: survey).stdout
+  printed = plan(survey, "").stdout
   (_, rest) = printed.cut_text("\nPasses   1, with 0 uncovered\nDives    1, using ")
   (rest else panic("it isn't one pass in one dive")).cut(' ').0.to_float() else panic("no energy")
 }
 
 test "a pass beside the boat is flown with no detour, on either battery" with scenarios {
-  boat = each("[0, 160]", "[0, 165]", "[0, 150]", "[0, 179.99]", "[490, 170]", "[500, 194.8]")
-  battery = each("500", "200")
+  boat =
+    each((0.0, 160.0), (0.0, 165.0), (0.0, 150.0), (0.0, 179.99), (490.0, 170.0), (500.0, 194.8))
+  battery = each(500.0, 200.0)
   with_tool(() => { expect energy_along_shore(boat, boat, battery) < 30.0 })
 }
 
 test "a boat beside the end of a pass is reached with no detour" with scenarios {
   with_tool(() => {
-    expect energy_along_shore("[-100, 180]", "[500, 165]", "500") < 20.0
+    expect energy_along_shore((-100.0, 180.0), (500.0, 165.0), 500.0) < 20.0
   })
 }
 
 // One pass across a channel of 90 m, with no room for its lead-in at either end.
-const channel = `
-  {
-    "outline": [[0, 0], [50, 0], [50, 90], [0, 90]],
-    "avoid": [{"name": "south", "outline": [[-500, -50], [500, -50], [500, 0], [-500, 0]]},
-              {"name": "north", "outline": [[-500, 90], [500, 90], [500, 140], [-500, 140]]}],
-    "launch_points": [{"name": "boat", "at": [-50, 45]}],
-    "sonar": {"width_m": WIDTH, "lead_in_m": 10},
-    "robot": {"speed_mps": 1.5, "turn_radius_m": 5, "power_w": 120,
-              "battery_wh": 500, "reserve_percent": 20}
+fn channel(width_m: F64) -> Sketch {
+  Sketch {
+    outline: box(0.0, 0.0, 50.0, 90.0),
+    avoid: [
+      outlined("south", box(-500.0, -50.0, 500.0, 0.0)),
+      outlined("north", box(-500.0, 90.0, 500.0, 140.0)),
+    ],
+    launch_points: [site("boat", -50.0, 45.0)],
+    sonar: Sonar { width_m, lead_in_m: 10.0 },
+    robot: Robot { speed_mps: 1.5, turn_radius_m: 5.0, power_w: 120.0, battery_wh: 500.0 },
   }
-  `
+}
 
 test "a pass across a channel is flown in halves with a wider sonar too" with scenarios {
   with_tool(() => {
-    narrow = run_command("- --heading 0", input: channel.replace("WIDTH", "100"))
+    narrow = plan(channel(100.0))
     expect narrow.stdout.contains("\nPasses   2, with 0 uncovered\n")
-    expect run_command("- --heading 0", input: channel.replace("WIDTH", "200")) == narrow
+    expect plan(channel(200.0)) == narrow
   })
 }
 
 test "a pass on a half centimeter starts at one place in its stretch and its waypoints"
     with scenarios {
-  survey = `
-    {
-      "outline": [[10, 0], [50.01, 0], [50.01, 100], [10, 100]],
-      "launch_points": [{"name": "quay", "at": [60, -100]}],
-      "sonar": {"width_m": 50},
-      "robot": {"speed_mps": 1.5, "turn_radius_m": 10, "power_w": 120,
-                "battery_wh": 500, "reserve_percent": 20}
-    }
-    `
+  survey = Sketch {
+    outline: box(10.0, 0.0, 50.01, 100.0),
+    launch_points: [site("quay", 60.0, -100.0)],
+    robot: Robot { speed_mps: 1.5, power_w: 120.0, battery_wh: 500.0 },
+  }
+
   with_tool(() => {
-    printed = run_command("- --heading 0 --stretches", input: survey).stdout
+    printed = plan(survey, "--heading 0 --stretches").stdout
     lines = printed.lines()
     last = lines.find_where(line => line.ends_with("  pass 1")) else panic("there's no pass")
     ends = lines[last - 1..last + 1].map(line => line.words().list()[1..3].join(", "))
