@@ -3,7 +3,7 @@ import ./geometry { direction_of, point }
 import ./legs { Side, straight }
 import ./plan
 import ./routes { Router }
-import ./samples { bay, block, disk, pose, site }
+import ./samples { CurrentTenths, Degrees, bay, block, disk, pose, site }
 import ./vehicle { Battery, Vehicle }
 
 // Plans the bay's one dive, tampers with it, and audits it against another survey.
@@ -63,14 +63,11 @@ test "a dive needs the survey's whole lead-in, and a zone is noticed on one" {
   expect fault(buoyed, made.passes, dive) == :trespass
 }
 
-type Degrees = Int where 0 <= it < 360
-type Tenths = Int where 0 <= it <= 19
-
 test "a leg's charge is enough in any current, and a little less isn't" (
   from: Degrees,
   sweep: Degrees,
   side: Side,
-  strength: Tenths,
+  strength: CurrentTenths,
 ) {
   vehicle = Vehicle { ..bay().vehicle, current: direction_of(37.0) * (F64(strength) / 10.0) }
   start = pose(297_000.0, 6_700_000.0, F64(from))

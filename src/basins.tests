@@ -1,6 +1,6 @@
 import ./chart { Zone }
 import ./geometry { Polygon, direction_of, point }
-import ./samples { disk, outlined, polygon, rectangle }
+import ./samples { Degrees, disk, outlined, polygon, rectangle }
 
 fn is_closed(zones: [Zone], clearance: F64, inside: Point) -> Bool {
   Basins(Chart(zones, clearance)).separate([point(-500.0, 0.0)], [inside])
@@ -33,8 +33,6 @@ test "a round area closes the head of a bay by touching both its sides" {
 }
 
 const rooms_across = 4
-
-type Degrees = Int where 0 <= it < 360
 
 // Returns what stands on one side of a room, and whether that shuts it with a clearance of 1 m.
 fn partition(from: Point, along: Point, kind: Int) -> (List<Zone>, Bool) {

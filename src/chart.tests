@@ -1,6 +1,6 @@
 import ./geometry { Polygon, direction_of, point }
 import ./legs { straight }
-import ./samples { block, disk, outlined, pose }
+import ./samples { Degrees, block, disk, outlined, pose }
 
 test "a leg has to keep the clearance from a polygon and from a circle" {
   chart = Chart([block(0.0, 0.0, 100.0, 100.0), disk(300.0, 50.0, 20.0)], 5.0)
@@ -20,7 +20,6 @@ test "a turn that bulges into a zone isn't clear, though its ends are" {
 
 type Corners = Int where 3 <= it <= 200
 type Meters = Int where -150 <= it <= 150
-type Degrees = Int where 0 <= it < 360
 
 test "the fences give the same answer as measuring every edge" (
   count: Corners,

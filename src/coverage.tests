@@ -1,9 +1,8 @@
 import math { pi }
 import ./layout
 import ./legs { straight }
-import ./samples { bay, block, disk, polygon, pose }
+import ./samples { Degrees, bay, block, disk, polygon, pose }
 
-type Degrees = Int where 0 <= it < 360
 type Width = Int where 20 <= it <= 500
 
 test "with nothing in the way, the passes see all of a ragged outline" (

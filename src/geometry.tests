@@ -18,11 +18,11 @@ test "the gap between segments that cross, are parallel, are in line or are poin
   expect base.gap_to(segment(13.0, 4.0, 13.0, 4.0)) == 5.0
 }
 
-type Tenths = Int where -999 <= it <= 999
+type Decimeters = Int where -999 <= it <= 999
 
 test "pieces of one line are as far apart as their nearest ends, whatever the rounding" (
-  x: Tenths,
-  y: Tenths,
+  x: Decimeters,
+  y: Decimeters,
 ) {
   at = List.filled_by(20, step => point(F64(x * (step - 7)) / 10.0, F64(y * (step - 7)) / 10.0))
   pieces = at

@@ -1,7 +1,7 @@
 import ./geometry { direction_of }
+import ./samples { Degrees }
 
 type Coordinate = Int where -30 <= it <= 30
-type Degrees = Int where 0 <= it < 360
 
 fn course(bearing: Int) -> Point { direction_of(F64(bearing)) }
 

@@ -1,7 +1,7 @@
 import ./chart { Chart }
 import ./geometry { direction_of, point }
 import ./legs { straight }
-import ./samples { bay, block, disk, pose, site }
+import ./samples { CurrentTenths, Degrees, bay, block, disk, pose, site }
 import ./vehicle { Battery, Capacity, Vehicle, WattHours }
 
 // Returns the length of each piece of a line due north from (25, 0), and what stops it.
@@ -63,10 +63,7 @@ test "the near end of a pass is flown in a current that's almost as fast as the 
   expect reason is none and 80.0 < length < 97.5
 }
 
-type Tenths = Int where 0 <= it <= 19
-type Degrees = Int where 0 <= it < 360
-
-test "in any current, most of what's in range is flown" (speed: Tenths, toward: Degrees) {
+test "in any current, most of what's in range is flown" (speed: CurrentTenths, toward: Degrees) {
   current = direction_of(F64(toward)) * (F64(speed) / 10.0)
   ahead = (4.0 - current.x * current.x).sqrt()
   reach = 1000.0 / (1.0 / (ahead + current.y) + 1.0 / (ahead - current.y))

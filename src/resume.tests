@@ -57,7 +57,7 @@ test "a piece isn't kept for unflown ground that an area hides from it" {
   expect pieces_after([stretch(45.0, 0.0, 45.0, 400.0, 90.0)], walled) == [(100.0, 300.0)]
 }
 
-type Tenths = Int where 0 <= it < 3600
+type TenthsOfADegree = Int where 0 <= it < 3600
 type Centimeters = Int where 5 <= it <= 3000
 
 fn pasted(from: Point, to: Point, width: F64) -> Stretch {
@@ -71,7 +71,7 @@ fn pasted(from: Point, to: Point, width: F64) -> Stretch {
 }
 
 test "pasting a pass removes all of it, however short or slanted" (
-  heading: Tenths,
+  heading: TenthsOfADegree,
   length: Centimeters,
   is_backward: Bool,
 ) {
@@ -89,7 +89,7 @@ test "a stretch that's narrower than a pass, or off its line, isn't taken for it
   expect after([flown]).pieces(Survey { ..bay(), flown: [flown] }, line).size == 1
 }
 
-test "the rest of a pass that was broken off leaves no sliver unseen" (heading: Tenths) {
+test "the rest of a pass that was broken off leaves no sliver unseen" (heading: TenthsOfADegree) {
   line = straight(pose(100.0, 200.0, F64(heading) / 10.0), 60.0)
   survey = Survey { ..bay(), flown: [pasted(line.start.at, line.pose_after(10.0).at, 50.0)] }
   [rest] = after(survey.flown).pieces(survey, line) else panic("one piece is left")

@@ -1,8 +1,7 @@
 import ./chart { Chart, Zone }
 import ./geometry { distance, point }
-import ./samples { bay, block, disk, pose }
+import ./samples { Degrees, bay, block, disk, pose }
 
-type Degrees = Int where 0 <= it < 360
 type Radius = Int where 1 <= it <= 40
 
 fn router(zones: [Zone], radius: F64 = 10.0) -> Router {

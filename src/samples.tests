@@ -1,10 +1,15 @@
-// Shapes and surveys that the tests share.
+// Ranges, shapes and surveys that the tests share.
 import ./chart { Chart, Zone }
 import ./geometry { Polygon, Segment, direction_of, point }
 import ./legs { Pose }
 import ./shapes { Disk }
 import ./survey { Site, Stretch, Survey }
 import ./vehicle { Battery, Vehicle }
+
+pub type Degrees = Int where 0 <= it < 360
+
+// A current's speed in tenths of a meter a second, up to nearly that of the bay's robot.
+pub type CurrentTenths = Int where 0 <= it <= 19
 
 pub fn polygon(corners: [(F64, F64)]) -> Polygon {
   Polygon { corners: corners.map(((x, y)) => point(x, y)) }

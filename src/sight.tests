@@ -4,7 +4,7 @@ import ./coverage
 import ./ground
 import ./layout
 import ./patches { Patchwork }
-import ./samples { bay, block, disk, outlined, polygon, stretch }
+import ./samples { Degrees, bay, block, disk, outlined, polygon, stretch }
 
 // Returns the square meters of the bay that a stretch sees.
 fn seen(zones: [Zone], flown: Stretch) -> F64 {
@@ -49,8 +49,6 @@ test "an edge with very many corners casts its whole shadow" {
   wedge = outlined("wedge", polygon(ragged + [(110.0, 100.0)]))
   expect seen([wedge], up_the_bay(100.0)).is_near(80_000.0 - 90.0 * 0.5, 0.01)
 }
-
-type Degrees = Int where 0 <= it < 360
 
 test "passes see what's measured along lines" (heading: Degrees) {
   survey = bay([block(60.0, 100.0, 64.0, 250.0), disk(140.0, 300.0, 12.0)])

@@ -3,7 +3,7 @@ import ./coverage
 import ./geometry { direction_of }
 import ./layout
 import ./resume
-import ./samples { bay, disk, outlined, polygon, rectangle, site, stretch }
+import ./samples { Degrees, bay, disk, outlined, polygon, rectangle, site, stretch }
 
 const no_gaps = Gaps.strips([])
 
@@ -54,8 +54,6 @@ test "a site is drawn over an area, but with unseen ground the area shows again"
   expect mark_at(survey, no_gaps, 19.5, 100.0) == 'L'
   expect mark_at(survey, coverage.measure(survey, 0.0, []).gaps, 19.5, 100.0) == '%'
 }
-
-type Degrees = Int where 0 <= it < 360
 
 // With no passes all the ground is unseen, so each of these points on it has to be marked. Where
 // there are areas, the ground between them is far narrower than a cell.

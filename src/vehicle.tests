@@ -1,8 +1,6 @@
 import ./geometry { direction_of }
 import ./legs { Pose, Side, straight }
-
-type Degrees = Int where 0 <= it < 360
-type Tenths = Int where 0 <= it <= 19
+import ./samples { CurrentTenths, Degrees }
 
 fn robot(current: Point) -> Vehicle {
   Vehicle { speed: 2.0, power: 100.0, still_water_radius: 10.0, current }
@@ -26,7 +24,7 @@ test "an arc is never charged less than the many short lines along it" (
   from: Degrees,
   to: Degrees,
   side: Side,
-  strength: Tenths,
+  strength: CurrentTenths,
 ) {
   vehicle = robot(direction_of(37.0) * (F64(strength) / 10.0))
   circle = Circle { center: point(0.0, 0.0), radius: 50.0, side }
@@ -41,7 +39,9 @@ test "an arc is never charged less than the many short lines along it" (
   expect vehicle.least_joules(arc.start.at, arc.end.at) <= vehicle.joules(arc)
 }
 
-test "on the widened circle, the nose never swings faster than in still water" (strength: Tenths) {
+test "on the widened circle, the nose never swings faster than in still water" (
+  strength: CurrentTenths,
+) {
   current = point(F64(strength) / 10.0, 0.0)
   vehicle = robot(current)
   circle = Circle { center: point(0.0, 0.0), radius: vehicle.turn_radius(), side: :right }

@@ -3,7 +3,7 @@ import ./geometry { direction_of, point }
 import ./legs { Circle, Leg }
 import ./plan
 import ./routes { Router }
-import ./samples { bay, block, disk }
+import ./samples { Degrees, bay, block, disk }
 import ./survey { Survey }
 
 test "the waypoints are the launch and the end of each leg, in centimeters" {
@@ -42,7 +42,6 @@ test "a zone is noticed on a lead-in" {
   expect is_clear(forbidden_areas(Chart([disk(77.0, 415.0, 1.0)], 0.0)), route)
 }
 
-type Degrees = Int where 0 <= it < 360
 type Scale = Int where -1 <= it <= 2
 
 // Whether the exact check accepts an arc, once it's rounded as it would be printed.
