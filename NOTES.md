@@ -47,8 +47,8 @@ These are the ones that neither SPEC.md nor README.md gives.
 ### Headings and passes
 - The headings tried are every 15 degrees, the current's, those of the four longest edges, and that
   of the longest flown stretch (the first, if tied).
-- Passes are numbered from left to right, looking along the heading, and may be flown either way.
-  They're spread evenly, so they may overlap more than was asked.
+- Passes are numbered from left to right, looking along the heading. They're spread evenly, so they
+  may overlap more than was asked.
 - A pass stops where the robot still has room to circle before an area. The ground beyond has no
   pass and no number, and shows as unseen. So does a pass that's clipped to under 5 cm.
 - A pass that no one dive can fly is cut into pieces before it's numbered, and those that still can't
